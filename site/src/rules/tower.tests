@@ -1,4 +1,4 @@
-fn numbered(number: Int) -> Home { home_numbered(number) else panic("there's no such home") }
+import ./helpers { numbered }
 
 fn neighbors_of(number: Int) -> List<Int> {
   Side.all.filter_map(side => numbered(number).neighbor(side)?.number())

@@ -1,0 +1,61 @@
+// The manager's records, and what they say about each home in each month.
+import ./season { Month }
+import ./tower { Home }
+
+// A heat meter has five digits.
+pub type Kwh = Int where 0 <= it <= 99_999
+
+// What the meter showed for a month, if it answered, and whether the home was listed as vacant.
+pub data Reading { kwh: Kwh?, is_vacant: Bool = false }
+
+pub type Status = heated(kwh: Kwh) | unheated(kwh: Kwh) | failed_meter
+
+// The most that the frost guard in an empty home uses, which is about a third of a normal month.
+pub table frost_limit(month: Month) -> Kwh {
+  :october  => 50
+  :november => 140
+  :december => 280
+  :january  => 320
+  :february => 220
+  :march    => 190
+  :april    => 90
+}
+
+// Even an empty home draws a little heat for its frost guard, so a meter that shows nothing has
+// failed. A low reading alone isn't enough either, since the meter may have stopped partway through
+// the month. A home is unheated only if the vacancy list and a working meter agree that it is.
+pub fn Reading.status(self, month: Month) -> Status {
+  claim (result is :failed_meter) == (@kwh is none or @kwh == 0)
+  claim (result is :unheated(_)) == (@is_vacant and 0 < (@kwh else 0) <= frost_limit(month))
+  claim if result is :heated(used) | :unheated(used) { @kwh == used }
+
+  kwh = @kwh else return :failed_meter
+  if kwh == 0 { return :failed_meter }
+  if @is_vacant and kwh <= frost_limit(month) { :unheated(kwh) } else { :heated(kwh) }
+}
+
+pub type Readings { entries: Map<(Home, Month), Reading> = Map() }
+
+pub fn Readings.new() -> Readings { Readings {} }
+
+// A home that's missing from the records is one whose meter didn't answer.
+pub fn Readings.get(self, home: Home, month: Month) -> Reading {
+  @entries.get((home, month)) else Reading { kwh: none }
+}
+
+pub fn Readings.has(self, home: Home, month: Month) -> Bool { @entries.has((home, month)) }
+
+pub fn Readings.set(edit self, home: Home, month: Month, reading: Reading) {
+  claim @get(home, month) == reading
+  claim every other: Home {
+    every other_month: Month {
+      if other != home or other_month != month {
+        @get(other, other_month) == old @get(other, other_month)
+      }
+    }
+  }
+
+  @entries[(home, month)] = reading
+}
+
+pub fn Readings.status(self, home: Home, month: Month) -> Status { @get(home, month).status(month) }
