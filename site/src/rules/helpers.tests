@@ -1,3 +1,4 @@
+import ./exposure { Factor }
 import ./readings { Kwh, Reading, Readings }
 import ./season { Month }
 import ./tower { Home }
@@ -17,3 +18,45 @@ pub fn even_readings(kwh: Kwh) -> Readings {
 }
 
 pub const empty_home = Reading { kwh: 30, is_vacant: true }
+
+// In the tidy winter, homes use exactly these amounts in January, and in proportion in other
+// months. They're all different, so that a test notices if two are swapped.
+const tidy_sheltered = 1000
+
+pub table tidy_added(factor: Factor) -> Int {
+  :corner      => 200
+  :roof        => 300
+  :cold_floor  => 250
+  :faces_west  => 40
+  :faces_east  => 70
+  :cold_beside => 80
+  :cold_above  => 110
+  :cold_below  => 150
+}
+
+// 1006 is empty in January alone, and 1502 in December and January. 610 is empty in January too,
+// but its meter is stuck at zero. The meter of 1207 doesn't answer in January. Floors 5 to 8 of
+// line 3 use 260 kWh too much in January, which is 25%.
+pub fn tidy_winter() -> Readings {
+  var tidy = even_readings(900)
+  tidy.set(numbered(1006), :january, empty_home)
+  for month in [Month.december, Month.january] { tidy.set(numbered(1502), month, empty_home) }
+  tidy.set(numbered(610), :january, Reading { kwh: 0, is_vacant: true })
+  tidy.set(numbered(1207), :january, Reading { kwh: none })
+  for home in tower.homes {
+    for month in Month.all {
+      if tidy.status(home, month) is not :heated(_) { continue }
+      tidy.set(home, month, Reading { kwh: tidy_use(tidy, home, month) })
+    }
+  }
+
+  for number in [503, 603, 703, 803] { tidy.set(numbered(number), :january, Reading { kwh: 1300 }) }
+  tidy
+}
+
+fn tidy_use(tidy: Readings, home: Home, month: Month) -> Kwh {
+  exposed = exposure.exposure_of(tidy, home, month)
+  in_january = tidy_sheltered + Factor.all.sum(factor => exposed.count(factor) * tidy_added(factor))
+  (F64(in_january) * month.degree_days() / Month.january.degree_days()).round()
+    .to_int_clamped(1, 9999)
+}

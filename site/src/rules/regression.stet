@@ -1,0 +1,76 @@
+// Robust linear regression. Ordinary least squares would let a few faulty homes drag every estimate
+// up, and so hide part of the excess that we're looking for. This fits again and again, each time
+// giving less weight to the samples that are far from the last fit.
+import ./stats
+
+const rounds = 16
+
+// A sample that's off by this many times the median error counts for half.
+const half_weight_error = 3.5
+
+// This keeps the equations solvable when the samples say nothing about an unknown, which is then 0.
+const ridge = 1e-6
+
+// The sample says that the unknowns at `terms` add up to `value`. One may be listed more than once.
+pub data Sample { terms: List<Int>, value: F64 }
+
+pub fn fit(samples: [Sample], unknowns: Size) -> List<F64> {
+  var weights = List.filled(samples.size, 1.0)
+  for _ in 1..rounds {
+    solution = least_squares(samples, weights, unknowns)
+    weights = weigh(samples.map(sample => sample.error(solution)))
+  }
+
+  least_squares(samples, weights, unknowns)
+}
+
+fn Sample.error(self, solution: [F64]) -> F64 {
+  (@value - @terms.sum(term => solution[term])).abs()
+}
+
+// These are Cauchy's weights.
+fn weigh(errors: [F64]) -> List<F64> {
+  scale = half_weight_error * max(stats.median(errors) else 0.0, 0.001)
+  errors.map(error => 1.0 / (1.0 + (error / scale).powi(2)))
+}
+
+// Builds the normal equations, with each one's right side in its last column, and solves them.
+fn least_squares(samples: [Sample], weights: [F64], unknowns: Size) -> List<F64> {
+  var equations = List.filled(unknowns, List.filled(unknowns + 1, 0.0))
+  for row in 0..unknowns { equations[row][row] = ridge }
+  for at, sample in samples {
+    for row in sample.terms {
+      for column in sample.terms { equations[row][column] += weights[at] }
+      equations[row][unknowns] += weights[at] * sample.value
+    }
+  }
+
+  solve(equations)
+}
+
+// Gauss-Jordan elimination. The matrix is positive definite, so no rows need swapping.
+fn solve(take equations: List<List<F64>>) -> List<F64> {
+  size = equations.size
+  for pivot in 0..size {
+    for row in 0..size {
+      if row == pivot { continue }
+      ratio = equations[row][pivot] / equations[pivot][pivot]
+      for column in pivot..=size { equations[row][column] -= ratio * equations[pivot][column] }
+    }
+  }
+
+  List.filled_by(size, row => equations[row][size] / equations[row][row])
+}
+
+test "it solves exact samples, and ignores a wild one" {
+  exact: List<Sample> = [
+    Sample { terms: [0], value: 10.0 },
+    Sample { terms: [0, 1], value: 13.0 },
+    Sample { terms: [0, 1, 1], value: 16.0 },
+  ]
+  solution = fit(exact + exact + exact + [Sample { terms: [0, 1], value: 90.0 }], 3)
+  expect solution[0].is_near(10.0, 0.001) and solution[1].is_near(3.0, 0.001)
+  expect solution[2] == 0.0
+}
+
+expect fit([], 2) == [0.0, 0.0]
