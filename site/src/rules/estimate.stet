@@ -12,9 +12,11 @@ import ./tower
 // An estimate may be negative, if the homes with some factor used less than the others.
 pub type EstimatedKwh = Int where -99_999 <= it <= 99_999
 
+const term_count = Month.all.size + Factor.all.size
+
 // There's an unknown for each month's sheltered home and then one for each factor, all of them in
 // kWh per degree day. `examples` counts the monthly readings that had each factor.
-pub type Estimate { unknowns: List<F64>, examples: List<Int> }
+pub type Estimate { unknowns: List<F64>, examples: List<Int> } where unknowns.size == term_count
 
 fn term_of(factor: Factor) -> Int { Month.all.size + Int(factor) }
 
@@ -28,7 +30,7 @@ pub fn Estimate.new(readings: Readings) -> Estimate {
   }
 
   Estimate {
-    unknowns: regression.fit(samples, Month.all.size + Factor.all.size),
+    unknowns: regression.fit(samples, term_count),
     examples: Factor.all.map(factor => samples.count(sample => sample.terms.has(term_of(factor)))),
   }
 }

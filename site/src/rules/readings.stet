@@ -10,6 +10,10 @@ pub data Reading { kwh: Kwh?, is_vacant: Bool = false }
 
 pub type Status = heated(kwh: Kwh) | unheated(kwh: Kwh) | failed_meter
 
+pub fn Status.heated_kwh(self) -> Kwh? {
+  if self is :heated(kwh) { kwh } else { none }
+}
+
 // The most that the frost guard in an empty home uses, which is about a third of a normal month.
 pub table frost_limit(month: Month) -> Kwh {
   :october  => 50

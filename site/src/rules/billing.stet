@@ -1,0 +1,94 @@
+// The tariff, and the explanation of one home's bill for one month.
+import ./estimate { Estimate }
+import ./exposure { Exposure, Factor }
+import ./readings { Kwh, Readings, Status }
+import ./season { Month }
+import ./statement { Statement }
+import ./stats
+import ./tower
+
+pub const standing_charge = 4400
+pub const won_per_kwh = 97
+
+// A bill is rounded down to ten won, as is usual in Korea.
+pub fn bill_for(kwh: Kwh) -> Int { (standing_charge + won_per_kwh * kwh) / 10 * 10 }
+
+// A home whose meter failed is billed for this: the mean use of the month's heated homes.
+pub fn average_use(readings: Readings, month: Month) -> Kwh {
+  uses = tower.homes.filter_map(home => readings.status(home, month).heated_kwh())
+  if uses.is_empty() { return 0 }
+  stats.divide_rounded(uses.sum(kwh => Int(kwh)), uses.size)
+}
+
+pub fn billed_kwh(status: Status, average: Kwh) -> Kwh {
+  match status {
+    :heated(kwh) | :unheated(kwh) => kwh
+    :failed_meter => average
+  }
+}
+
+fn added_kwh(estimate: Estimate, exposure: Exposure, month: Month, factor: Factor) -> Int {
+  exposure.count(factor) * estimate.added_by(factor, month)
+}
+
+pub fn expected_kwh(estimate: Estimate, exposure: Exposure, month: Month) -> Int {
+  estimate.sheltered(month) + Factor.all.sum(factor => added_kwh(estimate, exposure, month, factor))
+}
+
+fn expected_heat(estimate: Estimate, exposure: Exposure, month: Month) -> Statement {
+  claim result.billed == won_per_kwh * expected_kwh(estimate, exposure, month)
+  claim result.amount(:unexplained) == 0 and result.amount(:rounding) == 0
+  claim result.amount(:frost_guard) == 0
+  claim every factor: Factor {
+    exposure.count(factor) > 0 or result.amount(:exposed(factor)) == 0
+  }
+
+  var heat = Statement()
+  heat.add(:sheltered, won_per_kwh * estimate.sheltered(month))
+  for at, factor in Factor.all {
+    invariant heat.billed
+      == won_per_kwh * (
+        estimate.sheltered(month)
+          + Factor.all[..at].sum(done => added_kwh(estimate, exposure, month, done))
+      )
+
+    heat.add(:exposed(factor), won_per_kwh * added_kwh(estimate, exposure, month, factor))
+  }
+
+  heat
+}
+
+// Each line is priced by itself, and none is just whatever's left over.
+pub fn explain(
+  status: Status,
+  exposure: Exposure,
+  month: Month,
+  estimate: Estimate,
+  average: Kwh,
+) -> Statement {
+  claim result.billed == bill_for(billed_kwh(status, average))
+  claim -10 < result.amount(:rounding) <= 0
+
+  claim every factor: Factor {
+    exposure.count(factor) > 0 or result.amount(:exposed(factor)) == 0
+  }
+
+  // Nobody is told of an excess that no meter measured, or that their failed meter means no
+  // heating.
+  claim status is :heated(_) or result.amount(:unexplained) == 0
+  claim status is :unheated(_) or result.amount(:frost_guard) == 0
+
+  kwh = billed_kwh(status, average)
+  var statement = Statement()
+  if status is :unheated(_) {
+    statement.add(:frost_guard, won_per_kwh * kwh)
+  } else {
+    statement = expected_heat(estimate, exposure, month)
+    beyond_expected = won_per_kwh * (kwh - expected_kwh(estimate, exposure, month))
+    statement.add(if status is :heated(_) { :unexplained } else { :assumed }, beyond_expected)
+  }
+
+  statement.add(:standing_charge, standing_charge)
+  statement.add(:rounding, -((standing_charge + won_per_kwh * kwh) % 10))
+  statement
+}

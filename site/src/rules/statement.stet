@@ -1,0 +1,80 @@
+// A bill, split into its causes so that they add up to it exactly. All amounts are whole won.
+import ./exposure { Factor }
+
+pub type Cause =
+  | standing_charge
+  | sheltered  // The heat that a home with no exposure would use.
+  | exposed(Factor)
+  | frost_guard  // The little heat that an unheated home still uses.
+  | unexplained  // Metered heat above or below what's expected.
+  | assumed      // With no reading, the step from what's expected to the tower's average.
+  | rounding
+
+// These causes make up the expected bill, and the others take it from there to the real one.
+pub fn Cause.is_expected(self) -> Bool { self is not :unexplained | :assumed | :rounding }
+
+fn Cause.rank(self) -> Int {
+  match self {
+    :standing_charge => 0
+    :sheltered => 1
+    :exposed(factor) => 2 + Int(factor)
+    :frost_guard => 100
+    :unexplained => 101
+    :assumed => 102
+    :rounding => 103
+  }
+}
+
+pub data Item { key cause: Cause, won: Int }
+
+pub type Statement { amounts: Map<Cause, Int> = Map(), pub readonly billed: Int = 0 }
+  claim @amounts.values().sum() == @billed
+
+pub fn Statement.new() -> Statement {
+  claim result.billed == 0
+  claim every cause: Cause { result.amount(cause) == 0 }
+
+  Statement {}
+}
+
+pub fn Statement.amount(self, cause: Cause) -> Int { @amounts.get(cause) else 0 }
+
+pub fn Statement.add(edit self, cause: Cause, won: Int) {
+  claim @billed == old @billed + won
+  claim @amount(cause) == old @amount(cause) + won
+  claim every other: Cause { other == cause or @amount(other) == old @amount(other) }
+
+  @amounts.get_or_insert(cause, 0) += won
+  @billed += won
+}
+
+// The lines to show, in order, leaving out those that come to nothing.
+pub fn Statement.items(self) -> List<Item> {
+  claim result.sum(item => item.won) == @billed
+
+  var items = @amounts.map((cause, won) => Item { cause, won })
+  items.retain(item => item.won != 0)
+  items.sort_by(item => item.cause.rank())
+  items
+}
+
+pub fn Statement.expected(self) -> Int {
+  @items().filter(item => item.cause.is_expected()).sum(item => item.won)
+}
+
+pub fn Statement.plus(self, other: Statement) -> Statement {
+  claim result.billed == @billed + other.billed
+
+  var total = self
+  for item in other.items() { total.add(item.cause, item.won) }
+  total
+}
+
+// Explains the gap between two bills, cause by cause.
+pub fn Statement.minus(self, other: Statement) -> Statement {
+  claim result.billed == @billed - other.billed
+
+  var gap = self
+  for item in other.items() { gap.add(item.cause, -item.won) }
+  gap
+}
