@@ -62,12 +62,10 @@ pub fn Statement.expected(self) -> Int {
   @items().filter(item => item.cause.is_expected()).sum(item => item.won)
 }
 
-pub fn Statement.plus(self, other: Statement) -> Statement {
-  claim result.billed == @billed + other.billed
+pub fn Statement.add_all(edit self, other: Statement) {
+  claim @billed == old @billed + other.billed
 
-  var total = self
-  for item in other.items() { total.add(item.cause, item.won) }
-  total
+  for item in other.items() { @add(item.cause, item.won) }
 }
 
 // Explains the gap between two bills, cause by cause.

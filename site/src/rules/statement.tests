@@ -14,8 +14,10 @@ test "items are listed in order, and only some count as expected" {
 test "sums and gaps go cause by cause" (first: List<(Cause, i32)>, second: List<(Cause, i32)>) {
   a = statement_of(first.map(((cause, won)) => (cause, Int(won))))
   b = statement_of(second.map(((cause, won)) => (cause, Int(won))))
+  var total = copy a
+  total.add_all(b)
   for (cause, _) in first + second {
-    expect a.plus(b).amount(cause) == a.amount(cause) + b.amount(cause)
+    expect total.amount(cause) == a.amount(cause) + b.amount(cause)
     expect a.minus(b).amount(cause) == a.amount(cause) - b.amount(cause)
   }
 }

@@ -1,0 +1,84 @@
+// Brings the records, the estimate and the tariff together, to report on any home for any period.
+import ./billing
+import ./estimate { Estimate }
+import ./exposure { Exposure, exposure_of }
+import ./readings { Kwh, Readings, Status }
+import ./season { Month, Period }
+import ./statement { Statement }
+import ./stats
+import ./tower { Home }
+
+pub type Survey {
+  pub readonly readings: Readings,
+  pub readonly estimate: Estimate,
+  averages: List<Kwh>,
+} where averages.size == Month.all.size
+
+pub fn Survey.new(readings: Readings) -> Survey {
+  averages = Month.all.map(month => billing.average_use(readings, month))
+  Survey { readings, estimate: Estimate(readings), averages }
+}
+
+pub fn Survey.status(self, home: Home, month: Month) -> Status { @readings.status(home, month) }
+
+pub fn Survey.exposure(self, home: Home, month: Month) -> Exposure {
+  exposure_of(@readings, home, month)
+}
+
+pub fn Survey.billed_kwh(self, home: Home, month: Month) -> Kwh {
+  billing.billed_kwh(@status(home, month), @averages[Int(month)])
+}
+
+fn Survey.explain_month(self, home: Home, month: Month) -> Statement {
+  claim result.billed == billing.bill_for(@billed_kwh(home, month))
+
+  average = @averages[Int(month)]
+  billing.explain(@status(home, month), @exposure(home, month), month, @estimate, average)
+}
+
+pub fn Survey.explain(self, home: Home, months: [Month]) -> Statement {
+  claim result.billed == months.sum(month => billing.bill_for(@billed_kwh(home, month)))
+
+  var total = Statement()
+  for month in months { total.add_all(@explain_month(home, month)) }
+  total
+}
+
+// How far a home's use is above what's expected, as a whole percentage. Only the months in which
+// it was heated and metered count, so it's none if there were no such months.
+pub fn Survey.excess(self, home: Home, months: [Month]) -> Int? {
+  claim (result is none) == months.all(month => @status(home, month) is not :heated(_))
+
+  if not months.any(month => @status(home, month) is :heated(_)) { return none }
+  var used = 0, expected = 0
+  for month in months {
+    :heated(kwh) = @status(home, month) else continue
+    used += kwh
+    expected += billing.expected_kwh(@estimate, @exposure(home, month), month)
+  }
+
+  stats.divide_rounded(100 * (used - expected), max(expected, 1))
+}
+
+pub data Report {
+  key home: Home,
+  statement: Statement,
+  excess: Int?,
+  unheated_months: Int,
+  failed_months: Int,
+}
+
+pub fn Survey.report(self, home: Home, period: Period) -> Report {
+  months = period.months()
+  Report {
+    home,
+    statement: @explain(home, months),
+    excess: @excess(home, months),
+    unheated_months: months.count(month => @status(home, month) is :unheated(_)),
+    failed_months: months.count(month => @status(home, month) is :failed_meter),
+  }
+}
+
+pub fn Survey.reports(self, period: Period) -> List<Report> {
+  tower.homes.map(home => @report(home, period))
+}

@@ -1,0 +1,42 @@
+import ./helpers { numbered, tidy_winter }
+import ./readings { Reading }
+
+test "only the faulty homes have an excess" {
+  reports = Survey(tidy_winter()).reports(:month(:january))
+  odd = reports
+    .filter(report => report.excess != 0)
+    .map(report => (report.home.number(), report.excess))
+  expect odd == [
+    (1502, none), (503, 25), (603, 25), (703, 25), (803, 25), (1006, none), (1207, none),
+    (610, none),
+  ]
+}
+
+test "the winter's bill is the months' bills, and a cold neighbor adds only in its own months" {
+  survey = Survey(tidy_winter())
+  winter = survey.report(numbered(1602), :winter).statement
+  months = Month.all.map(month => survey.report(numbered(1602), :month(month)).statement)
+  expect winter.billed == months.sum(statement => statement.billed)
+
+  // December has 576.6 degree days, so January's 150 kWh is 130 then.
+  expect months.map(month => month.amount(:exposed(:cold_below))) == [0, 0, 12_610, 14_550, 0, 0, 0]
+  expect winter.amount(:exposed(:cold_below)) == 27_160
+}
+
+test "a month with no heat or no reading doesn't count toward the winter's excess" {
+  survey = Survey(tidy_winter())
+  (away, unread) = (survey.report(numbered(1502), :winter), survey.report(numbered(1207), :winter))
+  expect (away.excess, away.unheated_months, away.failed_months) == (0, 2, 0)
+  expect (unread.excess, unread.unheated_months, unread.failed_months) == (0, 0, 1)
+}
+
+test "any records at all are explained to the won" (entries: List<(Home, Month, Reading)>) {
+  var records = Readings()
+  for (home, month, reading) in entries { records.set(home, month, reading) }
+  survey = Survey(records)
+  for (home, month, _) in entries {
+    report = survey.report(home, :month(month))
+    charged = 4400 + 97 * survey.billed_kwh(home, month)
+    expect report.statement.items().sum(item => item.won) == charged - charged % 10
+  }
+}
