@@ -1,0 +1,30 @@
+import random
+import ./helpers { numbered }
+
+fn runs_among(numbers: [Int]) -> List<(Int, Int, Int)> {
+  find_runs(Set.of(numbers.map(numbered))).map(run => (run.line, run.bottom, run.top))
+}
+
+expect runs_among([]) == [] and runs_among([503, 603]) == []
+
+test "homes side by side or on a diagonal aren't a run" {
+  expect runs_among([501, 502, 503, 504, 603, 704]) == []
+}
+
+test "a gap ends a run, and so does the end of a line" {
+  expect runs_among([103, 203, 303, 503, 603, 703, 803]) == [(3, 1, 3), (3, 5, 8)]
+  expect runs_among([1601, 1701, 102, 2005, 2105, 2205]) == [(5, 20, 22)]
+}
+
+test "a home is in a run just when it's one of three marked homes in a stack" (seed: u32) {
+  var rng = random.new(seed)
+  marked = Set.of(rng.sample(tower.homes, 130))
+  runs = find_runs(marked)
+  for home in tower.homes {
+    is_stacked = [-2, -1, 0].any(start => {
+      [0, 1, 2].all(step => is_marked(marked, home.line, home.floor + start + step))
+    })
+
+    expect runs.count(run => run.has(home)) == if is_stacked { 1 } else { 0 }
+  }
+}
