@@ -68,6 +68,9 @@ pub data Report {
   failed_months: Int,
 }
 
+// Whether the home was heated and metered for the whole period.
+pub fn Report.is_complete(self) -> Bool { @unheated_months == 0 and @failed_months == 0 }
+
 pub fn Survey.report(self, home: Home, period: Period) -> Report {
   months = period.months()
   Report {

@@ -1,0 +1,45 @@
+// The three ways to look at a home. The facade and the charts all follow the same one.
+import ./stats
+import ./survey { Report }
+
+pub table Lens | label: Str    | noun: Str {
+  billed       | "Billed"      | "Bill"
+  expected     | "Expected"    | "Expected bill"
+  unexplained  | "Unexplained" | "Unexplained excess"
+}
+
+// This is in won or in percent. It's none for a home that was never both heated and metered, so
+// that an empty home or a failed meter is never drawn as a low bill.
+pub fn Lens.measure(self, report: Report) -> F64? {
+  excess = try report.excess
+  match self {
+    :billed => F64(report.statement.billed)
+    :expected => F64(report.statement.expected())
+    :unexplained => F64(excess)
+  }
+}
+
+pub fn Lens.measures(self, reports: [Report]) -> List<F64> {
+  reports.filter_map(report => @measure(report))
+}
+
+pub data Span { low: F64, high: F64 }
+
+// Where a value lies, from 0 at the low end to 1 at the high end, and no further.
+pub fn Span.fraction(self, value: F64) -> F64 {
+  if @high <= @low { return 0.5 }
+  ((value - @low) / (@high - @low)).clamp(0.0, 1.0)
+}
+
+// The values that the colors run between. Billed and expected share theirs, so that they can be
+// compared, and a few extreme homes aren't allowed to wash out the rest.
+pub fn Lens.color_span(self, reports: [Report]) -> Span {
+  if self == :unexplained { return Span { low: -30.0, high: 30.0 } }
+  bills = Lens.billed.measures(reports.filter(report => report.is_complete()))
+  Span { low: stats.quantile(bills, 2) else 0.0, high: stats.quantile(bills, 98) else 0.0 }
+}
+
+expect [5.0, 15.0, 99.0].map(value => Span { low: 10.0, high: 30.0 }.fraction(value))
+  == [0.0, 0.25, 1.0]
+
+expect Span { low: 7.0, high: 7.0 }.fraction(7.0) == 0.5

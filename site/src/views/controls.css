@@ -1,0 +1,12 @@
+.periods button { gap: 0.35rem; white-space: nowrap; }
+.periods small { color: var(--muted-foreground); font-weight: 400; }
+
+.legend, .legend li { display: flex; align-items: center; gap: 0.3rem; }
+.legend { flex-wrap: wrap; gap: 0.25rem 0.9rem; margin: 0; padding: 0; font-size: 0.75rem; color: var(--muted-foreground); }
+.legend .drawing { width: 2rem; }
+.ramp { width: 6rem; border-radius: 2px; shape-rendering: crispEdges; }
+
+@media (max-width: 760px) {
+  .periods { display: flex; width: 100%; }
+  .periods button { flex: 1; flex-direction: column; gap: 0; height: auto; padding: 0.3rem 0; white-space: normal; line-height: 1.2; }
+}

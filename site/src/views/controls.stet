@@ -1,0 +1,57 @@
+// The choice of period and lens, and the key to the colors.
+import ../dashboard
+import ../rules/lens { Lens }
+import ../rules/season { Month }
+import ./colors
+import ./facade { FailedWindow, UnheatedWindow }
+import ./wording
+
+pub view PeriodPicker() {
+  <div class="segmented periods" role="group" aria-label="Period">
+    for month in Month.all {
+      <button
+        aria-label={month.label}
+        aria-pressed={dashboard.period == :month(month)}
+        on.click={dashboard.show_period(:month(month))}
+      >
+        {month.short}
+        <small>{wording.celsius(month.celsius)}</small>
+      </button>
+    }
+    <button aria-pressed={dashboard.period == :winter} on.click={dashboard.show_period(:winter)}>
+      "All winter"
+    </button>
+  </div>
+}
+
+pub view LensPicker() {
+  <div class="segmented" role="group" aria-label="Color the homes by">
+    for choice in Lens.all {
+      <button aria-pressed={dashboard.lens == choice} on.click={dashboard.look_through(choice)}>
+        {choice.label}
+      </button>
+    }
+  </div>
+}
+
+pub view Legend() {
+  <ul class="legend">
+    <li id="color-scale">
+      <span>{wording.short_measure(dashboard.lens, dashboard.color_span.low)}</span>
+      <svg class="ramp" viewBox="0 0 25 2.5" aria-hidden="true">
+        for step in 0..25 {
+          color = colors.color_at(dashboard.lens, F64(step) / 24.0)
+          <rect x={step} width="1" height="2.5" fill="rgb({color.red} {color.green} {color.blue})"/>
+        }
+      </svg>
+      <span>{wording.short_measure(dashboard.lens, dashboard.color_span.high)}</span>
+    </li>
+    <li>
+      <svg class="drawing" viewBox="0 0 42 21" aria-hidden="true"><UnheatedWindow/></svg>"Unheated"
+    </li>
+    <li>
+      <svg class="drawing" viewBox="0 0 42 21" aria-hidden="true"><FailedWindow/></svg>
+      "Failed meter"
+    </li>
+  </ul>
+}

@@ -1,0 +1,9 @@
+.wall { fill: transparent; }
+.glass { transition: fill 0.35s; }
+.frame { fill: none; stroke: #141a2c; stroke-opacity: 0.35; }
+.unheated { fill: #0c2c4d; stroke: var(--ice); }
+.snowflake { stroke: var(--ice); stroke-width: 1.3; stroke-linecap: round; }
+.failed { fill: #11141d; stroke: var(--unknown); stroke-dasharray: 2 2; }
+.question { fill: var(--unknown); font-weight: 700; text-anchor: middle; }
+.partly-unheated { fill: var(--ice); stroke: #141a2c; }
+.partly-failed { fill: #11141d; stroke: var(--unknown); }

@@ -1,0 +1,58 @@
+// How figures and periods are written.
+import ../rules/lens { Lens }
+import ../rules/season { Period }
+import ../rules/survey { Report }
+
+table sign(amount: Int) -> Str {
+  ..=-1 => "−"
+  0     => ""
+  else  => "+"
+}
+
+pub fn won(amount: Int) -> Text {
+  "{if amount < 0 { "−" } else { "" }}₩{amount.abs().with_commas()}"
+}
+
+pub fn signed_won(amount: Int) -> Text { "{sign(amount)}{won(amount.abs())}" }
+
+pub fn percent(amount: Int) -> Text { "{sign(amount)}{amount.abs()}%" }
+
+pub fn celsius(degrees: F64) -> Text { "{degrees.to_fixed(1).replace("-", "−")}°" }
+
+// A lens's measure in full, and then cut short for an axis.
+pub fn measure(lens: Lens, value: F64) -> Text {
+  whole = value.round().to_int_clamped()
+  if lens == :unexplained { percent(whole) } else { won(whole) }
+}
+
+pub fn short_measure(lens: Lens, value: F64) -> Text {
+  if lens == :unexplained or value == 0.0 { return measure(lens, value) }
+  "{won((value / 1000.0).round().to_int_clamped())}k"
+}
+
+pub fn during(period: Period) -> Text {
+  match period {
+    :month(month) => "in {month.label}"
+    :winter => "over the winter"
+  }
+}
+
+// What a home's window stands for, as in "1203: ₩98,700".
+pub fn window_label(lens: Lens, report: Report) -> Text {
+  number = report.home.number()
+  value = lens.measure(report)
+    else return "{number}: {if report.failed_months > 0 { "failed meter" } else { "unheated" }}"
+  var label = "{number}: {measure(lens, value)}"
+  if report.unheated_months > 0 {
+    label += ", unheated for {report.unheated_months.with_noun("month", "months")}"
+  }
+
+  if report.failed_months > 0 {
+    label += ", no reading for {report.failed_months.with_noun("month", "months")}"
+  }
+
+  label
+}
+
+expect [won(1200), won(-7), signed_won(1200), signed_won(0)] == ["₩1,200", "−₩7", "+₩1,200", "₩0"]
+expect short_measure(:billed, 98_600.0) == "₩99k" and short_measure(:unexplained, -20.0) == "−20%"
