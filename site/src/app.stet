@@ -1,8 +1,10 @@
+import widgets/toasts
 import widgets/tooltips
 import ./dashboard
 import ./rules/tower
 import ./views/controls { Legend, LensPicker, PeriodPicker }
 import ./views/facade { Facade }
+import ./views/sources { SourceButtons }
 import ./views/wording
 
 view Page() {
@@ -13,7 +15,7 @@ view Page() {
         <Headline/>
       </hgroup>
     </header>
-    <div class="toolbar"><PeriodPicker/></div>
+    <div class="toolbar"><PeriodPicker/><SourceButtons/></div>
     <main class="board">
       <section class="scene" aria-label="The tower">
         <header><LensPicker/><Legend/></header>
@@ -21,6 +23,7 @@ view Page() {
       </section>
     </main>
     <tooltips.Tooltips/>
+    <toasts.ToastList/>
   </div>
 }
 

@@ -1,17 +1,32 @@
 // What the manager has open and has chosen. Everything else on the page follows from these.
 import ./rules/lens { Lens }
 import ./rules/made_up
+import ./rules/readings { Readings }
 import ./rules/season { Period }
 import ./rules/survey { Survey }
 
 const first_seed = 1
 
+pub type Source = made_up(seed: Int) | file(name: Text)
+
+pub var source = Source.made_up(first_seed)
 pub var survey = Survey(made_up.winter(first_seed).readings)
 pub var period = Period.month(:january)
 pub var lens = Lens.billed
 
 pub live reports = @survey.reports(@period)
 pub live color_span = @lens.color_span(@reports)
+
+pub fn open_file(name: Str, readings: Readings) {
+  @source = :file(name)
+  @survey = Survey(readings)
+}
+
+pub fn make_up_another() {
+  seed = if @source is :made_up(last) { last + 1 } else { first_seed }
+  @source = :made_up(seed)
+  @survey = Survey(made_up.winter(seed).readings)
+}
 
 pub fn show_period(next: Period) { @period = next }
 

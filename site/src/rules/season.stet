@@ -4,14 +4,14 @@
 const balance_point = 18.0
 
 // `celsius` is the month's mean outside temperature.
-pub table Month | label: Str | short: Str | iso: Str  | days: Int | celsius: F64 {
-  october       | "October"  | "Oct"      | "2025-10" | 31        | 14.6
-  november      | "November" | "Nov"      | "2025-11" | 30        | 8.2
-  december      | "December" | "Dec"      | "2025-12" | 31        | -0.6
-  january       | "January"  | "Jan"      | "2026-01" | 31        | -3.4
-  february      | "February" | "Feb"      | "2026-02" | 28        | 1.8
-  march         | "March"    | "Mar"      | "2026-03" | 31        | 5.4
-  april         | "April"    | "Apr"      | "2026-04" | 30        | 12.0
+pub table Month | label: Str | short: Str | days: Int | celsius: F64 {
+  october       | "October"  | "Oct"      | 31        | 14.6
+  november      | "November" | "Nov"      | 30        | 8.2
+  december      | "December" | "Dec"      | 31        | -0.6
+  january       | "January"  | "Jan"      | 31        | -3.4
+  february      | "February" | "Feb"      | 28        | 1.8
+  march         | "March"    | "Mar"      | 31        | 5.4
+  april         | "April"    | "Apr"      | 30        | 12.0
 }
 
 // How cold the month was, in a unit that the heat lost through a wall is proportional to.

@@ -1,0 +1,105 @@
+// The records as a CSV file, with a row for each home in each month:
+//
+//     home,month,kwh,vacant
+//     1203,January,1042,no
+import csv
+import ./readings { Kwh, Reading, Readings }
+import ./season { Month }
+import ./tower { Home }
+
+const columns: List<Text> = ["home", "month", "kwh", "vacant"]
+
+// The reason is a sentence for whoever chose the file.
+pub data Unreadable { reason: Text }
+
+pub fn write(records: Readings) -> Text {
+  var out = csv.Writer.for_programs(',')
+  out.write_row(columns)
+  for month in Month.all {
+    for home in tower.homes {
+      reading = records.get(home, month)
+      kwh = reading.kwh.map(used => "{used}") else ""
+      out.write_row([
+        "{home.number()}",
+        month.label,
+        kwh,
+        if reading.is_vacant { "yes" } else { "no" },
+      ])
+    }
+  }
+
+  out.take_text()
+}
+
+pub fn read(text: Str) -> Readings {
+  records = read_rows(text) catch csv.ParseError(e) {
+    fail Unreadable { reason: "Line {e.line} isn't a proper CSV row." }
+  }
+
+  // Nothing could be expected of any home in such a month.
+  for month in Month.all {
+    if tower.homes.any(home => records.status(home, month) is :heated(_)) { continue }
+    fail Unreadable {
+      reason: "No home has a reading for {month.label}. October to April are all needed.",
+    }
+  }
+
+  records
+}
+
+fn read_rows(text: Str) -> Readings {
+  var rows = csv.named_reader(text, csv.guess_separator(text))
+  rows.rename_columns(name => name.trim().lower_ascii())
+  if not columns.all(column => rows.names.has(column)) {
+    fail Unreadable { reason: "The first line has to name the columns {columns.join(", ")}." }
+  }
+
+  var records = Readings()
+  while rows.next() {
+    if rows.row.all(text_in_cell => text_in_cell.is_blank()) { continue }
+    (home, month) = (read_home(rows), read_month(rows))
+    if records.has(home, month) {
+      fail on_line(rows, "{home.number()} is listed twice for {month.label}")
+    }
+
+    records.set(home, month, Reading { kwh: read_kwh(rows), is_vacant: read_vacant(rows) })
+  }
+
+  records
+}
+
+fn on_line(rows: csv.Reader, problem: Str) -> Unreadable {
+  Unreadable { reason: "On line {rows.line}, {problem}." }
+}
+
+fn cell(rows: csv.Reader, column: Str) -> Text {
+  (rows.get(column) else panic("the columns were checked")).trim().lower_ascii()
+}
+
+fn read_home(rows: csv.Reader) -> Home {
+  number =
+    cell(rows, "home").to_int() else fail on_line(rows, "the home has to be a number such as 1203")
+  tower.home_numbered(number) else fail on_line(rows, "this tower has no home {number}")
+}
+
+fn read_month(rows: csv.Reader) -> Month {
+  Month.from_name(cell(rows, "month"))
+    else fail on_line(rows, "the month has to be one of October to April")
+}
+
+fn read_kwh(rows: csv.Reader) -> Kwh? {
+  text = cell(rows, "kwh")
+  if text.is_empty() { return none }
+  problem = on_line(rows, "kwh has to be blank, or a whole number from 0 to 99999")
+  number = text.to_int() else fail problem
+  kwh = Kwh.of(number) else fail problem
+  kwh
+}
+
+fn read_vacant(rows: csv.Reader) -> Bool {
+  match cell(rows, "vacant") {
+    "yes" => true
+    "no" | "" => false
+    else => fail on_line(rows, "vacant has to be yes or no")
+  }
+}

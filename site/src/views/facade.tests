@@ -1,0 +1,41 @@
+import test_tabs { css }
+import ./tabs { open_tidy, text_of, window }
+
+with test_tabs
+
+test "each lens shows its own figure, and none shows one for an empty home or a failed meter" {
+  tab = open_tidy()
+  for (lens, figure) in [
+    ("Billed", "₩130,500"), ("Expected", "₩105,280"), ("Unexplained", "+25%"),
+  ] {
+    tab.click(lens)
+    expect [603, 1006, 610, 1207].map(number => tab.name_of(window(number)))
+      == ["603: {figure}", "1006: unheated", "610: failed meter", "1207: failed meter"]
+    expect tab.count(css(".home .unheated")) == 2 and tab.count(css("#home-1006 .unheated")) == 1
+    expect tab.count(css(".home .failed")) == 2 and tab.count(css("#home-610 .failed")) == 1
+  }
+}
+
+test "a vacancy shows only in its own months" {
+  tab = open_tidy()
+  for (month, count) in [("November", 0), ("December", 1), ("January", 2), ("February", 0)] {
+    tab.click(month)
+    expect tab.count(css(".home .unheated")) == count
+  }
+
+  tab.click("All winter")
+  tab.click("Unexplained")
+  expect tab.name_of(window(1502)) == "1502: 0%, unheated for 2 months"
+  expect tab.name_of(window(1207)) == "1207: 0%, no reading for 1 month"
+}
+
+test "the colors run from the lowest bills to the highest" {
+  tab = open_tidy()
+  expect tab.attribute(css("#home-1506 .glass"), "fill") == "rgb(74 36 112)"
+  expect tab.attribute(css("#home-1612 .glass"), "fill") == "rgb(255 247 214)"
+  expect tab.texts(css("#color-scale span"))[0] == "₩101k"
+}
+
+test "the headline's range leaves out empty homes" {
+  expect text_of(open_tidy(), "#headline strong") == "₩101,400 | ₩156,690"
+}
