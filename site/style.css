@@ -4,17 +4,25 @@
 
 :root {
   --font-size: 14px;
-  --night: #0a0e1c;
-  --panel: #121829;
-  --line: #28314b;
   --warm: #f9a24e;
   --ice: #86d4ff;
   --unknown: #b4bacb;
+  --hot: #ff7a5c;
+  --cool: #4fe0b0;
   color-scheme: dark;
-  background: var(--night);
 }
 
-body { background: var(--night); }
+/* The look's grays are tinted to match the night sky. */
+:root, .dark {
+  --background: #0a0e1c;
+  --card: #121829;
+  --popover: #1c243b;
+  --muted: #182036;
+  --secondary: #1c243b;
+  --accent: #28314b;
+  --border: #28314b;
+  --muted-foreground: #9fabc9;
+}
 
 .page { max-width: 104rem; margin: 0 auto; padding: 1rem 1.25rem 3rem; background: none; }
 
@@ -31,12 +39,16 @@ body { background: var(--night); }
 .masthead strong { color: var(--foreground); }
 .toolbar { margin: 0.75rem 0; }
 
-.scene {
-  max-width: 50rem;
-  padding: 0.75rem;
-  border: 1px solid var(--line);
-  border-radius: 12px;
-  background: linear-gradient(#0b1129, #1f2b55 70%, var(--panel) 82%);
-}
+.segmented [aria-pressed="true"] { background: #39456b; }
+
+.board { display: grid; grid-template-columns: minmax(0, 2.15fr) minmax(0, 1.05fr); gap: 0.75rem; align-items: start; }
+
+.panel, .scene { padding: 0.85rem; border: 1px solid var(--border); border-radius: 12px; background: var(--card); }
+.panel > * + * { margin-top: 0.6rem; }
+.panel > header { display: flex; align-items: center; justify-content: space-between; gap: 0.5rem; }
+.panel h2, .panel h3 { font-size: 1rem; font-weight: 600; }
+.hint { font-size: 0.85rem; line-height: 1.4; color: var(--muted-foreground); }
+
+.scene { background: linear-gradient(#0b1129, #1f2b55 70%, var(--card) 82%); }
 
 .drawing { display: block; width: 100%; height: auto; font-size: 11px; fill: #97a3c2; user-select: none; }

@@ -4,6 +4,7 @@ import ./dashboard
 import ./rules/tower
 import ./views/controls { Legend, LensPicker, PeriodPicker }
 import ./views/facade { Facade }
+import ./views/home_panel { HomePanel }
 import ./views/sources { SourceButtons }
 import ./views/wording
 
@@ -21,6 +22,7 @@ view Page() {
         <header><LensPicker/><Legend/></header>
         <Facade/>
       </section>
+      <HomePanel/>
     </main>
     <tooltips.Tooltips/>
     <toasts.ToastList/>

@@ -4,8 +4,12 @@ import ./rules/made_up
 import ./rules/readings { Readings }
 import ./rules/season { Period }
 import ./rules/survey { Survey }
+import ./rules/tower { Home }
 
 const first_seed = 1
+
+// In the first winter, this is a corner home above an empty one, so there's something to explain.
+const first_home = Home { line: 1, floor: 4 }
 
 pub type Source = made_up(seed: Int) | file(name: Text)
 
@@ -13,8 +17,10 @@ pub var source = Source.made_up(first_seed)
 pub var survey = Survey(made_up.winter(first_seed).readings)
 pub var period = Period.month(:january)
 pub var lens = Lens.billed
+pub var chosen = first_home
 
 pub live reports = @survey.reports(@period)
+pub live chosen_report = @survey.report(@chosen, @period)
 pub live color_span = @lens.color_span(@reports)
 
 pub fn open_file(name: Str, readings: Readings) {
@@ -31,3 +37,5 @@ pub fn make_up_another() {
 pub fn show_period(next: Period) { @period = next }
 
 pub fn look_through(next: Lens) { @lens = next }
+
+pub fn choose(home: Home) { @chosen = home }

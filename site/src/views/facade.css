@@ -7,3 +7,8 @@
 .question { fill: var(--unknown); font-weight: 700; text-anchor: middle; }
 .partly-unheated { fill: var(--ice); stroke: #141a2c; }
 .partly-failed { fill: #11141d; stroke: var(--unknown); }
+
+.home { cursor: pointer; outline: none; }
+.home:hover .wall { fill: #8794ba; }
+.home:focus-visible .wall { fill: white; }
+.chosen { fill: none; stroke: white; stroke-width: 2.5; pointer-events: none; filter: drop-shadow(0 0 3px black); }

@@ -1,6 +1,7 @@
 // The drawing of the tower, with a window for each home.
 import ../dashboard
 import ../rules/survey { Report }
+import ../rules/tower { Home, Side }
 import ./colors
 import ./layout { home_height, home_width, left_of, top_of }
 import ./scenery { Shell, Skyline }
@@ -16,20 +17,48 @@ pub view Facade() {
     <Skyline/>
     <Shell/>
     for report in dashboard.reports { <HomeWindow report={report}/> }
+    <ChosenOutline home={dashboard.chosen}/>
   </svg>
+}
+
+// The arrow keys move from home to home, and cross the stairwells too.
+fn step(side: Side) {
+  from = dashboard.chosen
+  next = tower.home_at(from.line + side.across, from.floor + side.up) else return
+  dashboard.choose(next)
+  Window.focus("home-{next.number()}")
+}
+
+view ChosenOutline(home: Home) {
+  <rect
+    class="chosen"
+    x={left_of(home.line)}
+    y={top_of(home.floor)}
+    width={home_width}
+    height={home_height}
+    rx="2"
+  />
 }
 
 view HomeWindow(report: Report) {
   live home = report.home
+  live is_chosen = dashboard.chosen == @home
   live label = wording.window_label(dashboard.lens, report)
 
   <g
     id="home-{@home.number()}"
     class="home"
     transform="translate({left_of(@home.line)} {top_of(@home.floor)})"
-    role="img"
+    role="button"
+    tabindex={if @is_chosen { 0 } else { -1 }}
+    aria-pressed={@is_chosen}
     aria-label={@label}
     data-tip={@label}
+    on.click={dashboard.choose(@home)}
+    on.keydown.left.prevent={step(:left)}
+    on.keydown.right.prevent={step(:right)}
+    on.keydown.up.prevent={step(:above)}
+    on.keydown.down.prevent={step(:below)}
   >
     <rect class="wall" width={home_width} height={home_height}/>
     if dashboard.lens.measure(report) is some(value) {

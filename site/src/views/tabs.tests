@@ -20,3 +20,30 @@ pub fn open_tidy() -> BrowserTab { open_readings(tidy_winter()) }
 pub fn window(number: Int) -> Text { css("#home-{number}") }
 
 pub fn text_of(tab: BrowserTab, selector: Str) -> Text { tab.texts(css(selector)).join(" | ") }
+
+// The explanation's lines, as in "Corner wall +₩19,400".
+pub fn statement_lines(tab: BrowserTab) -> List<Text> {
+  (labels, amounts) = (tab.texts(css(".waterfall dt")), tab.texts(css(".waterfall dd")))
+  List.filled_by(labels.size, at => "{labels[at]} {amounts[at]}")
+}
+
+pub fn read_won(text: Str) -> Int {
+  text.replace("₩", "").replace(",", "").replace("−", "-").to_int() else panic("that's no amount")
+}
+
+// Adds up the explanation's lines as a resident would, and checks both totals on the way.
+pub fn add_up_statement(tab: BrowserTab) -> Int {
+  totals = tab.texts(css(".waterfall .total dt"))
+  expect totals.size == 2
+  amounts = tab.texts(css(".waterfall dd"))
+  var sum = 0
+  for at, label in tab.texts(css(".waterfall dt")) {
+    if totals.has(label) {
+      expect read_won(amounts[at]) == sum
+    } else {
+      sum += read_won(amounts[at])
+    }
+  }
+
+  sum
+}

@@ -1,6 +1,7 @@
 // How figures and periods are written.
 import ../rules/lens { Lens }
-import ../rules/season { Period }
+import ../rules/season { Month, Period }
+import ../rules/statement { Cause }
 import ../rules/survey { Report }
 
 table sign(amount: Int) -> Str {
@@ -36,6 +37,20 @@ pub fn during(period: Period) -> Text {
     :winter => "over the winter"
   }
 }
+
+pub fn cause_label(cause: Cause) -> Str {
+  match cause {
+    :standing_charge => "Standing charge"
+    :sheltered => "Heat for a sheltered home"
+    :exposed(factor) => factor.label
+    :frost_guard => "Frost guard while unheated"
+    :unexplained => "Unexplained"
+    :assumed => "No reading, so set to the average"
+    :rounding => "Rounded down to ₩10"
+  }
+}
+
+pub fn month_list(months: [Month]) -> Text { months.map(month => month.short).join(", ") }
 
 // What a home's window stands for, as in "1203: ₩98,700".
 pub fn window_label(lens: Lens, report: Report) -> Text {

@@ -1,0 +1,101 @@
+import test_tabs { css, open_tab }
+import ../rules/helpers { numbered, tidy_winter }
+import ../rules/made_up
+import ../rules/readings { Reading }
+import ../rules/tower
+import ./tabs { add_up_statement, open_readings, open_tidy, statement_lines, text_of, window }
+
+with test_tabs
+
+test "clicking a home explains its bill" {
+  tab = open_tidy()
+  tab.click(window(1501))
+  expect text_of(tab, ".home-panel hgroup > *") == "Home 1501 | Floor 15, facing west"
+  expect text_of(tab, "#verdict")
+    == "It used 1,320 kWh in January, just what its exposure explains."
+  expect text_of(tab, "#counts span") == "3 outside walls | 1 unheated neighbor"
+  expect text_of(tab, ".side") == "Outside wall | 1502 unheated | 1601 heated | 1401 heated"
+  expect statement_lines(tab) == [
+    "Standing charge +₩4,400",
+    "Heat for a sheltered home +₩97,000",
+    "Corner wall +₩19,400",
+    "Faces west +₩3,880",
+    "Unheated home next door +₩7,760",
+    "Expected bill ₩132,440",
+    "Billed ₩132,440",
+  ]
+
+  tab.click("February")
+  expect text_of(tab, "#counts span") == "3 outside walls | 0 unheated neighbors"
+  expect tab.count(css(".waterfall .neighbor")) == 0
+  tab.click("All winter")
+  expect text_of(tab, ".side.right") == "1502 unheated in Dec, Jan"
+  tab.click(window(1602))
+  expect statement_lines(tab).has("Unheated home below +₩27,160")
+}
+
+test "an excess is shown after the expected bill, with a bar that starts there" {
+  tab = open_tidy()
+  tab.click(window(603))
+  expect text_of(tab, "#verdict")
+    == "It used 1,300 kWh in January, 25% more than its exposure explains."
+  expect statement_lines(tab)[3..]
+    == ["Expected bill ₩105,280", "Unexplained +₩25,220", "Billed ₩130,500"]
+  style = tab.attribute(css(".waterfall .excess"), "style") else ""
+  expect style.contains("--left: 80.7%") and style.contains("--width: 19.3%")
+}
+
+test "a vacant home with a failed meter is billed the average, and isn't a cold neighbor" {
+  tab = open_tidy()
+  tab.click(window(609))
+  expect text_of(tab, ".side") == "Stairwell | 610 failed meter | 709 heated | 509 heated"
+  expect text_of(tab, "#counts span") == "2 outside walls | 0 unheated neighbors"
+  tab.click(css(".side.right button"))
+  expect text_of(tab, "#verdict").starts_with("Its meter failed in January")
+  expect tab.is_visible("No reading, so set to the average")
+    and tab.count(css(".excess, .saving")) == 0
+}
+
+test "an empty home pays for its frost guard, unless its heating was left on" {
+  var records = tidy_winter()
+  records.set(numbered(306), :january, Reading { kwh: 1000, is_vacant: true })
+  tab = open_readings(records)
+  tab.click(window(1006))
+  expect text_of(tab, "#verdict")
+    == "It stood empty and unheated in January. Its frost guard used 30 kWh."
+  expect add_up_statement(tab) == 7310
+  tab.click(window(306))
+  expect text_of(tab, ".side.below") == "Open passage"
+  expect text_of(tab, "#verdict").ends_with(
+    "20% less than its exposure explains. It was listed as vacant, but its heating was on."
+  )
+}
+
+test "the lines on the page add up to the bill, for every home" {
+  set_time_limit(120s)
+  records = made_up.winter(1).readings
+  tab = open_tab("/")
+  for home in tower.homes {
+    tab.click(window(home.number()))
+    billed = add_up_statement(tab)
+    if records.status(home, :january) is :heated(kwh) | :unheated(kwh) {
+      expect billed == (4400 + 97 * kwh) / 10 * 10
+    }
+  }
+
+  tab.click("All winter")
+  for home in tower.homes {
+    tab.click(window(home.number()))
+    expect add_up_statement(tab) % 10 == 0
+  }
+}
+
+test "the arrow keys move across a stairwell, and stop at the roof" {
+  tab = open_tidy()
+  tab.focus(window(401))
+  for key in ["right", "up", "left", "down", "down"] { tab.press(key) }
+  expect text_of(tab, "#home-title") == "Home 301" and tab.is_focused(window(301))
+  tab.click(window(2004))
+  for key in ["up", "right"] { tab.press(key) }
+  expect text_of(tab, "#home-title") == "Home 2005"
+}

@@ -1,0 +1,63 @@
+// A home in the middle of whatever is above, below and beside it.
+import ../dashboard
+import ../rules/season { Month }
+import ../rules/tower { Home, Side }
+import ./wording
+
+fn unheated_months(home: Home) -> List<Month> {
+  dashboard.period.months().filter(month => dashboard.survey.status(home, month) is :unheated(_))
+}
+
+fn failed_months(home: Home) -> List<Month> {
+  dashboard.period.months().filter(month => dashboard.survey.status(home, month) is :failed_meter)
+}
+
+table open_air_label(side: Side) -> Str {
+  :left or :right => "Outside wall"
+  :above          => "Roof"
+  :below          => "Open passage"
+}
+
+pub view Surroundings(home: Home) {
+  live exposure = dashboard.survey.exposure(home, dashboard.period.months()[0])
+  live neighbors = Side.all.filter_map(side => home.neighbor(side))
+  live unheated = @neighbors.count(neighbor => not unheated_months(neighbor).is_empty())
+
+  <div class="surroundings" role="group" aria-label="What surrounds it">
+    <p id="counts">
+      <span>{@exposure.outside_walls().with_noun("outside wall", "outside walls")}</span>
+      <span>{@unheated.with_noun("unheated neighbor", "unheated neighbors")}</span>
+    </p>
+    for side in Side.all {
+      <div class="side {side.name}">
+        match home.beyond(side) {
+          :home(neighbor) => <Neighbor home={neighbor}/>
+          :stairwell => <span class="stairwell">"Stairwell"</span>
+          :ground => <span class="open">"Ground"</span>
+          :open_air => <span class="open">{open_air_label(side)}</span>
+        }
+      </div>
+    }
+  </div>
+}
+
+view Neighbor(home: Home) {
+  live unheated = unheated_months(home)
+  live failed = failed_months(home)
+
+  <button
+    class="plain"
+    class.unheated={not @unheated.is_empty()}
+    class.failed={not @failed.is_empty()}
+    on.click={dashboard.choose(home)}
+  >
+    <b>"{home.number()} "</b>
+    if not @unheated.is_empty() { <small>"unheated{in_which(@unheated)}"</small> }
+    if not @failed.is_empty() { <small>"failed meter{in_which(@failed)}"</small> }
+    if @unheated.is_empty() and @failed.is_empty() { <small>"heated"</small> }
+  </button>
+}
+
+fn in_which(months: [Month]) -> Text {
+  if dashboard.period == :winter { " in {wording.month_list(months)}" } else { "" }
+}
