@@ -52,3 +52,4 @@
 .scene { background: linear-gradient(#0b1129, #1f2b55 70%, var(--card) 82%); }
 
 .drawing { display: block; width: 100%; height: auto; font-size: 11px; fill: #97a3c2; user-select: none; }
+.chosen-mark { fill: none; stroke: white; stroke-width: 2; pointer-events: none; }

@@ -48,7 +48,7 @@ table open_factor(side: Side) -> Factor {
   :below          => :cold_floor
 }
 
-table neighbor_factor(side: Side) -> Factor {
+pub table neighbor_factor(side: Side) -> Factor {
   :left or :right => :cold_beside
   :above          => :cold_above
   :below          => :cold_below

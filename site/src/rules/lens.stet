@@ -25,6 +25,10 @@ pub fn Lens.measures(self, reports: [Report]) -> List<F64> {
 
 pub data Span { low: F64, high: F64 }
 
+pub fn Span.around(values: [F64]) -> Span {
+  Span { low: stats.quantile(values, 0) else 0.0, high: stats.quantile(values, 100) else 0.0 }
+}
+
 // Where a value lies, from 0 at the low end to 1 at the high end, and no further.
 pub fn Span.fraction(self, value: F64) -> F64 {
   if @high <= @low { return 0.5 }

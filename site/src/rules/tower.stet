@@ -72,6 +72,17 @@ pub table Side | across: Int | up: Int {
   below        | 0           | -1
 }
 
+pub fn Side.opposite(self) -> Side {
+  claim result.across == -@across and result.up == -@up
+
+  match self {
+    :left => :right
+    :right => :left
+    :above => :below
+    :below => :above
+  }
+}
+
 pub type Beyond = home(Home) | stairwell | open_air | ground
 
 pub fn Home.beyond(self, side: Side) -> Beyond {

@@ -2,6 +2,7 @@
 import ../dashboard
 import ../rules/season { Month }
 import ../rules/survey { Report }
+import ./similar { NeighborsShare, SimilarHomes }
 import ./surroundings { Surroundings }
 import ./waterfall { Waterfall }
 import ./wording
@@ -20,6 +21,8 @@ pub view HomePanel() {
     <p id="verdict" role="status">{verdict(@report)}</p>
     <Surroundings home={@home}/>
     <Waterfall statement={@report.statement} expected_label="Expected bill" billed_label="Billed"/>
+    <NeighborsShare report={@report}/>
+    if @report.is_complete() { <SimilarHomes report={@report}/> }
   </section>
 }
 

@@ -37,8 +37,7 @@ fn steps_of(statement: Statement, expected_label: Str, billed_label: Str) -> Lis
 }
 
 fn span_of(steps: [Step]) -> Span {
-  ends = steps.flat_map(step => [step.from, step.to])
-  Span { low: F64(ends.min() else 0), high: F64(ends.max() else 0) }
+  Span.around(steps.flat_map(step => [F64(step.from), F64(step.to)]))
 }
 
 pub view Waterfall(statement: Statement, expected_label: Str, billed_label: Str) {
