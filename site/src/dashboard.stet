@@ -19,6 +19,9 @@ pub var period = Period.month(:january)
 pub var lens = Lens.billed
 pub var chosen = first_home
 
+// The home that the chosen one is being compared with.
+pub var pinned: Home? = none
+
 pub live reports = @survey.reports(@period)
 pub live chosen_report = @survey.report(@chosen, @period)
 pub live color_span = @lens.color_span(@reports)
@@ -39,3 +42,7 @@ pub fn show_period(next: Period) { @period = next }
 pub fn look_through(next: Lens) { @lens = next }
 
 pub fn choose(home: Home) { @chosen = home }
+
+pub fn start_comparing() { @pinned = @chosen }
+
+pub fn stop_comparing() { @pinned = none }

@@ -11,4 +11,5 @@
 .home { cursor: pointer; outline: none; }
 .home:hover .wall { fill: #8794ba; }
 .home:focus-visible .wall { fill: white; }
-.chosen { fill: none; stroke: white; stroke-width: 2.5; pointer-events: none; filter: drop-shadow(0 0 3px black); }
+.outline { fill: none; stroke: white; stroke-width: 2.5; pointer-events: none; filter: drop-shadow(0 0 3px black); }
+.pinned { stroke: var(--cool); stroke-dasharray: 5 3; }

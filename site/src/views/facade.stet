@@ -17,7 +17,8 @@ pub view Facade() {
     <Skyline/>
     <Shell/>
     for report in dashboard.reports { <HomeWindow report={report}/> }
-    <ChosenOutline home={dashboard.chosen}/>
+    if dashboard.pinned is some(pinned) { <Outline home={pinned} is_pinned={true}/> }
+    <Outline home={dashboard.chosen}/>
   </svg>
 }
 
@@ -29,9 +30,10 @@ fn step(side: Side) {
   Window.focus("home-{next.number()}")
 }
 
-view ChosenOutline(home: Home) {
+view Outline(home: Home, is_pinned: Bool = false) {
   <rect
-    class="chosen"
+    class="outline"
+    class.pinned={is_pinned}
     x={left_of(home.line)}
     y={top_of(home.floor)}
     width={home_width}

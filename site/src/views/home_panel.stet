@@ -1,4 +1,5 @@
 // Explains the chosen home's bill.
+import icons { Icon }
 import ../dashboard
 import ../rules/season { Month }
 import ../rules/survey { Report }
@@ -17,13 +18,51 @@ pub view HomePanel() {
         <h2 id="home-title">"Home {@home.number()}"</h2>
         <p class="hint">"Floor {@home.floor}, facing {@home.wing().name}"</p>
       </hgroup>
+      <button class="small" on.click={toggle_comparing()}>
+        <Icon name={icons.scale}/>
+        if dashboard.pinned is none { "Compare" } else { "Stop comparing" }
+      </button>
     </header>
-    <p id="verdict" role="status">{verdict(@report)}</p>
-    <Surroundings home={@home}/>
-    <Waterfall statement={@report.statement} expected_label="Expected bill" billed_label="Billed"/>
-    <NeighborsShare report={@report}/>
-    if @report.is_complete() { <SimilarHomes report={@report}/> }
+    if dashboard.pinned is some(pinned) and pinned != @home {
+      <Comparison report={@report} other={dashboard.survey.report(pinned, dashboard.period)}/>
+    } else {
+      <Explanation report={@report}/>
+    }
   </section>
+}
+
+fn toggle_comparing() {
+  if dashboard.pinned is none { dashboard.start_comparing() } else { dashboard.stop_comparing() }
+}
+
+view Explanation(report: Report) {
+  if dashboard.pinned is none {
+    <p id="verdict" role="status">{verdict(report)}</p>
+  } else {
+    <p id="verdict" class="prompt" role="status">
+      "Now click another home, to see why their bills differ."
+    </p>
+  }
+  <Surroundings home={report.home}/>
+  <Waterfall statement={report.statement} expected_label="Expected bill" billed_label="Billed"/>
+  <NeighborsShare report={report}/>
+  if report.is_complete() { <SimilarHomes report={report}/> }
+}
+
+view Comparison(report: Report, other: Report) {
+  live gap = report.statement.minus(other.statement)
+
+  <p id="verdict" role="status">
+    "It paid {wording.won(report.statement.billed)} {wording.during(dashboard.period)}, and "
+    "{other.home.number()} paid {wording.won(other.statement.billed)}."
+  </p>
+  <Surroundings home={report.home}/>
+  <h3>"{report.home.number()} less {other.home.number()}, cause by cause"</h3>
+  <Waterfall
+    statement={@gap}
+    expected_label="Expected difference"
+    billed_label="Difference in the bills"
+  />
 }
 
 fn verdict(report: Report) -> Text {

@@ -99,3 +99,28 @@ test "the arrow keys move across a stairwell, and stop at the roof" {
   for key in ["up", "right"] { tab.press(key) }
   expect text_of(tab, "#home-title") == "Home 2005"
 }
+
+test "two homes' bills are compared cause by cause" {
+  tab = open_tidy()
+  tab.click(window(1106))
+  tab.click("Compare")
+  expect text_of(tab, "#verdict") == "Now click another home, to see why their bills differ."
+  tab.click(window(603))
+  expect text_of(tab, "#verdict") == "It paid ₩130,500 in January, and 1106 paid ₩115,950."
+  expect statement_lines(tab) == [
+    "Faces west +₩3,880",
+    "Unheated home below −₩14,550",
+    "Expected difference −₩10,670",
+    "Unexplained +₩25,220",
+    "Difference in the bills ₩14,550",
+  ]
+
+  // The lines add up for an empty home too, and when there's no difference at all.
+  tab.click(window(1006))
+  expect add_up_statement(tab) == 7310 - 115_950
+  tab.click(window(1207))
+  tab.click("February")
+  expect add_up_statement(tab) == 0 and tab.count(css(".pinned")) == 1
+  tab.click("Stop comparing")
+  expect tab.is_visible("Expected bill") and tab.count(css(".pinned")) == 0
+}
