@@ -41,7 +41,9 @@
 
 .segmented [aria-pressed="true"] { background: #39456b; }
 
-.board { display: grid; grid-template-columns: minmax(0, 2.15fr) minmax(0, 1.05fr); gap: 0.75rem; align-items: start; }
+.board { display: grid; grid-template-columns: minmax(0, 2.2fr) minmax(0, 1fr) minmax(0, 1.05fr); gap: 0.75rem; align-items: start; }
+
+.charts { display: grid; gap: 0.75rem; }
 
 .panel, .scene { padding: 0.85rem; border: 1px solid var(--border); border-radius: 12px; background: var(--card); }
 .panel > * + * { margin-top: 0.6rem; }
@@ -53,3 +55,6 @@
 
 .drawing { display: block; width: 100%; height: auto; font-size: 11px; fill: #97a3c2; user-select: none; }
 .chosen-mark { fill: none; stroke: white; stroke-width: 2; pointer-events: none; }
+.axis { fill: none; stroke: #4a5679; }
+.brush { fill: transparent; cursor: crosshair; }
+.brushed { fill: #ffffff14; stroke: #ffffff55; }

@@ -2,14 +2,18 @@ import widgets/toasts
 import widgets/tooltips
 import ./dashboard
 import ./rules/tower
-import ./views/controls { Legend, LensPicker, PeriodPicker }
+import ./views/controls { Legend, LensPicker, PeriodPicker, SelectionSummary }
+import ./views/excess_chart { ExcessChart }
 import ./views/facade { Facade }
 import ./views/home_panel { HomePanel }
 import ./views/sources { SourceButtons }
 import ./views/wording
 
 view Page() {
-  <div class="page dark">
+  <div
+    class="page dark"
+    on.keydown.escape={if not event.in_text_field { dashboard.clear_selection() }}
+  >
     <header class="masthead">
       <hgroup>
         <h1>"Warmed by the Neighbors"</h1>
@@ -21,7 +25,9 @@ view Page() {
       <section class="scene" aria-label="The tower">
         <header><LensPicker/><Legend/></header>
         <Facade/>
+        <SelectionSummary/>
       </section>
+      <div class="charts"><ExcessChart/></div>
       <HomePanel/>
     </main>
     <tooltips.Tooltips/>

@@ -3,6 +3,7 @@ import ./rules/lens { Lens }
 import ./rules/made_up
 import ./rules/readings { Readings }
 import ./rules/season { Period }
+import ./rules/selection { Selection }
 import ./rules/survey { Survey }
 import ./rules/tower { Home }
 
@@ -17,12 +18,14 @@ pub var source = Source.made_up(first_seed)
 pub var survey = Survey(made_up.winter(first_seed).readings)
 pub var period = Period.month(:january)
 pub var lens = Lens.billed
+pub var selection = Selection {}
 pub var chosen = first_home
 
 // The home that the chosen one is being compared with.
 pub var pinned: Home? = none
 
 pub live reports = @survey.reports(@period)
+pub live lit_reports = @reports.filter(report => @selection.has(report))
 pub live chosen_report = @survey.report(@chosen, @period)
 pub live color_span = @lens.color_span(@reports)
 
@@ -40,6 +43,10 @@ pub fn make_up_another() {
 pub fn show_period(next: Period) { @period = next }
 
 pub fn look_through(next: Lens) { @lens = next }
+
+pub fn select(next: Selection) { @selection = next }
+
+pub fn clear_selection() { @selection = Selection {} }
 
 pub fn choose(home: Home) { @chosen = home }
 

@@ -35,10 +35,12 @@ pub fn Span.fraction(self, value: F64) -> F64 {
   ((value - @low) / (@high - @low)).clamp(0.0, 1.0)
 }
 
+pub const excess_span = Span { low: -30.0, high: 30.0 }
+
 // The values that the colors run between. Billed and expected share theirs, so that they can be
 // compared, and a few extreme homes aren't allowed to wash out the rest.
 pub fn Lens.color_span(self, reports: [Report]) -> Span {
-  if self == :unexplained { return Span { low: -30.0, high: 30.0 } }
+  if self == :unexplained { return excess_span }
   bills = Lens.billed.measures(reports.filter(report => report.is_complete()))
   Span { low: stats.quantile(bills, 2) else 0.0, high: stats.quantile(bills, 98) else 0.0 }
 }

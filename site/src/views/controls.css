@@ -6,6 +6,9 @@
 .legend .drawing { width: 2rem; }
 .ramp { width: 6rem; border-radius: 2px; shape-rendering: crispEdges; }
 
+.selection { display: flex; align-items: center; gap: 0.6rem; min-height: 2rem; font-size: 0.9rem; }
+.selection button { flex: none; }
+
 @media (max-width: 760px) {
   .periods { display: flex; width: 100%; }
   .periods button { flex: 1; flex-direction: column; gap: 0; height: auto; padding: 0.3rem 0; white-space: normal; line-height: 1.2; }

@@ -1,7 +1,8 @@
-// The choice of period and lens, and the key to the colors.
+// The choice of period and lens, the key to the colors, and what's selected.
 import ../dashboard
 import ../rules/lens { Lens }
 import ../rules/season { Month }
+import ../rules/selection { Selection }
 import ./colors
 import ./facade { FailedWindow, UnheatedWindow }
 import ./wording
@@ -54,4 +55,19 @@ pub view Legend() {
       "Failed meter"
     </li>
   </ul>
+}
+
+pub view SelectionSummary() {
+  live count = dashboard.lit_reports.size.with_noun("home", "homes")
+
+  <div class="selection">
+    if dashboard.selection == (Selection {}) {
+      <p id="selection" class="hint">
+        "Click a home to explain its bill. Drag on a chart to pick out homes."
+      </p>
+    } else {
+      <p id="selection" role="status"><b>{@count}</b>" {wording.describe(dashboard.selection)}"</p>
+      <button class="small" on.click={dashboard.clear_selection()}>"Show all"</button>
+    }
+  </div>
 }

@@ -8,7 +8,8 @@
 .partly-unheated { fill: var(--ice); stroke: #141a2c; }
 .partly-failed { fill: #11141d; stroke: var(--unknown); }
 
-.home { cursor: pointer; outline: none; }
+.home { cursor: pointer; outline: none; transition: opacity 0.2s; }
+.unlit:not(:hover, :focus-visible) { opacity: 0.2; }
 .home:hover .wall { fill: #8794ba; }
 .home:focus-visible .wall { fill: white; }
 .outline { fill: none; stroke: white; stroke-width: 2.5; pointer-events: none; filter: drop-shadow(0 0 3px black); }

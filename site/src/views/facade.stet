@@ -50,6 +50,7 @@ view HomeWindow(report: Report) {
   <g
     id="home-{@home.number()}"
     class="home"
+    class.unlit={not dashboard.selection.has(report)}
     transform="translate({left_of(@home.line)} {top_of(@home.floor)})"
     role="button"
     tabindex={if @is_chosen { 0 } else { -1 }}

@@ -47,3 +47,11 @@ pub fn add_up_statement(tab: BrowserTab) -> Int {
 
   sum
 }
+
+// Moves the pointer to a point that's given as shares of an element's width and height.
+pub fn point_within(tab: BrowserTab, selector: Str, across: F64, down: F64) {
+  box = tab.bounding_box(css(selector))
+  tab.point_at(css(selector), across * box.width, down * box.height)
+}
+
+pub fn lit_count(tab: BrowserTab) -> Int { tab.count(css(".home:not(.unlit)")) }

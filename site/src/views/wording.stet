@@ -1,6 +1,7 @@
 // How figures and periods are written.
 import ../rules/lens { Lens }
 import ../rules/season { Month, Period }
+import ../rules/selection { Band, Floors, Selection }
 import ../rules/statement { Cause }
 import ../rules/survey { Report }
 
@@ -51,6 +52,30 @@ pub fn cause_label(cause: Cause) -> Str {
 }
 
 pub fn month_list(months: [Month]) -> Text { months.map(month => month.short).join(", ") }
+
+// As in "in the west wing, on floors 3 to 9, with an excess of +12% or more".
+pub fn describe(selected: Selection) -> Text {
+  var parts = List<Text>()
+  if selected.wing is some(wing) { parts.push("in the {wing.name} wing") }
+  if selected.floors != (Floors {}) {
+    parts.push("on {floors(selected.floors.bottom, selected.floors.top)}")
+  }
+
+  if selected.band.is_brushed() { parts.push(describe_band(selected.band)) }
+  parts.join(", ")
+}
+
+pub fn floors(bottom: Int, top: Int) -> Text {
+  if bottom == top { "floor {bottom}" } else { "floors {bottom} to {top}" }
+}
+
+fn describe_band(band: Band) -> Text {
+  if band.from == band.below { return "in an empty range of excess" }
+  (least, most) = (percent(band.from), percent(band.below - 1))
+  if band.below == selection.highest_excess { return "with an excess of {least} or more" }
+  if band.from == selection.lowest_excess { return "with an excess of {most} or less" }
+  "with an excess of {least} to {most}"
+}
 
 // What a home's window stands for, as in "1203: ₩98,700".
 pub fn window_label(lens: Lens, report: Report) -> Text {
