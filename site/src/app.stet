@@ -6,6 +6,7 @@ import ./views/controls { Legend, LensPicker, PeriodPicker, SelectionSummary }
 import ./views/excess_chart { ExcessChart }
 import ./views/facade { Facade }
 import ./views/home_panel { HomePanel }
+import ./views/runs_panel { RunsPanel }
 import ./views/sources { SourceButtons }
 import ./views/wording
 
@@ -27,7 +28,7 @@ view Page() {
         <Facade/>
         <SelectionSummary/>
       </section>
-      <div class="charts"><ExcessChart/></div>
+      <div class="charts"><ExcessChart/><RunsPanel/></div>
       <HomePanel/>
     </main>
     <tooltips.Tooltips/>

@@ -1,4 +1,5 @@
 // What the manager has open and has chosen. Everything else on the page follows from these.
+import ./rules/inspection { Finding }
 import ./rules/lens { Lens }
 import ./rules/made_up
 import ./rules/readings { Readings }
@@ -26,6 +27,13 @@ pub var pinned: Home? = none
 
 pub live reports = @survey.reports(@period)
 pub live lit_reports = @reports.filter(report => @selection.has(report))
+
+pub live findings: List<Finding> = if @selection.band.is_brushed() {
+  inspection.findings(@lit_reports)
+} else {
+  []
+}
+
 pub live chosen_report = @survey.report(@chosen, @period)
 pub live color_span = @lens.color_span(@reports)
 

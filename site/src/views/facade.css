@@ -14,3 +14,8 @@
 .home:focus-visible .wall { fill: white; }
 .outline { fill: none; stroke: white; stroke-width: 2.5; pointer-events: none; filter: drop-shadow(0 0 3px black); }
 .pinned { stroke: var(--cool); stroke-dasharray: 5 3; }
+
+.run { pointer-events: none; }
+.run rect { fill: none; stroke: #ffe3b8; stroke-width: 1.5; filter: drop-shadow(0 0 6px var(--hot)); }
+.run circle { fill: #ffe3b8; }
+.run text { fill: #141a2c; font-weight: 700; text-anchor: middle; }

@@ -1,5 +1,6 @@
 // The drawing of the tower, with a window for each home.
 import ../dashboard
+import ../rules/runs { Run }
 import ../rules/survey { Report }
 import ../rules/tower { Home, Side }
 import ./colors
@@ -17,6 +18,7 @@ pub view Facade() {
     <Skyline/>
     <Shell/>
     for report in dashboard.reports { <HomeWindow report={report}/> }
+    for at, finding in dashboard.findings { <RunOutline rank={at + 1} run={finding.run}/> }
     if dashboard.pinned is some(pinned) { <Outline home={pinned} is_pinned={true}/> }
     <Outline home={dashboard.chosen}/>
   </svg>
@@ -28,6 +30,14 @@ fn step(side: Side) {
   next = tower.home_at(from.line + side.across, from.floor + side.up) else return
   dashboard.choose(next)
   Window.focus("home-{next.number()}")
+}
+
+view RunOutline(rank: Int, run: Run) {
+  <g class="run" transform="translate({left_of(run.line)} {top_of(run.top)})" aria-hidden="true">
+    <rect width={home_width} height={run.height() * home_height} rx="3"/>
+    <circle r="8"/>
+    <text y="4">"{rank}"</text>
+  </g>
 }
 
 view Outline(home: Home, is_pinned: Bool = false) {
