@@ -53,8 +53,14 @@
 
 .scene { background: linear-gradient(#0b1129, #1f2b55 70%, var(--card) 82%); }
 
+/* These are the widths of the drawings, so that both are at one scale and their floors line up. */
+.elevation { display: grid; grid-template-columns: minmax(0, 612fr) minmax(0, 180fr); }
+
 .drawing { display: block; width: 100%; height: auto; font-size: 11px; fill: #97a3c2; user-select: none; }
 .chosen-mark { fill: none; stroke: white; stroke-width: 2; pointer-events: none; }
 .axis { fill: none; stroke: #4a5679; }
 .brush { fill: transparent; cursor: crosshair; }
 .brushed { fill: #ffffff14; stroke: #ffffff55; }
+.grid { stroke: #ffffff1c; }
+.median { fill: none; stroke: #e6eaf5; stroke-opacity: 0.7; stroke-width: 1.3; stroke-linejoin: round; }
+.title { font-size: 13px; font-weight: 600; fill: #e6eaf5; }

@@ -5,9 +5,11 @@ import ./rules/tower
 import ./views/controls { Legend, LensPicker, PeriodPicker, SelectionSummary }
 import ./views/excess_chart { ExcessChart }
 import ./views/facade { Facade }
+import ./views/floor_chart { FloorChart, FloorSlider }
 import ./views/home_panel { HomePanel }
 import ./views/runs_panel { RunsPanel }
 import ./views/sources { SourceButtons }
+import ./views/wing_chart { WingChart }
 import ./views/wording
 
 view Page() {
@@ -25,7 +27,7 @@ view Page() {
     <main class="board">
       <section class="scene" aria-label="The tower">
         <header><LensPicker/><Legend/></header>
-        <Facade/>
+        <div class="elevation"><Facade/><FloorChart/><WingChart/><FloorSlider/></div>
         <SelectionSummary/>
       </section>
       <div class="charts"><ExcessChart/><RunsPanel/></div>
