@@ -9,6 +9,7 @@ import ./views/floor_chart { FloorChart, FloorSlider }
 import ./views/home_panel { HomePanel }
 import ./views/runs_panel { RunsPanel }
 import ./views/sources { SourceButtons }
+import ./views/weather_chart { WeatherChart }
 import ./views/wing_chart { WingChart }
 import ./views/wording
 
@@ -30,7 +31,7 @@ view Page() {
         <div class="elevation"><Facade/><FloorChart/><WingChart/><FloorSlider/></div>
         <SelectionSummary/>
       </section>
-      <div class="charts"><ExcessChart/><RunsPanel/></div>
+      <div class="charts"><ExcessChart/><RunsPanel/><WeatherChart/></div>
       <HomePanel/>
     </main>
     <tooltips.Tooltips/>

@@ -3,7 +3,7 @@ import ./rules/inspection { Finding }
 import ./rules/lens { Lens }
 import ./rules/made_up
 import ./rules/readings { Readings }
-import ./rules/season { Period }
+import ./rules/season { Month, Period }
 import ./rules/selection { Selection }
 import ./rules/survey { Survey }
 import ./rules/tower { Home }
@@ -25,6 +25,7 @@ pub var chosen = first_home
 // The home that the chosen one is being compared with.
 pub var pinned: Home? = none
 
+pub live monthly_reports = Month.all.map(month => @survey.reports(:month(month)))
 pub live reports = @survey.reports(@period)
 pub live lit_reports = @reports.filter(report => @selection.has(report))
 

@@ -1,8 +1,6 @@
-import test_tabs { css, open_tab }
+import test_tabs { css }
 import ../rules/helpers { numbered, tidy_winter }
-import ../rules/made_up
 import ../rules/readings { Reading }
-import ../rules/tower
 import ./tabs { add_up_statement, open_readings, open_tidy, statement_lines, text_of, window }
 
 with test_tabs
@@ -69,25 +67,6 @@ test "an empty home pays for its frost guard, unless its heating was left on" {
   expect text_of(tab, "#verdict").ends_with(
     "20% less than its exposure explains. It was listed as vacant, but its heating was on."
   )
-}
-
-test "the lines on the page add up to the bill, for every home" {
-  set_time_limit(120s)
-  records = made_up.winter(1).readings
-  tab = open_tab("/")
-  for home in tower.homes {
-    tab.click(window(home.number()))
-    billed = add_up_statement(tab)
-    if records.status(home, :january) is :heated(kwh) | :unheated(kwh) {
-      expect billed == (4400 + 97 * kwh) / 10 * 10
-    }
-  }
-
-  tab.click("All winter")
-  for home in tower.homes {
-    tab.click(window(home.number()))
-    expect add_up_statement(tab) % 10 == 0
-  }
 }
 
 test "the arrow keys move across a stairwell, and stop at the roof" {

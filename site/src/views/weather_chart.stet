@@ -1,0 +1,103 @@
+// The lit homes in each month, against its outside temperature. Clicking a month opens it.
+import ../dashboard
+import ../rules/season { Month }
+import ../rules/selection { Selection }
+import ../rules/tower { Home }
+import ../rules/weather { Spread, coldest_first }
+import ./axis { Axis }
+import ./wording
+
+const top = 8
+const bottom = 128
+
+fn across(month: Month) -> F64 { (101.0 + month.celsius * 12.6).round_to(1) }
+
+fn spreads_of(homes: Set<Home>) -> List<Spread> {
+  coldest_first.filter_map(month => {
+    reports = dashboard.monthly_reports[Int(month)].filter(report => homes.has(report.home))
+    weather.spread_of(dashboard.lens, month, reports)
+  })
+}
+
+fn point(axis: Axis, month: Month, value: F64) -> Text {
+  "{across(month)},{axis.place(value, bottom, top)}"
+}
+
+fn median_points(axis: Axis, spreads: [Spread]) -> Text {
+  spreads.map(spread => point(axis, spread.month, spread.median)).join(" ")
+}
+
+fn band_points(axis: Axis, spreads: [Spread]) -> Text {
+  highs = spreads.map(spread => point(axis, spread.month, spread.high))
+  (highs + spreads.reversed().map(spread => point(axis, spread.month, spread.low))).join(" ")
+}
+
+live whole_tower = spreads_of(Set.of(tower.homes))
+live lit = spreads_of(Set.of(dashboard.lit_reports.map(report => report.home)))
+live chosen = spreads_of(Set.of([dashboard.chosen]))
+live is_selecting = dashboard.selection != (Selection {})
+
+pub view WeatherChart() {
+  live axis = Axis((@whole_tower + @lit + @chosen).flat_map(it => [0.0, it.low, it.high]), 5)
+
+  <section class="panel">
+    <h2>"By outside temperature"</h2>
+    <svg
+      id="weather-chart"
+      class="drawing"
+      viewBox="0 0 300 160"
+      role="group"
+      aria-label="{dashboard.lens.noun} by outside temperature"
+    >
+      for tick in @axis.ticks key tick.to_int_clamped() {
+        y = @axis.place(tick, bottom, top)
+        <path class="grid" d="M42 {y}H300"/>
+        <text class="tick" x="38" y={y + 4.0} text-anchor="end">
+          {wording.short_measure(dashboard.lens, tick)}
+        </text>
+      }
+      <polygon class="band" points={band_points(@axis, @lit)}/>
+      if @is_selecting {
+        <polyline class="tower" points={median_points(@axis, @whole_tower)}/>
+      }
+      <polyline class="lit" points={median_points(@axis, @lit)}/>
+      for own in @chosen {
+        <circle
+          class="chosen-mark"
+          cx={across(own.month)}
+          cy={@axis.place(own.median, bottom, top)}
+          r="3.5"
+        />
+      }
+      for month in coldest_first { <MonthColumn month={month}/> }
+    </svg>
+    <ul class="hint key">
+      <li class="lit">
+        if @is_selecting { "Selected homes" } else { "Median home, and 8 in 10" }
+      </li>
+      if @is_selecting { <li class="tower">"Tower"</li> }
+      <li class="own">"{dashboard.chosen.number()}"</li>
+    </ul>
+  </section>
+}
+
+view MonthColumn(month: Month) {
+  live median = @lit.first_where(spread => spread.month == month)?.median
+  live figure =
+    @median.map(value => "median {wording.measure(dashboard.lens, value)}") else "no heated home"
+  live label = "{month.label}, {wording.celsius(month.celsius)}C: {@figure}"
+
+  <g
+    class="month"
+    class.current={dashboard.period == :month(month)}
+    transform="translate({across(month)} 0)"
+    role="img"
+    aria-label={@label}
+    data-tip={@label}
+    on.click={dashboard.show_period(:month(month))}
+  >
+    <rect x="-15" width="30" height="160" rx="5"/>
+    <text y="143">{month.short}</text>
+    <text class="degrees" y="155">{wording.celsius(month.celsius)}</text>
+  </g>
+}
