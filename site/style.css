@@ -44,6 +44,8 @@
 .board { display: grid; grid-template-columns: minmax(0, 2.2fr) minmax(0, 1fr) minmax(0, 1.05fr); gap: 0.75rem; align-items: start; }
 
 .charts { display: grid; gap: 0.75rem; }
+.details { display: grid; grid-column: 1 / -1; grid-template-columns: repeat(auto-fit, minmax(min(28rem, 100%), 1fr)); gap: 0.75rem; }
+.bills { grid-column: 1 / -1; }
 
 .panel, .scene { padding: 0.85rem; border: 1px solid var(--border); border-radius: 12px; background: var(--card); }
 .panel > * + * { margin-top: 0.6rem; }

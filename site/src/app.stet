@@ -7,6 +7,9 @@ import ./views/excess_chart { ExcessChart }
 import ./views/facade { Facade }
 import ./views/floor_chart { FloorChart, FloorSlider }
 import ./views/home_panel { HomePanel }
+import ./views/homes_table { HomesTable }
+import ./views/method { Method }
+import ./views/rates_panel { RatesPanel }
 import ./views/runs_panel { RunsPanel }
 import ./views/sources { SourceButtons }
 import ./views/weather_chart { WeatherChart }
@@ -33,6 +36,10 @@ view Page() {
       </section>
       <div class="charts"><ExcessChart/><RunsPanel/><WeatherChart/></div>
       <HomePanel/>
+      <div class="details">
+        <RatesPanel/><Method/>
+      </div>
+      <HomesTable/>
     </main>
     <tooltips.Tooltips/>
     <toasts.ToastList/>

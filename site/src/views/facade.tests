@@ -8,7 +8,7 @@ test "each lens shows its own figure, and none shows one for an empty home or a 
   for (lens, figure) in [
     ("Billed", "₩130,500"), ("Expected", "₩105,280"), ("Unexplained", "+25%"),
   ] {
-    tab.click(lens)
+    tab.click(css(".scene header button", text: lens))
     expect [603, 1006, 610, 1207].map(number => tab.name_of(window(number)))
       == ["603: {figure}", "1006: unheated", "610: failed meter", "1207: failed meter"]
     expect tab.count(css(".home .unheated")) == 2 and tab.count(css("#home-1006 .unheated")) == 1

@@ -15,7 +15,7 @@ pub view HomePanel() {
   <section class="panel home-panel" aria-labelledby="home-title">
     <header>
       <hgroup>
-        <h2 id="home-title">"Home {@home.number()}"</h2>
+        <h2 id="home-title" tabindex="-1">"Home {@home.number()}"</h2>
         <p class="hint">"Floor {@home.floor}, facing {@home.wing().name}"</p>
       </hgroup>
       <button class="small" on.click={toggle_comparing()}>

@@ -4,9 +4,10 @@ polyline { fill: none; stroke-width: 2; stroke-linejoin: round; }
 polyline.lit { stroke: var(--warm); }
 polyline.tower { stroke: #97a3c2; stroke-width: 1.3; stroke-dasharray: 4 3; }
 
-.month { cursor: pointer; text-anchor: middle; }
+.month { cursor: pointer; outline: none; text-anchor: middle; }
 .month rect { fill: transparent; }
 .month:hover rect, .current rect { fill: #ffffff12; }
+.month:focus-visible rect { stroke: var(--ring); stroke-width: 2; }
 .current { fill: white; }
 .degrees { font-size: 9.5px; }
 

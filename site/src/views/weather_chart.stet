@@ -91,10 +91,13 @@ view MonthColumn(month: Month) {
     class="month"
     class.current={dashboard.period == :month(month)}
     transform="translate({across(month)} 0)"
-    role="img"
+    role="button"
+    tabindex="0"
     aria-label={@label}
     data-tip={@label}
     on.click={dashboard.show_period(:month(month))}
+    on.keydown.enter={dashboard.show_period(:month(month))}
+    on.keydown.space.prevent={dashboard.show_period(:month(month))}
   >
     <rect x="-15" width="30" height="160" rx="5"/>
     <text y="143">{month.short}</text>

@@ -14,6 +14,8 @@ test "the median follows the temperature, with the coldest month at the left" {
   tab.click(css(".month[aria-label='April, 12.0°C: median ₩31,750']"))
   expect text_of(tab, ".periods [aria-pressed=true]").starts_with("Apr")
   expect tab.attribute(css(january), "transform") == "translate(58.2 0)"
+  tab.press_in(css(january), "enter")
+  expect text_of(tab, ".periods [aria-pressed=true]").starts_with("Jan")
 }
 
 test "the brushed homes are followed through the other months, beside the whole tower" {

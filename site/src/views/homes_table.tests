@@ -1,0 +1,25 @@
+import test_tabs { css }
+import ./tabs { open_tidy, text_of }
+
+with test_tabs
+
+test "the table lists the selected homes, and opens one" {
+  tab = open_tidy()
+  tab.click("Brush +12% and up")
+  expect tab.count(css(".homes tbody button")) == 4
+  tab.type("Find a home", "703")
+  expect text_of(tab, ".homes tbody td") == "703 | West | In a run | ₩105,280 | ₩130,500 | +25%"
+  tab.click(css(".homes tbody button"))
+  expect text_of(tab, "#home-title") == "Home 703" and tab.is_focused(css("#home-title"))
+}
+
+test "failed meters and unheated homes can be looked up, and are never mixed" {
+  tab = open_tidy()
+  tab.type("Find a home", "failed")
+  expect text_of(tab, ".homes tbody button") == "1207 | 610"
+  tab.type("Find a home", "unheated")
+  expect text_of(tab, ".homes tbody button") == "1502 | 1006"
+  tab.click("All winter")
+  tab.type("Find a home", "1502")
+  expect text_of(tab, ".homes tbody td").starts_with("1502 | West | Unheated for 2 months | ")
+}

@@ -1,0 +1,33 @@
+// How the page reaches its figures, in a resident's words.
+import ../rules/billing
+import ./wording
+
+pub view Method() {
+  <section class="panel">
+    <h2>"How a bill is explained"</h2>
+    <dl>
+      <dt>"Neighbors"</dt>
+      <dd>
+        "Only homes that share a wall, a floor or a ceiling count. Those on a diagonal or across "
+        "a stairwell don't. Every home has two outside walls, at the front and the back, and a "
+        "corner home has a third."
+      </dd>
+      <dt>"Unheated homes"</dt>
+      <dd>
+        "A home is unheated in a month only if it was listed as vacant in that month, and its "
+        "meter showed no more than the trickle that keeps the pipes from freezing."
+      </dd>
+      <dt>"Failed meters"</dt>
+      <dd>
+        "A meter that shows zero or nothing has failed. That home is billed for the average of "
+        "the heated ones, is left out of the estimates, and is never counted as a cold neighbor."
+      </dd>
+      <dt>"The tariff"</dt>
+      <dd>
+        "It's {wording.won(billing.standing_charge)} a month and {wording.won(billing.won_per_kwh)} "
+        "a kWh, rounded down to ₩10. What's unexplained may be a fault, or just a family that "
+        "likes it warm."
+      </dd>
+    </dl>
+  </section>
+}
