@@ -31,14 +31,20 @@ view Page() {
     <main class="board">
       <section class="scene" aria-label="The tower">
         <header><LensPicker/><Legend/></header>
-        <div class="elevation"><Facade/><FloorChart/><WingChart/><FloorSlider/></div>
         <SelectionSummary/>
+        <div class="elevation">
+          <Facade/>
+          <button class="jump narrow-only" on.click={Window.focus("home-title")}>
+            "Explain the bill of {dashboard.chosen.number()}"
+          </button>
+          <FloorChart/>
+          <WingChart/>
+          <FloorSlider/>
+        </div>
       </section>
-      <div class="charts"><ExcessChart/><RunsPanel/><WeatherChart/></div>
       <HomePanel/>
-      <div class="details">
-        <RatesPanel/><Method/>
-      </div>
+      <div class="charts"><ExcessChart/><RunsPanel/><WeatherChart/></div>
+      <div class="details"><RatesPanel/><Method/></div>
       <HomesTable/>
     </main>
     <tooltips.Tooltips/>

@@ -21,3 +21,26 @@ test "each window shows its own home's reading, for the month that's chosen" {
     }
   }
 }
+
+test "the page fits a phone, a tablet and a laptop" {
+  tab = open_tab("/")
+  tab.resize(each(360, 800, 1280), 800)
+  for step in ["All winter", "Brush +12% and up", "Compare"] {
+    tab.click(step)
+    expect not tab.overflows_horizontally(css("html"))
+  }
+}
+
+test "nothing that's clicked or typed at random makes it panic" {
+  set_time_limit(120s)
+  open_tab("/").run_random_steps(60)
+}
+
+test "on a phone, a button leads from the facade down to the explanation" {
+  tab = open_tab("/")
+  tab.resize(390, 700)
+  tab.click(css("#home-2205"))
+  tab.click("Explain the bill of 2205")
+  expect tab.is_focused(css("#home-title"))
+    and 0.0 <= tab.bounding_box(css("#home-title")).y < 700.0
+}

@@ -10,8 +10,8 @@ import ./rules/tower { Home }
 
 const first_seed = 1
 
-// In the first winter, this is a corner home above an empty one, so there's something to explain.
-const first_home = Home { line: 1, floor: 4 }
+// In the first winter, this home is next to an empty one, so there's something to explain.
+const first_home = Home { line: 11, floor: 13 }
 
 pub type Source = made_up(seed: Int) | file(name: Text)
 

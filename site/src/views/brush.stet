@@ -16,7 +16,8 @@ pub view Brush(cells: Int, is_vertical: Bool = false, on.brush: Stretch, ...rect
   }
 
   fn begin(pointer: PointerEvent) {
-    if pointer.button != 0 or @drag is not none { return }
+    is_second_finger = @drag is some(held) and held.pointer != pointer.id
+    if pointer.button != 0 or is_second_finger { return }
     @drag = Drag { pointer: pointer.id, start: cell_at(pointer), before: dashboard.selection }
     extend(pointer)
   }

@@ -4,7 +4,7 @@ import ../rules/lens { Lens }
 import ../rules/season { Month }
 import ../rules/selection { Selection }
 import ./colors
-import ./facade { FailedWindow, UnheatedWindow }
+import ./facade { FailedWindow, PartlyFailed, PartlyUnheated, UnheatedWindow }
 import ./wording
 
 pub view PeriodPicker() {
@@ -47,14 +47,24 @@ pub view Legend() {
       </svg>
       <span>{wording.short_measure(dashboard.lens, dashboard.color_span.high)}</span>
     </li>
-    <li>
-      <svg class="drawing" viewBox="0 0 42 21" aria-hidden="true"><UnheatedWindow/></svg>"Unheated"
-    </li>
-    <li>
-      <svg class="drawing" viewBox="0 0 42 21" aria-hidden="true"><FailedWindow/></svg>
-      "Failed meter"
-    </li>
+    if dashboard.period == :winter {
+      <Key label="Ever unheated"><PartlyUnheated/></Key>
+      <Key label="Ever failed"><PartlyFailed/></Key>
+    } else {
+      <Key label="Unheated"><UnheatedWindow/></Key>
+      <Key label="Failed meter"><FailedWindow/></Key>
+    }
   </ul>
+}
+
+view Key(label: Str, children: view()) {
+  <li>
+    <svg class="drawing" viewBox="0 0 42 21" aria-hidden="true">
+      <rect x="3" y="3" width="36" height="15" fill="#93307a"/>
+      children()
+    </svg>
+    {label}
+  </li>
 }
 
 pub view SelectionSummary() {

@@ -10,6 +10,7 @@ import ./wording
 
 pub view Facade() {
   <svg
+    id="facade"
     class="drawing"
     viewBox="0 0 {layout.width} {layout.height}"
     role="group"
@@ -18,9 +19,9 @@ pub view Facade() {
     <Skyline/>
     <Shell/>
     for report in dashboard.reports { <HomeWindow report={report}/> }
-    for at, finding in dashboard.findings { <RunOutline rank={at + 1} run={finding.run}/> }
     if dashboard.pinned is some(pinned) { <Outline home={pinned} is_pinned={true}/> }
     <Outline home={dashboard.chosen}/>
+    for at, finding in dashboard.findings { <RunOutline rank={at + 1} run={finding.run}/> }
   </svg>
 }
 
@@ -85,8 +86,8 @@ view HomeWindow(report: Report) {
         fill="rgb({color.red} {color.green} {color.blue})"
       />
       <path class="frame" d="M13 3v15M29 3v15M3 14h36"/>
-      if report.unheated_months > 0 { <path class="partly-unheated" d="M3 3h8l-8 8z"/> }
-      if report.failed_months > 0 { <path class="partly-failed" d="M39 3h-8l8 8z"/> }
+      if report.unheated_months > 0 { <PartlyUnheated/> }
+      if report.failed_months > 0 { <PartlyFailed/> }
     } else if report.failed_months > 0 {
       <FailedWindow/>
     } else {
@@ -104,3 +105,8 @@ pub view FailedWindow() {
   <rect class="failed" x="3.5" y="3.5" width="35" height="14"/>
   <text class="question" x="21" y="15">"?"</text>
 }
+
+// Over the whole winter, a folded corner marks a home that was one of those for some of it.
+pub view PartlyUnheated() { <path class="partly-unheated" d="M3 3h10L3 13z"/> }
+
+pub view PartlyFailed() { <path class="partly-failed" d="M39 3H29l10 10z"/> }

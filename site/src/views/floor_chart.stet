@@ -30,7 +30,7 @@ pub view FloorChart() {
     aria-label="{dashboard.lens.noun} by floor"
   >
     <text class="title" x={width / 2} y="24">"By floor"</text>
-    <text x={width / 2} y="39">"The line joins the medians"</text>
+    <text x={width / 2} y="39">"Lines mark medians"</text>
     for tick in @axis.ticks key tick.to_int_clamped() {
       x = @axis.place(tick, left, right)
       <path class="grid" d="M{x} {top_of(floor_count)}V{ground}"/>

@@ -71,9 +71,9 @@ test "an empty home pays for its frost guard, unless its heating was left on" {
 
 test "the arrow keys move across a stairwell, and stop at the roof" {
   tab = open_tidy()
-  tab.focus(window(401))
+  tab.focus(window(1311))
   for key in ["right", "up", "left", "down", "down"] { tab.press(key) }
-  expect text_of(tab, "#home-title") == "Home 301" and tab.is_focused(window(301))
+  expect text_of(tab, "#home-title") == "Home 1211" and tab.is_focused(window(1211))
   tab.click(window(2004))
   for key in ["up", "right"] { tab.press(key) }
   expect text_of(tab, "#home-title") == "Home 2005"

@@ -62,13 +62,7 @@ pub view HomesTable() {
       <h2>"Bills {wording.during(dashboard.period)}"</h2>
       <data_table.Search table={@table} label="Find a home"/>
     </header>
-    <data_table.Table
-      table={@table}
-      label="Homes"
-      empty="No home is selected."
-      cards={false}
-      class="homes"
-    >
+    <data_table.Table table={@table} label="Homes" empty="No home is selected." class="homes">
       view cell(row, field) {
         match field {
           "home" => <button class="link" on.click={explain(row.home)}>"{row.home}"</button>

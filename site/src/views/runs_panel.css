@@ -1,4 +1,4 @@
-section { min-height: 13.4rem; outline: none; }
+section { min-height: 14.2rem; outline: none; }
 .runs { max-height: 10rem; margin-inline: -0.35rem; padding: 0; overflow-y: auto; list-style: none; }
 li { margin: 0; }
 

@@ -50,7 +50,7 @@ view FindingRow(rank: Int, finding: Finding) {
         "Line {@run.line.zero_pad(2)}, {wording.floors(@run.bottom, @run.top)}"
       </span>
       <b>{wording.measure(:unexplained, finding.excess)}</b>
-      <small>"{wording.won(finding.won)} unexplained"</small>
+      <small>"{wording.won(finding.won)} extra"</small>
       <History run={@run}/>
     </button>
   </li>

@@ -16,7 +16,7 @@ test "brushing the excess lists each run, costliest first, and outlines it on th
   tab.click("Brush +12% and up")
   expect text_of(tab, ".place") == "Line 08, floors 16 to 18 | Line 03, floors 5 to 8"
   expect text_of(tab, ".runs b") == "+45% | +25%"
-  expect text_of(tab, ".runs small") == "₩140,650 unexplained | ₩100,880 unexplained"
+  expect text_of(tab, ".runs small") == "₩140,650 extra | ₩100,880 extra"
   expect tab.count(css(".run")) == 2
   expect tab.attribute(css(".run", text: "1"), "transform")
     == tab.attribute(css("#home-1808"), "transform")

@@ -6,10 +6,11 @@ import ./layout { ground, home_height, home_width, left_of, top_of }
 pub view Skyline() {
   <g transform="translate(0 {ground})">
     <circle class="moon" cx="86" cy="-478" r="13"/>
-    <path class="far" d="M330 0C400-170 470-352 536-366s60 6 100 40V0z"/>
+    <path class="far" d="M330 0C400-170 470-360 536-366S590-220 612 0z"/>
     <path class="far" d="M533-364l2-62h-6v-6h-2v-9h6v-6h4l1-38 1 38h4v6h6v9h-2v6h-6l2 62z"/>
     <path class="lamp" d="M529-437h18"/>
-    <path class="near" d="M-20 0v-150h34v-46h30v196zM560 0v-120h28v-58h48V0zM250 0v-26h110V0z"/>
+    <path class="near" d="M2 0v-128h14v-34h28V0zM560 0v-158h30v46h20V0zM250 0v-42h110V0z"/>
+    <path class="stars" d="M28-440h0M150-498h0M182-462h0M52-398h0M432-492h0M470-446h0M586-480h0"/>
   </g>
 }
 

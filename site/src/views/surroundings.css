@@ -1,6 +1,6 @@
 .surroundings {
   display: grid;
-  grid-template: ". above ." auto "left self right" auto ". below ." auto / 1fr 1.5fr 1fr;
+  grid-template: ". above ." auto "left self right" auto ". below ." auto / 1fr 1.75fr 1fr;
   gap: 3px;
   font-size: 0.82rem;
   line-height: 1.25;
@@ -15,7 +15,7 @@
 
 #counts, .side > * { display: flex; flex-wrap: wrap; place-content: center; align-items: baseline; gap: 0 0.3rem; padding: 0.25rem; border-radius: 4px; font-size: inherit; }
 #counts { grid-area: self; min-height: 3rem; margin: 0; border: 2px solid white; font-weight: 600; }
-#counts span { width: 100%; }
+#counts span { width: 100%; font-size: 0.78rem; white-space: nowrap; }
 small { font-size: inherit; color: inherit; }
 
 button { border: 1px solid transparent; background: #45291f; color: #ffd2a6; text-align: center; }

@@ -73,10 +73,10 @@ pub view WeatherChart() {
     </svg>
     <ul class="hint key">
       <li class="lit">
-        if @is_selecting { "Selected homes" } else { "Median home, and 8 in 10" }
+        if @is_selecting { "Selected" } else { "Median and middle 80%" }
       </li>
       if @is_selecting { <li class="tower">"Tower"</li> }
-      <li class="own">"{dashboard.chosen.number()}"</li>
+      <li class="own">"Home {dashboard.chosen.number()}"</li>
     </ul>
   </section>
 }
