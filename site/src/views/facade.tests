@@ -1,5 +1,5 @@
-import test_tabs { css }
-import ./tabs { open_tidy, text_of, window }
+import test_tabs { css, wait }
+import ./tabs { open_tidy, point_within, text_of, window }
 
 with test_tabs
 
@@ -38,4 +38,16 @@ test "the colors run from the lowest bills to the highest" {
 
 test "the headline's range leaves out empty homes" {
   expect text_of(open_tidy(), "#headline strong") == "₩101,400 | ₩156,690"
+}
+
+test "a home's tooltip doesn't get in the way of clicking the home under it" {
+  tab = open_tidy()
+  tab.resize(1440, 900)
+  tab.hover(window(1106))
+  wait(1s)
+  expect tab.is_visible("1106: ₩115,950")
+  point_within(tab, "#home-1006", 0.5, 0.6)
+  tab.pointer_down()
+  tab.pointer_up()
+  expect text_of(tab, "#home-title") == "Home 1006"
 }

@@ -1,6 +1,8 @@
-import test_tabs { open_tab }
-import ../rules/helpers { tidy_winter }
-import ./tabs { open_text, open_tidy, text_of, window }
+import test_tabs { css, open_tab }
+import ../rules/helpers { numbered, tidy_winter }
+import ../rules/readings { Reading, Readings }
+import ../rules/season { Month }
+import ./tabs { add_up_statement, open_readings, open_text, open_tidy, text_of, window }
 
 with test_tabs
 
@@ -28,4 +30,24 @@ test "another winter has other bills, and the first comes back after a file" {
   open_text(tab, "winter.csv", readings_file.write(tidy_winter()))
   tab.click("Make up another")
   expect text_of(tab, "#headline") == first
+}
+
+test "a file with one working meter, or with wild readings, is still drawn and adds up" {
+  has_more = each(false, true)
+  var records = Readings()
+  for month in Month.all {
+    records.set(numbered(1701), month, Reading { kwh: 99_999 })
+    if has_more {
+      for number in [101, 306, 1006] { records.set(numbered(number), month, Reading { kwh: 1 }) }
+    }
+  }
+
+  tab = open_readings(records)
+  tab.click("Brush +12% and up")
+  tab.click("All winter")
+  tab.click(window(1701))
+  expect add_up_statement(tab) == 7 * 9_704_300
+  tab.click(window(802))
+  expect text_of(tab, "#verdict") == "It has no month that was both heated and metered."
+  expect tab.count(css(".home .unheated")) == 0 and not tab.screen().contains("NaN")
 }
