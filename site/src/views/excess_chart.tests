@@ -1,5 +1,5 @@
 import test_tabs { css }
-import ./tabs { lit_count, open_tidy, point_within, text_of }
+import ./tabs { lit_count, open_tidy, point_within, text_of, window }
 
 with test_tabs
 
@@ -56,4 +56,15 @@ test "the slider brushes too, and the brush lasts until it's cleared" {
   tab.type("Greatest excess", "0")
   tab.click("Show all")
   expect lit_count(tab) == 228
+}
+
+test "the brush and the chosen home are drawn over their own bars" {
+  tab = open_tidy()
+  tab.click(window(603))
+  tab.type("Least excess", "20")
+  expect tab.attribute(css("#excess-chart .chosen-mark"), "cx") == "192"
+  expect tab.attribute(css("#excess-chart .brushed"), "x") == "175"
+  expect tab.attribute(css("#excess-chart .brushed"), "width") == "105"
+  expect tab.attribute(css(".bar[transform^='translate(105 '] .lit"), "height") == "0"
+  expect tab.attribute(css(".bar[transform^='translate(105 '] .unlit"), "height") == "80"
 }

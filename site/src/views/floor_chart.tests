@@ -35,3 +35,11 @@ test "the floors line up with the facade" {
   brushed = tab.bounding_box(css("#floor-chart .brushed"))
   expect brushed.y.is_near(tab.bounding_box(window(906)).y, 1.5)
 }
+
+test "the medians follow the brush on the excess, but not the one on the floors" {
+  tab = open_tidy()
+  tab.type("Least excess", "20")
+  tab.type("Lowest floor", "8")
+  expect tab.attribute(css("#floor-chart .median"), "points")
+    == "94.1,419 94.1,398 94.1,377 94.1,356"
+}

@@ -103,3 +103,12 @@ test "two homes' bills are compared cause by cause" {
   tab.click("Stop comparing")
   expect tab.is_visible("Expected bill") and tab.count(css(".pinned")) == 0
 }
+
+test "the chosen home is outlined, and its winter is judged by the months that it was heated" {
+  tab = open_tidy()
+  tab.click("All winter")
+  tab.click(window(1502))
+  expect text_of(tab, "#verdict")
+    == "In the 5 months that it was heated and metered, it used just what its exposure explains."
+  expect ["x", "y"].map(name => tab.attribute(css(".outline"), name) else "") == ["78", "199"]
+}

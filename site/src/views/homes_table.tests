@@ -23,3 +23,11 @@ test "failed meters and unheated homes can be looked up, and are never mixed" {
   tab.type("Find a home", "1502")
   expect text_of(tab, ".homes tbody td").starts_with("1502 | West | Unheated for 2 months | ")
 }
+
+test "the greatest excess comes first, and a selection is listed even from a later page" {
+  tab = open_tidy()
+  expect tab.texts(css(".homes tbody button"))[..4].sorted() == ["503", "603", "703", "803"]
+  tab.click("Next page")
+  tab.click("Brush +12% and up")
+  expect tab.count(css(".homes tbody button")) == 4
+}

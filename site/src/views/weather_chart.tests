@@ -37,3 +37,14 @@ test "the chosen home is marked only in the months that it was heated and metere
     expect tab.count(css("#weather-chart .chosen-mark")) == months
   }
 }
+
+test "the band is the brushed homes', and the rings are the chosen home's" {
+  tab = open_tidy()
+  tab.click("Brush +12% and up")
+  band = tab.attribute(css("polygon.band"), "points") else ""
+  expect band.starts_with("58.2,8 93.4,128 ") and band.ends_with(" 93.4,128 58.2,8")
+  for (number, y) in [(603, "8"), (802, "128")] {
+    tab.click(window(number))
+    expect tab.attribute(css("#weather-chart .chosen-mark[cx='58.2']"), "cy") == y
+  }
+}

@@ -8,6 +8,7 @@ test "each wing shows its median, for the lens and the other brushes" {
   expect text_of(tab, ".wing .title") == "Faces west | Faces south | Faces east"
   expect text_of(tab, ".wing .figure") == "₩105,280 | ₩101,400 | ₩108,190"
   expect tab.attribute(css("#wing-chart [data-home='1612']"), "cy") == "34"
+  expect tab.attribute(css("[aria-label='West wing'] .median"), "d") == "M0 132.6h168"
   tab.type("Lowest floor", "20")
   expect text_of(tab, ".wing .figure") == "₩144,080 | ₩101,400"
   tab.click("Unexplained")
