@@ -41,12 +41,12 @@ fn run_from(marked: Set<Home>, line: Line, bottom: tower.Floor) -> Run? {
 
 pub fn find_runs(marked: Set<Home>) -> List<Run> {
   claim every run in result { is_run(marked, run.line, run.bottom, run.top) }
-  claim every home in tower.homes {
+  claim every home: Home {
     every top: tower.Floor {
       run = Run { line: home.line, bottom: home.floor, top }
       if is_run(marked, run.line, run.bottom, run.top) { result.has(run) }
     }
   }
 
-  tower.homes.filter_map(home => run_from(marked, home.line, home.floor))
+  marked.keys().filter_map(home => run_from(marked, home.line, home.floor))
 }

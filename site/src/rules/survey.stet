@@ -26,6 +26,8 @@ pub fn Survey.exposure(self, home: Home, month: Month) -> Exposure {
 }
 
 pub fn Survey.billed_kwh(self, home: Home, month: Month) -> Kwh {
+  claim if @readings.get(home, month).kwh is some(metered) and metered > 0 { result == metered }
+
   billing.billed_kwh(@status(home, month), @averages[Int(month)])
 }
 
