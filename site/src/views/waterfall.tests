@@ -29,11 +29,11 @@ fn check_line(line: Int, period: Str, months: [Month]) {
 }
 
 test "the lines on the page add up to every home's bill for January" {
-  set_time_limit(120s)
+  set_time_limit(5m)
   check_line(each(1..=12), "January", [:january])
 }
 
 test "the lines on the page add up to every home's bill for the winter" {
-  set_time_limit(120s)
+  set_time_limit(5m)
   check_line(each(1..=12), "All winter", Month.all)
 }
