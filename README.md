@@ -56,6 +56,12 @@ hand, and add up every home's explanation as it's shown.
 
 - A home is unheated if it's listed as vacant, and a working meter shows no more than a frost guard
   would use. A low reading alone isn't enough, and nor is a vacancy with the heating left on.
+  The limits are about half a kWh for each degree day:
+
+  | Month | Oct | Nov | Dec | Jan | Feb | Mar | Apr |
+  |-|-|-|-|-|-|-|-|
+  | Most kWh in an unheated home | 50 | 140 | 280 | 320 | 220 | 190 | 90 |
+
 - A failed meter is billed for the month's average heated home. If that home really was empty, its
   neighbors' extra use shows as unexplained.
 - A wall on a stairwell is neither an outside wall nor a neighbor.

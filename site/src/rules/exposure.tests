@@ -1,4 +1,4 @@
-import ./helpers { empty_home, even_readings, numbered }
+import ./helpers { empty_home, even_readings, numbered, tidy_winter }
 import ./readings { Reading }
 
 fn factors_of(records: Readings, number: Int, month: Month = :january) -> List<Factor> {
@@ -44,6 +44,14 @@ test "a vacant home chills nobody if its meter failed or its heat was left on" {
   records.set(numbered(1002), :january, Reading { kwh: none, is_vacant: true })
   records.set(numbered(1010), :january, Reading { kwh: 800, is_vacant: true })
   expect chilled_homes(records, :january) == []
+}
+
+test "a home whose family went away and left the heating on chills nobody, in any month" {
+  month = each(Month.all)
+  var records = tidy_winter()
+  home = numbered(1110)
+  records.set(home, month, Reading { ..records.get(home, month), is_vacant: true })
+  expect chilled_homes(records, month) == chilled_homes(tidy_winter(), month)
 }
 
 test "homes are alike whichever way they face, and whichever side the corner is on" {

@@ -25,6 +25,14 @@ pub table frost_limit(month: Month) -> Kwh {
   :april    => 90
 }
 
+// A heated home uses about 1.5 kWh for each degree day. So whatever the table says, a vacant home
+// that used over 0.5 had its heating on, and one that used up to 0.45 had only its frost guard.
+pub proof fn the_frost_limit_follows_the_weather(month: Month, kwh: Kwh) {
+  status = Reading { kwh, is_vacant: true }.status(month)
+  claim if F64(kwh) > 0.5 * month.degree_days() { status == :heated(kwh) }
+  claim if 0.0 < F64(kwh) <= 0.45 * month.degree_days() { status == :unheated(kwh) }
+}
+
 // Even an empty home draws a little heat for its frost guard, so a meter that shows nothing has
 // failed. A low reading alone isn't enough either, since the meter may have stopped partway through
 // the month. A home is unheated only if the vacancy list and a working meter agree that it is.

@@ -12,6 +12,16 @@ test "a vacant home is unheated up to the month's frost limit" {
   expect Reading { kwh: 320, is_vacant: true }.status(:april) == :heated(320)
 }
 
+test "each month's frost limit is the one that README.md gives" {
+  limits: List<Kwh> = [50, 140, 280, 320, 220, 190, 90]
+  for at, month in Month.all {
+    limit = limits[at]
+    expect Reading { kwh: 1, is_vacant: true }.status(month) == :unheated(1)
+    expect Reading { kwh: limit, is_vacant: true }.status(month) == :unheated(limit)
+    expect Reading { kwh: limit + 1, is_vacant: true }.status(month) == :heated(limit + 1)
+  }
+}
+
 test "a low reading in a home that's lived in isn't taken for no heating" {
   expect Reading { kwh: 3 }.status(:january) == :heated(3)
 }
