@@ -84,6 +84,23 @@ pub fn exposure_of(readings: Readings, home: Home, month: Month) -> Exposure {
   }
 }
 
+// The neighbors that stood unheated in any of the months, each listed once.
+pub fn unheated_neighbors_in(readings: Readings, home: Home, months: [Month]) -> List<Home> {
+  claim every other: Home {
+    was_cold = any month in months { readings.stood_unheated(other, month) }
+    result.has(other) == (tower.share_a_surface(home, other) and was_cold)
+  }
+
+  claim result.all_distinct(other => other)
+
+  // For one month, they're as many as the bill is explained by.
+  claim if months is [month] {
+    result.size == exposure_of(readings, home, month).unheated_neighbors()
+  }
+
+  home.neighbors().filter(other => not readings.unheated_months(other, months).is_empty())
+}
+
 // A home's exposure depends on nothing but that month's records of the homes that it touches. So a
 // vacancy in another month can't change it, and nor can one that's diagonal or across a stairwell.
 pub proof fn only_touching_homes_matter(a: Readings, b: Readings, home: Home, month: Month) {

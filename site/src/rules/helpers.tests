@@ -43,15 +43,18 @@ pub fn tidy_winter() -> Readings {
   for month in [Month.december, Month.january] { tidy.set(numbered(1502), month, empty_home) }
   tidy.set(numbered(610), :january, Reading { kwh: 0, is_vacant: true })
   tidy.set(numbered(1207), :january, Reading { kwh: none })
-  for home in tower.homes {
-    for month in Month.all {
-      if tidy.status(home, month) is not :heated(_) { continue }
-      tidy.set(home, month, Reading { kwh: tidy_use(tidy, home, month) })
-    }
-  }
-
+  heat_tidily(edit tidy)
   for number in [503, 603, 703, 803] { tidy.set(numbered(number), :january, Reading { kwh: 1300 }) }
   tidy
+}
+
+fn heat_tidily(edit records: Readings) {
+  for home in tower.homes {
+    for month in Month.all {
+      if records.status(home, month) is not :heated(_) { continue }
+      records.set(home, month, Reading { kwh: tidy_use(records, home, month) })
+    }
+  }
 }
 
 fn tidy_use(tidy: Readings, home: Home, month: Month) -> Kwh {
@@ -59,4 +62,23 @@ fn tidy_use(tidy: Readings, home: Home, month: Month) -> Kwh {
   in_january = tidy_sheltered + Factor.all.sum(factor => exposed.count(factor) * tidy_added(factor))
   (F64(in_january) * month.degree_days() / Month.january.degree_days()).round()
     .to_int_clamped(1, 9999)
+}
+
+// A winter at the tidy rates, with every mix of trouble around 1110. Above it, 1210 is listed as
+// vacant all winter, and its meter never answers. Below it, 1010 is unheated through March, and its
+// meter sticks at zero in April. To its left, 1109 is unheated in November and has no reading in
+// March. To its right, 1111 has no reading in February. On a diagonal, 1211 is unheated all winter.
+pub fn troubled_winter() -> Readings {
+  var troubled = even_readings(900)
+  for month in Month.all {
+    troubled.set(numbered(1210), month, Reading { kwh: none, is_vacant: true })
+    for number in [1010, 1211] { troubled.set(numbered(number), month, empty_home) }
+  }
+
+  troubled.set(numbered(1010), :april, Reading { kwh: 0, is_vacant: true })
+  troubled.set(numbered(1109), :november, empty_home)
+  troubled.set(numbered(1109), :march, Reading { kwh: none })
+  troubled.set(numbered(1111), :february, Reading { kwh: none })
+  heat_tidily(edit troubled)
+  troubled
 }

@@ -70,4 +70,37 @@ pub fn Readings.set(edit self, home: Home, month: Month, reading: Reading) {
   @entries[(home, month)] = reading
 }
 
-pub fn Readings.status(self, home: Home, month: Month) -> Status { @get(home, month).status(month) }
+// Claims are written in these three terms, which read the records and don't use `status`.
+pub spec fn Readings.meter_failed(self, home: Home, month: Month) -> Bool {
+  (@get(home, month).kwh else 0) == 0
+}
+
+pub spec fn Readings.stood_unheated(self, home: Home, month: Month) -> Bool {
+  reading = @get(home, month)
+  reading.is_vacant and 0 < (reading.kwh else 0) <= frost_limit(month)
+}
+
+pub spec fn Readings.was_heated(self, home: Home, month: Month) -> Bool {
+  not @meter_failed(home, month) and not @stood_unheated(home, month)
+}
+
+pub fn Readings.status(self, home: Home, month: Month) -> Status {
+  claim (result is :failed_meter) == @meter_failed(home, month)
+  claim (result is :unheated(_)) == @stood_unheated(home, month)
+  claim if result is :heated(used) | :unheated(used) { @get(home, month).kwh == used }
+
+  @get(home, month).status(month)
+}
+
+pub fn Readings.unheated_months(self, home: Home, months: [Month]) -> List<Month> {
+  claim result == months.filter(month => @stood_unheated(home, month))
+  claim result.is_empty() == every month in months { not @stood_unheated(home, month) }
+
+  months.filter(month => @status(home, month) is :unheated(_))
+}
+
+pub fn Readings.failed_months(self, home: Home, months: [Month]) -> List<Month> {
+  claim result == months.filter(month => @meter_failed(home, month))
+
+  months.filter(month => @status(home, month) is :failed_meter)
+}

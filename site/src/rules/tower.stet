@@ -97,6 +97,13 @@ pub fn Home.neighbor(self, side: Side) -> Home? {
   if @beyond(side) is :home(other) { other } else { none }
 }
 
+pub fn Home.neighbors(self) -> List<Home> {
+  claim every other: Home { result.has(other) == share_a_surface(self, other) }
+  claim result.all_distinct(other => other)
+
+  Side.all.filter_map(side => @neighbor(side))
+}
+
 // The claims below measure the tower in meters, as a surveyor would, and don't use `beyond`. A home
 // is 9 m wide and 3 m high, and a stairwell is 5 m wide.
 spec fn left_edge(home: Home) -> Int { (home.line - 1) * 9 + (home.line - 1) / 4 * 5 }

@@ -1,16 +1,9 @@
 // A home in the middle of whatever is above, below and beside it.
 import ../dashboard
+import ../rules/exposure { unheated_neighbors_in }
 import ../rules/season { Month }
 import ../rules/tower { Home, Side }
 import ./wording
-
-fn unheated_months(home: Home) -> List<Month> {
-  dashboard.period.months().filter(month => dashboard.survey.status(home, month) is :unheated(_))
-}
-
-fn failed_months(home: Home) -> List<Month> {
-  dashboard.period.months().filter(month => dashboard.survey.status(home, month) is :failed_meter)
-}
 
 table open_air_label(side: Side) -> Str {
   :left or :right => "Outside wall"
@@ -19,13 +12,13 @@ table open_air_label(side: Side) -> Str {
 }
 
 pub view Surroundings(home: Home) {
-  live exposure = dashboard.survey.exposure(home, dashboard.period.months()[0])
-  live neighbors = Side.all.filter_map(side => home.neighbor(side))
-  live unheated = @neighbors.count(neighbor => not unheated_months(neighbor).is_empty())
+  live months = dashboard.period.months()
+  live walls = dashboard.survey.exposure(home, @months[0]).outside_walls()
+  live unheated = unheated_neighbors_in(dashboard.survey.readings, home, @months).size
 
   <div class="surroundings" role="group" aria-label="What surrounds it">
     <p id="counts">
-      <span>{@exposure.outside_walls().with_noun("outside wall", "outside walls")}</span>
+      <span>{@walls.with_noun("outside wall", "outside walls")}</span>
       <span>{@unheated.with_noun("unheated neighbor", "unheated neighbors")}</span>
     </p>
     for side in Side.all {
@@ -42,8 +35,8 @@ pub view Surroundings(home: Home) {
 }
 
 view Neighbor(home: Home) {
-  live unheated = unheated_months(home)
-  live failed = failed_months(home)
+  live unheated = dashboard.survey.readings.unheated_months(home, dashboard.period.months())
+  live failed = dashboard.survey.readings.failed_months(home, dashboard.period.months())
 
   <button
     class="plain"
