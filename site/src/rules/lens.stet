@@ -1,6 +1,8 @@
 // The three ways to look at a home. The facade and the charts all follow the same one.
+import ./season { Period }
 import ./stats
-import ./survey { Report }
+import ./survey { Report, Survey }
+import ./tower { Home }
 
 pub table Lens | label: Str    | noun: Str {
   billed       | "Billed"      | "Bill"
@@ -21,6 +23,23 @@ pub fn Lens.measure(self, report: Report) -> F64? {
 
 pub fn Lens.measures(self, reports: [Report]) -> List<F64> {
   reports.filter_map(report => @measure(report))
+}
+
+// What a home's window stands for. Its drawing and its label both follow this.
+pub type Window = figure(F64) | unheated | failed_meter
+
+pub fn Lens.window(self, report: Report) -> Window {
+  if @measure(report) is some(value) { return :figure(value) }
+  if report.failed_months > 0 { :failed_meter } else { :unheated }
+}
+
+// A window is shown as unheated only if the home was so in every month of the period. One month of
+// a failed meter is enough to rule that out.
+pub proof fn a_window_shows_what_happened(lens: Lens, survey: Survey, home: Home, period: Period) {
+  window = lens.window(survey.report(home, period))
+  (records, months) = (survey.readings, period.months())
+  claim (window is :unheated) == every month in months { records.stood_unheated(home, month) }
+  claim (window is :figure(_)) == any month in months { records.was_heated(home, month) }
 }
 
 pub data Span { low: F64, high: F64 }

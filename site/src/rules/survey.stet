@@ -74,16 +74,26 @@ pub data Report {
 pub fn Report.is_complete(self) -> Bool { @unheated_months == 0 and @failed_months == 0 }
 
 pub fn Survey.report(self, home: Home, period: Period) -> Report {
+  claim result.home == home
+  claim (result.excess is none)
+    == every month in period.months() { not @readings.was_heated(home, month) }
+  claim result.unheated_months
+    == period.months().count(month => @readings.stood_unheated(home, month))
+  claim result.failed_months == period.months().count(month => @readings.meter_failed(home, month))
+
   months = period.months()
   Report {
     home,
     statement: @explain(home, months),
     excess: @excess(home, months),
-    unheated_months: months.count(month => @status(home, month) is :unheated(_)),
-    failed_months: months.count(month => @status(home, month) is :failed_meter),
+    unheated_months: @readings.unheated_months(home, months).size,
+    failed_months: @readings.failed_months(home, months).size,
   }
 }
 
 pub fn Survey.reports(self, period: Period) -> List<Report> {
+  claim result.map(report => report.home) == tower.homes
+  claim every report in result { identical(report, @report(report.home, period)) }
+
   tower.homes.map(home => @report(home, period))
 }

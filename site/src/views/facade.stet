@@ -75,25 +75,28 @@ view HomeWindow(report: Report) {
     on.keydown.down.prevent={step(:below)}
   >
     <rect class="wall" width={home_width} height={home_height}/>
-    if dashboard.lens.measure(report) is some(value) {
-      color = colors.color_of(dashboard.lens, dashboard.color_span, value)
-      <rect
-        class="glass"
-        x="3"
-        y="3"
-        width="36"
-        height="15"
-        fill="rgb({color.red} {color.green} {color.blue})"
-      />
-      <path class="frame" d="M13 3v15M29 3v15M3 14h36"/>
-      if report.unheated_months > 0 { <PartlyUnheated/> }
-      if report.failed_months > 0 { <PartlyFailed/> }
-    } else if report.failed_months > 0 {
-      <FailedWindow/>
-    } else {
-      <UnheatedWindow/>
+    match dashboard.lens.window(report) {
+      :figure(value) => <HeatedWindow report={report} value={value}/>
+      :unheated => <UnheatedWindow/>
+      :failed_meter => <FailedWindow/>
     }
   </g>
+}
+
+view HeatedWindow(report: Report, value: F64) {
+  live color = colors.color_of(dashboard.lens, dashboard.color_span, value)
+
+  <rect
+    class="glass"
+    x="3"
+    y="3"
+    width="36"
+    height="15"
+    fill="rgb({@color.red} {@color.green} {@color.blue})"
+  />
+  <path class="frame" d="M13 3v15M29 3v15M3 14h36"/>
+  if report.unheated_months > 0 { <PartlyUnheated/> }
+  if report.failed_months > 0 { <PartlyFailed/> }
 }
 
 pub view UnheatedWindow() {

@@ -1,5 +1,6 @@
-import test_tabs { css, wait }
-import ./tabs { open_tidy, point_within, text_of, window }
+import test_tabs { BrowserTab, css, wait }
+import ../rules/helpers { troubled_winter }
+import ./tabs { open_readings, open_tidy, point_within, text_of, window }
 
 with test_tabs
 
@@ -27,6 +28,37 @@ test "a vacancy shows only in its own months" {
   tab.click("Unexplained")
   expect tab.name_of(window(1502)) == "1502: 0%, unheated for 2 months"
   expect tab.name_of(window(1207)) == "1207: 0%, no reading for 1 month"
+  expect marks_on(tab, 1502) == "glass partly-unheated"
+}
+
+fn marks_on(tab: BrowserTab, number: Int) -> Text {
+  marks: List<Text> = ["glass", "unheated", "failed", "partly-unheated", "partly-failed"]
+  marks.filter(mark => tab.count(css("#home-{number} .{mark}")) > 0).join(" ")
+}
+
+test "over the winter, each mix of months is drawn as it's labeled" {
+  tab = open_readings(troubled_winter())
+  tab.click("All winter")
+  tab.click("Unexplained")
+  for (number, label, marks) in [
+    (1110, "0%", "glass"),
+    (1211, "unheated", "unheated"),
+    (1210, "failed meter", "failed"),
+    (1010, "failed meter", "failed"),
+    (1111, "0%, no reading for 1 month", "glass partly-failed"),
+    (
+      1109,
+      "0%, unheated for 1 month, no reading for 1 month",
+      "glass partly-unheated partly-failed",
+    ),
+  ] {
+    expect tab.name_of(window(number)) == "{number}: {label}" and marks_on(tab, number) == marks
+  }
+
+  for (month, marks) in [("March", "unheated"), ("April", "failed")] {
+    tab.click(month)
+    expect marks_on(tab, 1010) == marks
+  }
 }
 
 test "the colors run from the lowest bills to the highest" {

@@ -80,8 +80,12 @@ fn describe_band(band: Band) -> Text {
 // What a home's window stands for, as in "1203: ₩98,700".
 pub fn window_label(lens: Lens, report: Report) -> Text {
   number = report.home.number()
-  value = lens.measure(report)
-    else return "{number}: {if report.failed_months > 0 { "failed meter" } else { "unheated" }}"
+  value = match lens.window(report) {
+    :figure(figure) => figure
+    :unheated => return "{number}: unheated"
+    :failed_meter => return "{number}: failed meter"
+  }
+
   var label = "{number}: {measure(lens, value)}"
   if report.unheated_months > 0 {
     label += ", unheated for {report.unheated_months.with_noun("month", "months")}"
