@@ -38,9 +38,9 @@ pub fn expected_kwh(estimate: Estimate, exposure: Exposure, month: Month) -> Int
 fn expected_heat(estimate: Estimate, exposure: Exposure, month: Month) -> Statement {
   claim result.billed == won_per_kwh * expected_kwh(estimate, exposure, month)
   claim result.amount(:unexplained) == 0 and result.amount(:rounding) == 0
-  claim result.amount(:frost_guard) == 0
+  claim result.amount(:frost_guard) == 0 and result.amount(:assumed) == 0
   claim every factor: Factor {
-    exposure.count(factor) > 0 or result.amount(:exposed(factor)) == 0
+    result.amount(:exposed(factor)) == won_per_kwh * added_kwh(estimate, exposure, month, factor)
   }
 
   var heat = Statement()
@@ -51,6 +51,10 @@ fn expected_heat(estimate: Estimate, exposure: Exposure, month: Month) -> Statem
         estimate.sheltered(month)
           + Factor.all[..at].sum(done => added_kwh(estimate, exposure, month, done))
       )
+    invariant every other: Factor {
+      won = won_per_kwh * added_kwh(estimate, exposure, month, other)
+      heat.amount(:exposed(other)) == if Int(other) < at { won } else { 0 }
+    }
 
     heat.add(:exposed(factor), won_per_kwh * added_kwh(estimate, exposure, month, factor))
   }
@@ -73,10 +77,16 @@ pub fn explain(
     exposure.count(factor) > 0 or result.amount(:exposed(factor)) == 0
   }
 
+  claim every factor: Factor {
+    added = exposure.count(factor) * estimate.added_by(factor, month)
+    result.amount(:exposed(factor)) == if status is :unheated(_) { 0 } else { won_per_kwh * added }
+  }
+
   // Nobody is told of an excess that no meter measured, or that their failed meter means no
   // heating.
   claim status is :heated(_) or result.amount(:unexplained) == 0
-  claim status is :unheated(_) or result.amount(:frost_guard) == 0
+  claim result.amount(:frost_guard) == if status is :unheated(kwh) { won_per_kwh * kwh } else { 0 }
+  claim status is :failed_meter or result.amount(:assumed) == 0
 
   kwh = billed_kwh(status, average)
   var statement = Statement()

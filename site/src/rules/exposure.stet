@@ -67,7 +67,30 @@ fn factor_on(readings: Readings, home: Home, month: Month, side: Side) -> Factor
   }
 }
 
+spec fn is_chilled(readings: Readings, home: Home, month: Month, side: Side) -> Bool {
+  home.neighbor(side) is some(other) and readings.stood_unheated(other, month)
+}
+
+// How many times a factor applies to a home, going by the tower and by that one month's records.
+pub spec fn times_exposed(readings: Readings, home: Home, month: Month, factor: Factor) -> Int {
+  match factor {
+    :corner => Int(home.beyond(:left) is :open_air) + Int(home.beyond(:right) is :open_air)
+    :roof => Int(home.floor == tower.top_floor(home.line))
+    :cold_floor => Int(home.floor == tower.bottom_floor(home.line))
+    :faces_west => Int(home.wing() == :west)
+    :faces_east => Int(home.wing() == :east)
+    :cold_beside =>
+      Int(is_chilled(readings, home, month, :left)) + Int(is_chilled(readings, home, month, :right))
+    :cold_above => Int(is_chilled(readings, home, month, :above))
+    :cold_below => Int(is_chilled(readings, home, month, :below))
+  }
+}
+
 pub fn exposure_of(readings: Readings, home: Home, month: Month) -> Exposure {
+  claim every factor: Factor {
+    result.count(factor) == times_exposed(readings, home, month, factor)
+  }
+
   claim result.unheated_neighbors() == Side.all.count(side => {
     home.neighbor(side) is some(other) and readings.status(other, month) is :unheated(_)
   })

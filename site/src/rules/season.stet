@@ -20,7 +20,10 @@ pub fn Month.degree_days(self) -> F64 { (balance_point - @celsius) * F64(@days) 
 pub type Period = month(Month) | winter
 
 pub fn Period.months(self) -> List<Month> {
-  claim every month: Month { result.has(month) == (self == :winter or self == :month(month)) }
+  claim every month: Month {
+    result.has(month) == (self == :winter or self == :month(month))
+  }
+
   claim result.all_distinct(month => month)
 
   match self {

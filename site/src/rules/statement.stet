@@ -51,6 +51,11 @@ pub fn Statement.add(edit self, cause: Cause, won: Int) {
 // The lines to show, in order, leaving out those that come to nothing.
 pub fn Statement.items(self) -> List<Item> {
   claim result.sum(item => item.won) == @billed
+  claim every item in result { item.won == @amount(item.cause) and item.won != 0 }
+  claim result.all_distinct(item => item.cause)
+  claim every cause: Cause {
+    @amount(cause) == 0 or result.has(Item { cause, won: @amount(cause) })
+  }
 
   var items = @amounts.map((cause, won) => Item { cause, won })
   items.retain(item => item.won != 0)
@@ -62,17 +67,39 @@ pub fn Statement.expected(self) -> Int {
   @items().filter(item => item.cause.is_expected()).sum(item => item.won)
 }
 
+spec fn Statement.amount_among(self, items: [Item], cause: Cause) -> Int {
+  if any item in items { item.cause == cause } { @amount(cause) } else { 0 }
+}
+
 pub fn Statement.add_all(edit self, other: Statement) {
   claim @billed == old @billed + other.billed
+  claim every cause: Cause { @amount(cause) == old @amount(cause) + other.amount(cause) }
 
-  for item in other.items() { @add(item.cause, item.won) }
+  items = other.items()
+  for at, item in items {
+    invariant every cause: Cause {
+      @amount(cause) == old @amount(cause) + other.amount_among(items[..at], cause)
+    }
+
+    @add(item.cause, item.won)
+  }
 }
 
 // Explains the gap between two bills, cause by cause.
 pub fn Statement.minus(self, other: Statement) -> Statement {
   claim result.billed == @billed - other.billed
+  claim every cause: Cause { result.amount(cause) == @amount(cause) - other.amount(cause) }
 
   var gap = self
-  for item in other.items() { gap.add(item.cause, -item.won) }
+  items = other.items()
+  for at, item in items {
+    invariant gap.billed == @billed - items[..at].sum(done => done.won)
+    invariant every cause: Cause {
+      gap.amount(cause) == @amount(cause) - other.amount_among(items[..at], cause)
+    }
+
+    gap.add(item.cause, -item.won)
+  }
+
   gap
 }

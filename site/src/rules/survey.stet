@@ -1,7 +1,7 @@
 // Brings the records, the estimate and the tariff together, to report on any home for any period.
 import ./billing
 import ./estimate { Estimate }
-import ./exposure { Exposure, exposure_of }
+import ./exposure { Exposure, Factor, exposure_of, times_exposed }
 import ./readings { Kwh, Readings, Status }
 import ./season { Month, Period }
 import ./statement { Statement }
@@ -31,8 +31,20 @@ pub fn Survey.billed_kwh(self, home: Home, month: Month) -> Kwh {
   billing.billed_kwh(@status(home, month), @averages[Int(month)])
 }
 
+// What a factor adds to one month's bill. An unheated home has no heat to lose.
+pub spec fn Survey.charge(self, home: Home, month: Month, factor: Factor) -> Int {
+  if @readings.stood_unheated(home, month) { return 0 }
+  times = times_exposed(@readings, home, month, factor)
+  billing.won_per_kwh * (times * @estimate.added_by(factor, month))
+}
+
 fn Survey.explain_month(self, home: Home, month: Month) -> Statement {
   claim result.billed == billing.bill_for(@billed_kwh(home, month))
+  claim every factor: Factor {
+    result.amount(:exposed(factor)) == @charge(home, month, factor)
+  }
+
+  claim (result.amount(:frost_guard) > 0) == @readings.stood_unheated(home, month)
 
   average = @averages[Int(month)]
   billing.explain(@status(home, month), @exposure(home, month), month, @estimate, average)
@@ -40,9 +52,33 @@ fn Survey.explain_month(self, home: Home, month: Month) -> Statement {
 
 pub fn Survey.explain(self, home: Home, months: [Month]) -> Statement {
   claim result.billed == months.sum(month => billing.bill_for(@billed_kwh(home, month)))
+  claim -9 * months.size <= result.amount(:rounding) <= 0
+
+  // Each month is charged for its own exposure, so a vacancy adds nothing in any other.
+  claim every factor: Factor {
+    result.amount(:exposed(factor)) == months.sum(month => @charge(home, month, factor))
+  }
+
+  // A home is only said to have been unheated, measured or unread in a period in which it was.
+  claim (result.amount(:frost_guard) == 0)
+    == every month in months { not @readings.stood_unheated(home, month) }
+  claim result.amount(:unexplained) == 0
+    or any month in months { @readings.was_heated(home, month) }
+  claim result.amount(:assumed) == 0 or any month in months { @readings.meter_failed(home, month) }
 
   var total = Statement()
-  for month in months { total.add_all(@explain_month(home, month)) }
+  for at, month in months {
+    invariant -9 * at <= total.amount(:rounding) <= 0 <= total.amount(:frost_guard)
+    invariant (total.amount(:frost_guard) == 0)
+      == every done in months[..at] { not @readings.stood_unheated(home, done) }
+    invariant total.amount(:unexplained) == 0
+      or any done in months[..at] { @readings.was_heated(home, done) }
+    invariant total.amount(:assumed) == 0
+      or any done in months[..at] { @readings.meter_failed(home, done) }
+
+    total.add_all(@explain_month(home, month))
+  }
+
   total
 }
 
@@ -75,6 +111,7 @@ pub fn Report.is_complete(self) -> Bool { @unheated_months == 0 and @failed_mont
 
 pub fn Survey.report(self, home: Home, period: Period) -> Report {
   claim result.home == home
+  claim identical(result.statement, @explain(home, period.months()))
   claim (result.excess is none)
     == every month in period.months() { not @readings.was_heated(home, month) }
   claim result.unheated_months
@@ -96,4 +133,31 @@ pub fn Survey.reports(self, period: Period) -> List<Report> {
   claim every report in result { identical(report, @report(report.home, period)) }
 
   tower.homes.map(home => @report(home, period))
+}
+
+// Nobody is shown a line for a cold neighbor, unless a home that touches theirs was listed as
+// vacant and had a working meter, in one and the same month of the period that they're looking at.
+pub proof fn no_cold_line_without_a_vacancy(survey: Survey, home: Home, period: Period) {
+  require every other: Home {
+    every month in period.months() {
+      reading = survey.readings.get(other, month)
+      if tower.share_a_surface(home, other) and reading.is_vacant { (reading.kwh else 0) == 0 }
+    }
+  }
+
+  claim every item in survey.report(home, period).statement.items() {
+    item.cause is not :exposed(:cold_beside | :cold_above | :cold_below)
+  }
+
+  prove every factor: Factor {
+    if factor.is_neighbor() {
+      every month in period.months() { survey.charge(home, month, factor) == 0 }
+    }
+  }
+
+  prove every factor: Factor {
+    if factor.is_neighbor() {
+      period.months().sum(month => survey.charge(home, month, factor)) == 0
+    }
+  }
 }

@@ -1,4 +1,4 @@
-import ./helpers { numbered, tidy_winter }
+import ./helpers { numbered, tidy_winter, troubled_winter }
 import ./readings { Reading }
 
 test "only the faulty homes have an excess" {
@@ -21,6 +21,26 @@ test "the winter's bill is the months' bills, and a cold neighbor adds only in i
   // December has 576.6 degree days, so January's 150 kWh is 130 then.
   expect months.map(month => month.amount(:exposed(:cold_below))) == [0, 0, 12_610, 14_550, 0, 0, 0]
   expect winter.amount(:exposed(:cold_below)) == 27_160
+}
+
+test "a cold neighbor adds nothing in a month when its meter failed, or the home was empty too" {
+  survey = Survey(troubled_winter())
+  below = Month.all
+    .map(month => survey.explain(numbered(1110), [month]))
+    .map(statement => statement.amount(:exposed(:cold_below)) / 97)
+
+  // The rate is fitted to whole kWh, and comes to 150.09 in January. The other months go by their
+  // degree days, but in April the meter below failed.
+  expect below == [24, 67, 130, 150, 103, 88, 0]
+  winter = survey.report(numbered(1110), :winter).statement
+  expect winter.amount(:exposed(:cold_below)) == 97 * 562
+  expect winter.amount(:exposed(:cold_beside)) == 97 * 35
+  expect winter.amount(:exposed(:cold_above)) == 0
+
+  var records = troubled_winter()
+  records.set(numbered(1110), :january, helpers.empty_home)
+  expect Survey(records).explain(numbered(1110), Month.all).amount(:exposed(:cold_below))
+    == 97 * 412
 }
 
 test "a month with no heat or no reading doesn't count toward the winter's excess" {
