@@ -5,7 +5,6 @@ import ./readings { Kwh, Readings, Status }
 import ./season { Month }
 import ./statement { Statement }
 import ./stats
-import ./tower
 
 pub const standing_charge = 4400
 pub const won_per_kwh = 97
@@ -15,9 +14,14 @@ pub fn bill_for(kwh: Kwh) -> Int { (standing_charge + won_per_kwh * kwh) / 10 * 
 
 // A home whose meter failed is billed for this: the mean use of the month's heated homes.
 pub fn average_use(readings: Readings, month: Month) -> Kwh {
-  uses = tower.homes.filter_map(home => readings.status(home, month).heated_kwh())
+  // It's their mean to the nearest kWh. No other home is in the total, or in the count.
+  spec heated = readings.heated_homes(month)
+  spec total = heated.sum(home => Int(readings.metered(home, month)))
+  claim (result * heated.size - total).abs() * 2 <= heated.size
+
+  uses = readings.heated_uses(month)
   if uses.is_empty() { return 0 }
-  stats.divide_rounded(uses.sum(kwh => Int(kwh)), uses.size)
+  stats.divide_rounded(uses.sum(((_, kwh)) => Int(kwh)), uses.size)
 }
 
 pub fn billed_kwh(status: Status, average: Kwh) -> Kwh {

@@ -7,7 +7,7 @@ import ./exposure { Exposure, Factor, exposure_of }
 import ./readings { Kwh, Readings }
 import ./regression { Sample }
 import ./season { Month }
-import ./tower
+import ./tower { Home }
 
 // An estimate may be negative, if the homes with some factor used less than the others.
 pub type EstimatedKwh = Int where -99_999 <= it <= 99_999
@@ -20,15 +20,34 @@ pub type Estimate { unknowns: List<F64>, examples: List<Int> } where unknowns.si
 
 fn term_of(factor: Factor) -> Int { Month.all.size + Int(factor) }
 
-pub fn Estimate.new(readings: Readings) -> Estimate {
-  var samples = List<Sample>()
-  for month in Month.all {
-    for home in tower.homes {
-      :heated(kwh) = readings.status(home, month) else continue
-      samples.push(sample_of(exposure_of(readings, home, month), month, kwh))
-    }
-  }
+// One home's use in one month, and what it was exposed to then.
+data Observation { exposure: Exposure, month: Month, kwh: Kwh }
 
+// The fit is given these observations, and nothing else of the records.
+pub fn Estimate.new(readings: Readings) -> Estimate {
+  claim identical(result, fit_to(Month.all.flat_map(month => observed(readings, month))))
+
+  fit_to(Month.all.flat_map(month => observe(readings, month)))
+}
+
+// There's one for each heated home, and so none for a failed meter or an unheated home.
+spec fn observed(readings: Readings, month: Month) -> [Observation] {
+  readings.heated_homes(month).map(home => Observation {
+    exposure: exposure_of(readings, home, month),
+    month,
+    kwh: readings.metered(home, month),
+  })
+}
+
+fn observe(readings: Readings, month: Month) -> List<Observation> {
+  claim result == observed(readings, month)
+
+  readings.heated_uses(month)
+    .map(((home, kwh)) => Observation { exposure: exposure_of(readings, home, month), month, kwh })
+}
+
+fn fit_to(observations: [Observation]) -> Estimate {
+  samples = observations.map(it => sample_of(it.exposure, it.month, it.kwh))
   Estimate {
     unknowns: regression.fit(samples, term_count),
     examples: Factor.all.map(factor => samples.count(sample => sample.terms.has(term_of(factor)))),
@@ -52,3 +71,40 @@ pub fn Estimate.added_by(self, factor: Factor, month: Month) -> EstimatedKwh {
 }
 
 pub fn Estimate.examples_of(self, factor: Factor) -> Int { @examples[Int(factor)] }
+
+// Whether a failed meter is silent or stuck at zero, and whether its home is listed as vacant,
+// can't move an estimate. So it doesn't get in as anyone's cold neighbor either.
+pub proof fn a_failed_meter_moves_no_estimate(a: Readings, b: Readings) {
+  require every home: Home {
+    every month: Month {
+      a.get(home, month) == b.get(home, month)
+        or (a.meter_failed(home, month) and b.meter_failed(home, month))
+    }
+  }
+
+  claim if Estimate(a) returns first and Estimate(b) returns second { identical(first, second) }
+
+  prove every month: Month { observed(a, month) == observed(b, month) } by {
+    same_observations(a, b, month)
+  }
+}
+
+proof fn same_observations(a: Readings, b: Readings, month: Month) {
+  require every home: Home {
+    a.get(home, month) == b.get(home, month)
+      or (a.meter_failed(home, month) and b.meter_failed(home, month))
+  }
+
+  claim observed(a, month) == observed(b, month)
+
+  prove every home: Home {
+    a.stood_unheated(home, month) == b.stood_unheated(home, month)
+  }
+
+  prove every home: Home { a.was_heated(home, month) == b.was_heated(home, month) }
+  prove every home: Home { a.metered(home, month) == b.metered(home, month) }
+
+  filter_same(tower.homes, home => a.was_heated(home, month), home => b.was_heated(home, month))
+  prove a.heated_homes(month) == b.heated_homes(month)
+  prove every home: Home { exposure_of(a, home, month) == exposure_of(b, home, month) }
+}

@@ -30,6 +30,15 @@ test "a month in which most meters are stuck at zero doesn't lower the estimate"
   expect Estimate(records).sheltered(:march) == 900
 }
 
+test "a failed meter isn't an example of anything, however it fails" {
+  failed = Reading { kwh: each(none, some(0)), is_vacant: each(false, true) }
+  var records = tidy_winter()
+  for month in Month.all { records.set(numbered(1701), month, failed) }
+  estimate = Estimate(records)
+  expect estimate.examples_of(:roof) == 11 * 7 and estimate.examples_of(:cold_above) == 3
+  expect Factor.all.all(factor => estimate.added_by(factor, :january) == tidy_added(factor))
+}
+
 test "a factor that no home has adds nothing" {
   estimate = Estimate(even_readings(900))
   expect estimate.examples_of(:cold_below) == 0 and estimate.added_by(:cold_below, :january) == 0

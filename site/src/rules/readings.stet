@@ -70,7 +70,7 @@ pub fn Readings.set(edit self, home: Home, month: Month, reading: Reading) {
   @entries[(home, month)] = reading
 }
 
-// Claims are written in these three terms, which read the records and don't use `status`.
+// Claims are written in these terms, which read the records and don't use `status`.
 pub spec fn Readings.meter_failed(self, home: Home, month: Month) -> Bool {
   (@get(home, month).kwh else 0) == 0
 }
@@ -84,12 +84,34 @@ pub spec fn Readings.was_heated(self, home: Home, month: Month) -> Bool {
   not @meter_failed(home, month) and not @stood_unheated(home, month)
 }
 
+pub spec fn Readings.heated_homes(self, month: Month) -> [Home] {
+  tower.homes.filter(home => @was_heated(home, month))
+}
+
+pub spec fn Readings.metered(self, home: Home, month: Month) -> Kwh { @get(home, month).kwh else 0 }
+
 pub fn Readings.status(self, home: Home, month: Month) -> Status {
   claim (result is :failed_meter) == @meter_failed(home, month)
   claim (result is :unheated(_)) == @stood_unheated(home, month)
   claim if result is :heated(used) | :unheated(used) { @get(home, month).kwh == used }
 
   @get(home, month).status(month)
+}
+
+// What each heated home used.
+pub fn Readings.heated_uses(self, month: Month) -> List<(Home, Kwh)> {
+  claim result == @heated_homes(month).map(home => (home, @metered(home, month)))
+
+  var uses = List<(Home, Kwh)>()
+  for at, home in tower.homes {
+    invariant uses == tower.homes[..at]
+      .filter(done => @was_heated(done, month))
+      .map(done => (done, @metered(done, month)))
+
+    if @status(home, month).heated_kwh() is some(kwh) { uses.push((home, kwh)) }
+  }
+
+  uses
 }
 
 pub fn Readings.unheated_months(self, home: Home, months: [Month]) -> List<Month> {

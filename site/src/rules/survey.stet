@@ -13,8 +13,15 @@ pub type Survey {
   pub readonly estimate: Estimate,
   averages: List<Kwh>,
 } where averages.size == Month.all.size
+  // What's worked out in advance is never out of step with the records.
+  claim identical(@estimate, Estimate(@readings))
+  claim every month: Month {
+    @averages[Int(month)] == billing.average_use(@readings, month)
+  }
 
 pub fn Survey.new(readings: Readings) -> Survey {
+  claim identical(result.readings, readings)
+
   averages = Month.all.map(month => billing.average_use(readings, month))
   Survey { readings, estimate: Estimate(readings), averages }
 }
@@ -27,12 +34,15 @@ pub fn Survey.exposure(self, home: Home, month: Month) -> Exposure {
 
 pub fn Survey.billed_kwh(self, home: Home, month: Month) -> Kwh {
   claim if @readings.get(home, month).kwh is some(metered) and metered > 0 { result == metered }
+  claim if @readings.meter_failed(home, month) { result == billing.average_use(@readings, month) }
 
   billing.billed_kwh(@status(home, month), @averages[Int(month)])
 }
 
 // What a factor adds to one month's bill. An unheated home has no heat to lose.
 pub spec fn Survey.charge(self, home: Home, month: Month, factor: Factor) -> Int {
+  opaque
+
   if @readings.stood_unheated(home, month) { return 0 }
   times = times_exposed(@readings, home, month, factor)
   billing.won_per_kwh * (times * @estimate.added_by(factor, month))
@@ -44,7 +54,10 @@ fn Survey.explain_month(self, home: Home, month: Month) -> Statement {
     result.amount(:exposed(factor)) == @charge(home, month, factor)
   }
 
+  claim -9 <= result.amount(:rounding) <= 0 <= result.amount(:frost_guard)
   claim (result.amount(:frost_guard) > 0) == @readings.stood_unheated(home, month)
+  claim result.amount(:unexplained) == 0 or @readings.was_heated(home, month)
+  claim result.amount(:assumed) == 0 or @readings.meter_failed(home, month)
 
   average = @averages[Int(month)]
   billing.explain(@status(home, month), @exposure(home, month), month, @estimate, average)

@@ -50,6 +50,18 @@ test "a month with no heat or no reading doesn't count toward the winter's exces
   expect (unread.excess, unread.unheated_months, unread.failed_months) == (0, 0, 1)
 }
 
+test "a failed meter is billed for its own month's average" {
+  var records = helpers.even_readings(900)
+  for at, month in Month.all {
+    records.set(numbered(101), month, Reading { kwh: 0, is_vacant: true })
+    records.set(numbered(102), month, Reading { kwh: 900 + 227 * at })
+  }
+
+  survey = Survey(records)
+  expect Month.all.map(month => Int(survey.billed_kwh(numbered(101), month)))
+    == [900, 901, 902, 903, 904, 905, 906]
+}
+
 test "any records at all are explained to the won" (entries: List<(Home, Month, Reading)>) {
   var records = Readings()
   for (home, month, reading) in entries { records.set(home, month, reading) }
