@@ -4,7 +4,7 @@ import ./tower { Home, Line }
 
 pub const shortest_run = 3
 
-pub data Run { line: Line, bottom: Int, top: Int }
+pub data Run { line: Line, bottom: tower.Floor, top: tower.Floor }
 
 pub fn Run.height(self) -> Int { @top - @bottom + 1 }
 
@@ -15,7 +15,7 @@ fn is_marked(marked: Set<Home>, line: Line, floor: Int) -> Bool {
 }
 
 // A run is tall enough, has no gap, and takes in every marked home that would make it taller.
-spec fn is_run(marked: Set<Home>, line: Line, bottom: Int, top: Int) -> Bool {
+pub spec fn is_run(marked: Set<Home>, line: Line, bottom: Int, top: Int) -> Bool {
   top - bottom + 1 >= 3
     and (every floor in bottom..=top { is_marked(marked, line, floor) })
     and not is_marked(marked, line, bottom - 1)

@@ -24,6 +24,11 @@ pub fn Band.is_brushed(self) -> Bool { @from > lowest_excess or @below < highest
 
 pub fn Band.has_bar(self, bar: Int) -> Bool { @from <= edge_of(bar) < @below }
 
+// It takes in at least one bar, and ends at the bars' edges, as the brush and the slider do.
+spec fn Band.is_whole_bars(self) -> Bool {
+  lowest_excess <= @from < @below <= highest_excess and @from % 2 == 0 and @below % 2 == 0
+}
+
 // Habits alone seldom put a home this far above what's expected.
 pub const suspicious = Band { from: 12 }
 
@@ -35,6 +40,15 @@ pub fn Selection.has(self, report: Report) -> Bool {
   // An empty home or a failed meter has no excess, so no brush on the excess lights it.
   claim if @band.is_brushed() and report.excess is none { not result }
   claim if self == (Selection {}) { result }
+
+  // A home with an excess is lit just when it's on the floors, in the wing and in the band.
+  claim if report.excess is some(excess) and @band.is_whole_bars() {
+    result
+      == (@floors.bottom <= report.home.floor <= @floors.top
+        and (@wing is none or @wing == report.home.wing())
+        and (@band.from == lowest_excess or @band.from <= excess)
+        and (@band.below == highest_excess or excess < @band.below))
+  }
 
   is_in_band =
     not @band.is_brushed() or (report.excess is some(excess) and @band.has_bar(bar_of(excess)))

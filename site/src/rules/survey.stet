@@ -144,6 +144,10 @@ pub fn Survey.report(self, home: Home, period: Period) -> Report {
 pub fn Survey.reports(self, period: Period) -> List<Report> {
   claim result.map(report => report.home) == tower.homes
   claim every report in result { identical(report, @report(report.home, period)) }
+  claim every report in result {
+    report.excess is none
+      or any month in period.months() { @readings.was_heated(report.home, month) }
+  }
 
   tower.homes.map(home => @report(home, period))
 }
