@@ -134,6 +134,15 @@ pub proof fn no_neighbor_is_counted_twice(home: Home, side: Side, other_side: Si
   }
 }
 
-pub proof fn every_home_is_listed_once(home: Home) { claim homes.count(it => it == home) == 1 }
+pub proof fn every_home_is_listed_once() {
+  claim every home: Home { homes.has(home) } by { is_listed(home) }
+  claim homes.all_distinct(home => home)
+}
+
+proof fn is_listed(home: Home) {
+  claim homes.has(home)
+
+  prove homes.count(it => it == home) == 1
+}
 
 pub proof fn a_number_names_one_home(home: Home) { claim home_numbered(home.number()) == home }

@@ -1,5 +1,6 @@
 import test_tabs { css }
-import ./tabs { open_tidy, text_of, window }
+import ../rules/helpers { troubled_winter }
+import ./tabs { open_readings, open_tidy, text_of, window }
 
 with test_tabs
 
@@ -30,4 +31,38 @@ test "an empty home isn't compared, but is told what it cost its neighbors" {
   expect text_of(tab, ".share")
     == "Standing unheated, it added about ₩40,740 to its neighbors' bills."
   expect tab.count(css("#similar")) == 0
+}
+
+test "over the winter, a peer has to be heated and exposed alike in every month" {
+  tab = open_readings(troubled_winter())
+  tab.click("All winter")
+
+  // 1212 and 1112 are both corner homes, but only 1212 had an unheated home next door.
+  tab.click(window(1212))
+  expect text_of(tab, "#similar")
+    .starts_with("No other heated home was exposed on just these sides over the winter.")
+
+  // 910 had one above it until April, and 1111 had one all winter, but no reading in February.
+  tab.click(window(910))
+  expect tab.count(css(".peer")) == 0
+  for (month, peers) in [("January", 1), ("February", 0), ("March", 1)] {
+    tab.click(month)
+    expect tab.count(css(".peer")) == peers
+    expect tab.count(css(".peer[data-tip^='1111']")) == peers
+  }
+}
+
+test "a bill that a failed meter had a part in isn't compared, or blamed for a cold neighbor" {
+  tab = open_readings(troubled_winter())
+  tab.click(window(1111))
+  for (period, count) in [("January", 1), ("February", 0), ("All winter", 0)] {
+    tab.click(period)
+    expect tab.count(css("#similar")) == count
+  }
+
+  tab.click(window(1010))
+  for (period, count) in [("March", 1), ("April", 0)] {
+    tab.click(period)
+    expect tab.count(css(".share.cold")) == count
+  }
 }
