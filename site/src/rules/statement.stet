@@ -64,11 +64,26 @@ pub fn Statement.items(self) -> List<Item> {
 }
 
 pub fn Statement.expected(self) -> Int {
+  claim result == @billed - @amount(:unexplained) - @amount(:assumed) - @amount(:rounding)
+
+  proof sum_of_expected(self, @items())
   @items().filter(item => item.cause.is_expected()).sum(item => item.won)
 }
 
 spec fn Statement.amount_among(self, items: [Item], cause: Cause) -> Int {
   if any item in items { item.cause == cause } { @amount(cause) } else { 0 }
+}
+
+proof fn sum_of_expected(statement: Statement, items: [Item]) {
+  require items.all_distinct(item => item.cause)
+  require every item in items { item.won == statement.amount(item.cause) }
+  claim items.filter(item => item.cause.is_expected()).sum(item => item.won)
+    == items.sum(item => item.won)
+      - statement.amount_among(items, :unexplained)
+      - statement.amount_among(items, :assumed)
+      - statement.amount_among(items, :rounding)
+
+  if items.size > 0 { sum_of_expected(statement, items[..items.size - 1]) }
 }
 
 pub fn Statement.add_all(edit self, other: Statement) {

@@ -95,14 +95,34 @@ pub fn Survey.explain(self, home: Home, months: [Month]) -> Statement {
   total
 }
 
+// These two are what a month adds to a home's use, and to what's expected of it, for its excess.
+spec fn Survey.counted_use(self, home: Home, month: Month) -> Int {
+  if @readings.was_heated(home, month) { @readings.metered(home, month) } else { 0 }
+}
+
+spec fn Survey.counted_need(self, home: Home, month: Month) -> Int {
+  if not @readings.was_heated(home, month) { return 0 }
+  billing.expected_kwh(@estimate, exposure_of(@readings, home, month), month)
+}
+
 // How far a home's use is above what's expected, as a whole percentage. Only the months in which
 // it was heated and metered count, so it's none if there were no such months.
 pub fn Survey.excess(self, home: Home, months: [Month]) -> Int? {
   claim (result is none) == months.all(month => @status(home, month) is not :heated(_))
 
+  // Each month's use is set against that month's own exposure, and the percentage is the nearest.
+  spec use = months.sum(month => @counted_use(home, month))
+  spec need = months.sum(month => @counted_need(home, month))
+  claim if result is some(percent) and need > 0 {
+    (percent * need - 100 * (use - need)).abs() * 2 <= need
+  }
+
   if not months.any(month => @status(home, month) is :heated(_)) { return none }
   var used = 0, expected = 0
-  for month in months {
+  for at, month in months {
+    invariant used == months[..at].sum(done => @counted_use(home, done))
+    invariant expected == months[..at].sum(done => @counted_need(home, done))
+
     :heated(kwh) = @status(home, month) else continue
     used += kwh
     expected += billing.expected_kwh(@estimate, @exposure(home, month), month)
@@ -125,6 +145,8 @@ pub fn Report.is_complete(self) -> Bool { @unheated_months == 0 and @failed_mont
 pub fn Survey.report(self, home: Home, period: Period) -> Report {
   claim result.home == home
   claim identical(result.statement, @explain(home, period.months()))
+  claim result.excess == @excess(home, period.months())
+  claim result.is_complete() == every month in period.months() { @readings.was_heated(home, month) }
   claim (result.excess is none)
     == every month in period.months() { not @readings.was_heated(home, month) }
   claim result.unheated_months
