@@ -1,0 +1,152 @@
+// A slow, plain version of the rules, written from README.md. It goes by homes' numbers and the raw
+// records, and borrows only the fitted rates. Don't have it call the code that it checks.
+import random
+import ./exposure { Factor }
+import ./helpers { numbered }
+import ./peers
+import ./readings { Reading, Readings }
+import ./season { Month, Period }
+import ./statement { Cause }
+import ./survey { Survey }
+
+const top_floors = [17, 17, 20, 20, 22, 22, 22, 22, 19, 19, 16, 16]
+const frost_limits = [50, 140, 280, 320, 220, 190, 90]
+
+fn exists(number: Int) -> Bool {
+  (floor, line) = (number / 100, number % 100)
+  1 <= line <= 12 and (if line is 6 | 7 { 3 } else { 1 }) <= floor <= top_floors[line - 1]
+}
+
+const numbers: List<Int> = List.filled_by(2300, number => number).filter(exists)
+
+// The number of the place on each side that isn't a stairwell, and what it's called if it's open
+// air, if the home there is cold, and if this home is cold to that one.
+data Place { number: Int, if_open: Factor, if_cold: Factor, from_there: Factor }
+
+fn places_around(number: Int) -> List<Place> {
+  var places: List<Place> = [
+    Place { number: number + 100, if_open: :roof, if_cold: :cold_above, from_there: :cold_below },
+    Place {
+      number: number - 100,
+      if_open: :cold_floor,
+      if_cold: :cold_below,
+      from_there: :cold_above,
+    },
+  ]
+  for next in [number - 1, number + 1] {
+    if min(number, next) % 100 is 4 | 8 { continue }
+    places.push(Place {
+      number: next,
+      if_open: :corner,
+      if_cold: :cold_beside,
+      from_there: :cold_beside,
+    })
+  }
+
+  places
+}
+
+data Model { survey: Survey, month: Month }
+
+fn Model.kwh(self, number: Int) -> Int { @survey.readings.get(numbered(number), @month).kwh else 0 }
+
+fn Model.is_cold(self, number: Int) -> Bool {
+  exists(number)
+    and @survey.readings.get(numbered(number), @month).is_vacant
+    and 1 <= @kwh(number) <= frost_limits[Int(@month)]
+}
+
+fn Model.is_warm(self, number: Int) -> Bool {
+  exists(number) and @kwh(number) > 0 and not @is_cold(number)
+}
+
+fn Model.cost_of(self, factor: Factor) -> Int { 97 * @survey.estimate.added_by(factor, @month) }
+
+fn Model.lines(self, number: Int) -> List<(Cause, Int)> {
+  var lines: List<(Cause, Int)> = [(:standing_charge, 4400)]
+  var kwh = @kwh(number)
+  if kwh == 0 {
+    warm = numbers.filter(other => @is_warm(other))
+    kwh = (2 * warm.sum(other => @kwh(other)) + warm.size) / (2 * warm.size)
+  }
+
+  if @is_cold(number) {
+    lines.push((:frost_guard, 97 * kwh))
+  } else {
+    var factors = List<Factor>()
+    if number % 100 <= 4 { factors.push(:faces_west) }
+    if number % 100 >= 9 { factors.push(:faces_east) }
+    for place in places_around(number) {
+      if not exists(place.number) { factors.push(place.if_open) }
+      if @is_cold(place.number) { factors.push(place.if_cold) }
+    }
+
+    sheltered = 97 * @survey.estimate.sheltered(@month)
+    lines.push((:sheltered, sheltered))
+    for factor in factors { lines.push((:exposed(factor), @cost_of(factor))) }
+    rest = 97 * kwh - sheltered - factors.sum(factor => @cost_of(factor))
+    lines.push((if @is_warm(number) { :unexplained } else { :assumed }, rest))
+  }
+
+  lines.push((:rounding, -((4400 + 97 * kwh) % 10)))
+  lines
+}
+
+fn Model.warm_places(self, number: Int) -> List<Place> {
+  places_around(number).filter(place => @is_warm(place.number))
+}
+
+fn Model.saved(self, number: Int) -> Int {
+  if not @is_warm(number) { return 0 }
+  @warm_places(number).sum(place => @cost_of(place.if_cold))
+}
+
+fn Model.blamed(self, number: Int) -> Int {
+  if not @is_cold(number) { return 0 }
+  @warm_places(number).sum(place => @cost_of(place.from_there))
+}
+
+// Trouble is far thicker here than in a made-up winter, so that its kinds meet in every way.
+fn rough_winter(seed: Int) -> Readings {
+  var rng = random.new(seed), records = Readings()
+  for number in numbers {
+    for at, month in Month.all {
+      kwh: Int? = match rng.below(8) {
+        0 => none
+        1 => 0
+        2 | 3 => frost_limits[at] + rng.between(-1, 1)
+        else => rng.between(1, 2000)
+      }
+
+      reading = Reading { kwh: kwh.map(used => readings.Kwh(used)), is_vacant: rng.chance(0.5) }
+      records.set(numbered(number), month, reading)
+    }
+  }
+
+  records
+}
+
+test "every home's explanation agrees with a plain model, in a month and over the winter" (
+  seed: u16,
+  month: Month,
+) {
+  set_time_limit(120s)
+  survey = Survey(rough_winter(seed))
+  for (period, months) in [(Period.month(month), [month][..]), (Period.winter, Month.all[..])] {
+    models = months.map(one => Model { survey, month: one })
+    reports = survey.reports(period)
+    expect reports.map(report => report.home.number()).sorted() == numbers
+    for report in reports {
+      (home, number) = (report.home, report.home.number())
+      var lines = Map<Cause, Int>()
+      for (cause, won) in models.flat_map(model => model.lines(number)) {
+        lines.get_or_insert(cause, 0) += won
+      }
+
+      lines.retain((_, won) => won != 0)
+      expect Map.of(report.statement.items(), item => (item.cause, item.won)) == lines
+      expect peers.saved_by_neighbors(survey, home, months) == models.sum(it => it.saved(number))
+      expect peers.cost_to_neighbors(survey, home, months) == models.sum(it => it.blamed(number))
+    }
+  }
+}
