@@ -24,6 +24,11 @@ test "a blank reading and a missing row are both failed meters" {
   expect records.status(numbered(103), :january) == :failed_meter
 }
 
+test "a home is vacant only in the months whose rows say yes" {
+  records = read(with_every_month("101,December,25,\n101,January,25,yes\n101,February,25,no\n"))
+  expect Month.all.filter(month => records.get(numbered(101), month).is_vacant) == [Month.january]
+}
+
 test "a spreadsheet's byte order mark, semicolons and capitals are accepted" {
   text = "\u{feff}" + with_every_month("").replace(",", ";").replace("kwh", "kWh")
   expect read(text).status(numbered(2205), :march) == :heated(900)

@@ -1,5 +1,6 @@
 import test_tabs { BrowserTab, css, wait }
-import ../rules/helpers { troubled_winter }
+import ../rules/helpers { empty_home, even_readings, numbered, troubled_winter }
+import ../rules/readings { Reading }
 import ./tabs { open_readings, open_tidy, point_within, text_of, window }
 
 with test_tabs
@@ -70,6 +71,26 @@ test "the colors run from the lowest bills to the highest" {
 
 test "the headline's range leaves out empty homes" {
   expect text_of(open_tidy(), "#headline strong") == "₩101,400 | ₩156,690"
+}
+
+test "the winter's range leaves out a home that was unheated or unread for even a month" {
+  var records = even_readings(900)
+  records.set(numbered(101), :january, empty_home)
+  records.set(numbered(102), :january, Reading { kwh: none })
+  records.set(numbered(102), :october, Reading { kwh: 100 })
+  records.set(numbered(103), :march, Reading { kwh: 1000 })
+  tab = open_readings(records)
+  tab.click("All winter")
+  expect text_of(tab, "#headline strong") == "₩641,900 | ₩651,600"
+}
+
+test "the legend names each mark as the facade uses it" {
+  tab = open_tidy()
+  expect text_of(tab, ".legend li:has(.unheated)") == "Unheated"
+  expect text_of(tab, ".legend li:has(.failed)").ends_with("Failed meter")
+  tab.click("All winter")
+  expect text_of(tab, ".legend li:has(.partly-unheated)") == "Ever unheated"
+  expect text_of(tab, ".legend li:has(.partly-failed)") == "Ever failed"
 }
 
 test "a home's tooltip doesn't get in the way of clicking the home under it" {

@@ -1,5 +1,5 @@
 import test_tabs { css }
-import ../rules/helpers { numbered, tidy_winter }
+import ../rules/helpers { numbered, tidy_winter, troubled_winter }
 import ../rules/readings { Reading }
 import ./tabs { add_up_statement, open_readings, open_tidy, statement_lines, text_of, window }
 
@@ -52,6 +52,12 @@ test "a vacant home with a failed meter is billed the average, and isn't a cold 
   expect text_of(tab, "#verdict").starts_with("Its meter failed in January")
   expect tab.is_visible("No reading, so set to the average")
     and tab.count(css(".excess, .saving")) == 0
+  expect statement_lines(tab)[..4] == [
+    "Standing charge +₩4,400",
+    "Heat for a sheltered home +₩97,000",
+    "Faces east +₩6,790",
+    "Expected bill ₩108,190",
+  ]
 }
 
 test "an empty home pays for its frost guard, unless its heating was left on" {
@@ -62,11 +68,15 @@ test "an empty home pays for its frost guard, unless its heating was left on" {
   expect text_of(tab, "#verdict")
     == "It stood empty and unheated in January. Its frost guard used 30 kWh."
   expect add_up_statement(tab) == 7310
+  expect statement_lines(tab)[1] == "Frost guard while unheated +₩2,910"
   tab.click(window(306))
   expect text_of(tab, ".side.below") == "Open passage"
   expect text_of(tab, "#verdict").ends_with(
     "20% less than its exposure explains. It was listed as vacant, but its heating was on."
   )
+
+  tab.click("February")
+  expect text_of(tab, "#verdict").ends_with("in February, just what its exposure explains.")
 }
 
 test "the arrow keys move across a stairwell, and stop at the roof" {
@@ -111,4 +121,35 @@ test "the chosen home is outlined, and its winter is judged by the months that i
   expect text_of(tab, "#verdict")
     == "In the 5 months that it was heated and metered, it used just what its exposure explains."
   expect ["x", "y"].map(name => tab.attribute(css(".outline"), name) else "") == ["78", "199"]
+}
+
+test "a winter's verdict leaves out both the unheated months and the failed ones" {
+  tab = open_readings(troubled_winter())
+  tab.click("All winter")
+  for (number, opening) in [
+    (1110, "Over the winter it used just what"),
+    (1111, "In the 6 months that it was heated and metered, it used just what"),
+    (1109, "In the 5 months that it was heated and metered, it used just what"),
+    (1010, "It has no month that was both heated and metered."),
+  ] {
+    tab.click(window(number))
+    expect text_of(tab, "#verdict").starts_with(opening)
+  }
+}
+
+test "two homes are compared over the whole winter, each with its own months' neighbors" {
+  tab = open_tidy()
+  tab.click("All winter")
+  tab.click(window(1106))
+  tab.click("Compare")
+  tab.click(window(1602))
+
+  // Both had an empty home below in January, but only 1602 had one in December.
+  expect statement_lines(tab).has("Unheated home below +₩12,610")
+  bills = text_of(tab, "#verdict")
+    .words()
+    .list()
+    .filter(word => word.starts_with("₩"))
+    .map(word => tabs.read_won(word.replace(".", "")))
+  expect add_up_statement(tab) == bills[0] - bills[1]
 }

@@ -1,5 +1,6 @@
 import test_tabs { css }
-import ./tabs { open_tidy, text_of }
+import ../rules/helpers { troubled_winter }
+import ./tabs { open_readings, open_tidy, text_of }
 
 with test_tabs
 
@@ -22,6 +23,19 @@ test "failed meters and unheated homes can be looked up, and are never mixed" {
   tab.click("All winter")
   tab.type("Find a home", "1502")
   expect text_of(tab, ".homes tbody td").starts_with("1502 | West | Unheated for 2 months | ")
+}
+
+test "over the winter, a home's unheated and failed months are counted apart" {
+  tab = open_readings(troubled_winter())
+  tab.click("All winter")
+  for (number, note) in [
+    (1010, "Unheated for 6 months, Failed meter for 1 month"),
+    (1210, "Failed meter for 7 months"),
+    (1211, "Unheated for 7 months"),
+  ] {
+    tab.type("Find a home", "{number}")
+    expect tab.texts(css(".homes tbody td"))[..3] == ["{number}", "East", note]
+  }
 }
 
 test "the greatest excess comes first, and a selection is listed even from a later page" {

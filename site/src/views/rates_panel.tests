@@ -14,6 +14,10 @@ test "each exposure shows what it adds in the month, and how many readings that 
   expect (tab.attribute(css(".rates li:last-child .estimate"), "style") else "").contains("50%")
   tab.click("April")
   expect tab.texts(css(".rates b"))[1] == "+₩7,857"
+
+  // Month by month, a roof adds 48, 133, 261, 300, 205, 177 and 81 kWh.
+  tab.click("All winter")
+  expect tab.texts(css(".rates b"))[1] == "+₩116,885"
   expect not tab.is_visible(truth_switch)
 }
 

@@ -31,6 +31,11 @@ test "an empty home isn't compared, but is told what it cost its neighbors" {
   expect text_of(tab, ".share")
     == "Standing unheated, it added about ₩40,740 to its neighbors' bills."
   expect tab.count(css("#similar")) == 0
+
+  // 1502 was empty in December too, for which its four sides are fitted at 69, 69, 96 and 130 kWh.
+  tab.click("All winter")
+  tab.click(window(1502))
+  expect text_of(tab, ".share.cold b") == "₩76,048"
 }
 
 test "over the winter, a peer has to be heated and exposed alike in every month" {
