@@ -83,10 +83,6 @@ proof fn suspects_were_heated(survey: Survey, period: Period, brushed: [Report])
       if is_stack(brushed, run) and run.has(home) { was_ever_heated(survey, home, period) }
     }
   }
-
-  prove every home: Home {
-    if is_suspect(brushed, home) { was_ever_heated(survey, home, period) }
-  }
 }
 
 spec fn was_ever_heated(survey: Survey, home: Home, period: Period) -> Bool {

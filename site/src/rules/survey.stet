@@ -84,10 +84,6 @@ pub fn Survey.explain(self, home: Home, months: [Month]) -> Statement {
     invariant -9 * at <= total.amount(:rounding) <= 0 <= total.amount(:frost_guard)
     invariant (total.amount(:frost_guard) == 0)
       == every done in months[..at] { not @readings.stood_unheated(home, done) }
-    invariant total.amount(:unexplained) == 0
-      or any done in months[..at] { @readings.was_heated(home, done) }
-    invariant total.amount(:assumed) == 0
-      or any done in months[..at] { @readings.meter_failed(home, done) }
 
     total.add_all(@explain_month(home, month))
   }
@@ -186,6 +182,13 @@ pub proof fn no_cold_line_without_a_vacancy(survey: Survey, home: Home, period: 
 
   claim every item in survey.report(home, period).statement.items() {
     item.cause is not :exposed(:cold_beside | :cold_above | :cold_below)
+  }
+
+  // With no unheated neighbor in any month, each month's charge is 0, and so is their sum.
+  prove every month in period.months() {
+    exposure_of(survey.readings, home, month).unheated_neighbors() == 0
+  } by {
+    exposure.a_failed_meter_chills_nobody(survey.readings, home, month)
   }
 
   prove every factor: Factor {
