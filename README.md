@@ -25,32 +25,57 @@ It's written in Stet, whose pages are experimental, and has only been tried in C
 
 ## Its rules, and what's proved
 
-`stet prove` checks these for every input. They're about the code in site/src/rules, and say nothing
-about a call that panics. What the page draws from them is only tested.
+`stet prove` checks these for any records, and for a month or the whole winter. They're about the
+code in site/src/rules, and say nothing about a call that panics.
 
 - **Only homes that share a wall, a floor or a ceiling are neighbors.** It's proved that those are
   exactly the neighbors, against the tower measured in meters, and that none is counted twice. So a
   home on a diagonal or across a stairwell never counts.
-- **A vacancy applies only to its own months.** It's proved that a home's exposure in a month depends
-  only on that month's records of the homes that it touches, and that a month's explanation has no
-  line for an exposure that it wasn't given. Passing it the right month's exposure is only tested.
+- **A vacancy applies only to its own months.** It's proved that each exposure's line in an
+  explanation is the sum, over the period's months, of that month's rate for each time that it
+  applied in that month. A month in which the home itself was unheated adds nothing. The excess
+  sets each heated month against that month's own exposure, and is proved to be the nearest
+  percentage, provided that the expected use is above zero.
 - **A failed meter is never taken for an unheated home.** It's proved that a missing or zero reading
-  is a failed meter even in a vacant home, that it's nobody's cold neighbor, and that no excess is
-  measured for it. Leaving it out of the estimates is only tested.
+  is a failed meter even in a vacant home, and that such a home:
+  - is nobody's cold neighbor in that month. The count of unheated neighbors is of just those that
+    were unheated in some month of the period, each once.
+  - isn't given an unheated window. That takes being unheated in every month of the period.
+  - has no frost guard's line, no excess and no blame for its neighbors' bills for that month.
+  - is left out of the month's average, which is the heated homes' mean to the nearest kWh.
+  - is left out of the estimates, which are fitted to just the heated homes' readings.
+  - is in no run for that month. In a winter's run, each home was heated and metered at some time.
+- **A vacant home with its heating on isn't unheated.** It's proved that one that used over 0.5 kWh
+  for each degree day is heated, and that one whose working meter shows up to 0.45 is unheated. The
+  exact limits between those, which are given below, are only tested.
 - **Each explanation adds up exactly to the billed amount.** It's proved that the lines add up to
-  the tariff's bill, for a month or the winter, and to the gap between two bills. A month's rounding
-  line is under ₩10, so it can't hide a mistake. The average that a failed meter is billed for is
-  only tested.
-- **A run has no gaps, and none is missed.** It's proved that, among the homes it's given, the search
-  lists just the unbroken stacks of three or more. Choosing those homes is only tested.
+  the tariff's bill for what the meter showed, or for the average if it failed, and that the gap
+  between two bills is right cause by cause. The expected bill is what's left without the
+  unexplained, averaged and rounding lines. Rounding is under ₩10 a month, so it can't hide a
+  mistake. The tariff itself is only tested, and so is how the rest is split among the standing
+  charge, a sheltered home's heat and what's unexplained.
+- **A home is compared with just those that are exposed like it.** It's proved that they're all the
+  other homes that were heated and metered, and had the same corners, roof, cold floor and unheated
+  neighbors, in every month of the period. So each paid the same for those as this one did. Their
+  typical bill is only tested.
+- **A run has no gaps, and none is missed.** It's proved that the list has just the unbroken stacks
+  of three or more brushed homes that used more than expected, with the costliest first. It's proved
+  too which homes with an excess a brush lights, if it covers one or more whole bars. A run's cost
+  and its median are only tested.
 
-The estimates are only tested, and they are estimates. They're exact for a winter with no noise in
-it. Over fifty made-up winters, each is on average within 25 kWh of January's true figure, which is
-from 53 to 265 kWh. The made-up readings follow the same kind of model that's fitted to them, so a
-real tower would be explained less well.
+These are only tested:
 
-The page's tests read back its figures, lists and charts for a winter that can be worked out by
-hand, and add up every home's explanation as it's shown.
+- **The estimates,** which are estimates. They're exact for a winter with no noise in it. Over fifty
+  made-up winters, each is on average within 25 kWh of January's true figure, which is from 53 to
+  265 kWh. The made-up readings follow the same kind of model that's fitted to them, so a real tower
+  would be explained less well.
+- **What neighbors saved a home, and what its vacancy cost them.** These, and every line of every
+  home's explanation, are compared with a plain model in random winters that are thick with empty
+  homes and failed meters.
+- **Reading and writing CSV files.**
+- **All that the page draws and words,** and that it asks the rules about the home and the period
+  that were chosen. Its tests read back the figures, lists, marks and charts for winters that can be
+  worked out by hand, and add up every home's explanation as it's shown.
 
 ## What the brief left open
 
@@ -68,7 +93,10 @@ hand, and add up every home's explanation as it's shown.
 - One robust regression is fitted to the whole winter, and scaled by each month's degree days. So
   December's readings help to estimate what a cold neighbor costs in March, though December's
   vacancies never count there.
-- Similar homes are exposed on the same sides, whichever way they face.
+- Similar homes are exposed on the same sides, whichever way they face. Left and right count as the
+  same side. A home that was unheated or unread for any of the period isn't compared.
+- Under "All winter", a home that was never both heated and metered is drawn as a failed meter if
+  its meter failed in even one month. The table gives its months of each.
 - An unheated home or a failed meter breaks a run in that month. "All winter" judges each home by
   the months in which it was heated and metered.
 
