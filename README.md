@@ -30,7 +30,8 @@ code in site/src/rules, and say nothing about a call that panics.
 
 - **Only homes that share a wall, a floor or a ceiling are neighbors.** It's proved that those are
   exactly the neighbors, against the tower measured in meters, and that none is counted twice. So a
-  home on a diagonal or across a stairwell never counts.
+  home on a diagonal or across a stairwell never counts. Telling a corner wall from one on a
+  stairwell is only tested, and so is which way each home faces.
 - **A vacancy applies only to its own months.** It's proved that each exposure's line in an
   explanation is the sum, over the period's months, of that month's rate for each time that it
   applied in that month. A month in which the home itself was unheated adds nothing. The excess
@@ -56,12 +57,12 @@ code in site/src/rules, and say nothing about a call that panics.
   charge, a sheltered home's heat and what's unexplained.
 - **A home is compared with just those that are exposed like it.** It's proved that they're all the
   other homes that were heated and metered, and had the same corners, roof, cold floor and unheated
-  neighbors, in every month of the period. So each paid the same for those as this one did. Their
-  typical bill is only tested.
+  neighbors, in every month of the period. So if this one was heated too, each paid the same for
+  those as it did. Their typical bill is only tested.
 - **A run has no gaps, and none is missed.** It's proved that the list has just the unbroken stacks
   of three or more brushed homes that used more than expected, with the costliest first. It's proved
-  too which homes with an excess a brush lights, if it covers one or more whole bars. A run's cost
-  and its median are only tested.
+  too which homes with an excess a brush lights, if it covers one or more whole bars. A run's cost,
+  its median, and that it's listed only once are only tested.
 
 These are only tested:
 

@@ -21,6 +21,7 @@ test "the winter's bill is the months' bills, and a cold neighbor adds only in i
   // December has 576.6 degree days, so January's 150 kWh is 130 then.
   expect months.map(month => month.amount(:exposed(:cold_below))) == [0, 0, 12_610, 14_550, 0, 0, 0]
   expect winter.amount(:exposed(:cold_below)) == 27_160
+  expect survey.report(numbered(1602), :winter).excess == 0
 }
 
 test "a cold neighbor adds nothing in a month when its meter failed, or the home was empty too" {
