@@ -82,3 +82,11 @@ pub fn troubled_winter() -> Readings {
   heat_tidily(edit troubled)
   troubled
 }
+
+// Every home uses the same, and pays ₩641,900 for the winter. But three of the four on the top
+// floor are unheated in January, and so pay ₩557,510.
+pub fn top_floor_away() -> Readings {
+  var records = even_readings(900)
+  for number in [2205, 2206, 2207] { records.set(numbered(number), :january, empty_home) }
+  records
+}

@@ -1,5 +1,6 @@
 import test_tabs { css }
-import ./tabs { lit_count, open_tidy, point_within, text_of, window }
+import ../rules/helpers { top_floor_away }
+import ./tabs { lit_count, open_readings, open_tidy, point_within, text_of, window }
 
 with test_tabs
 
@@ -42,4 +43,13 @@ test "the medians follow the brush on the excess, but not the one on the floors"
   tab.type("Lowest floor", "8")
   expect tab.attribute(css("#floor-chart .median"), "points")
     == "94.1,419 94.1,398 94.1,377 94.1,356"
+}
+
+test "a floor's median bill for the winter isn't lowered by homes that stood empty for some of it" {
+  tab = open_readings(top_floor_away())
+  tab.click("All winter")
+  expect (tab.attribute(css("#floor-chart .median"), "points") else "").ends_with(" 168,83 168,62")
+
+  // Each of them still has a dot, at what it really paid.
+  expect tab.attribute(css("#floor-chart [data-home='2205']"), "cx") == "12"
 }

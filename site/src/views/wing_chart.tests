@@ -1,5 +1,6 @@
 import test_tabs { css }
-import ./tabs { lit_count, open_tidy, text_of }
+import ../rules/helpers { top_floor_away }
+import ./tabs { lit_count, open_readings, open_tidy, text_of }
 
 with test_tabs
 
@@ -24,4 +25,11 @@ test "clicking a wing selects it, and clicking it again lets it go" {
   expect lit_count(tab) == 74
   tab.click("West wing")
   expect lit_count(tab) == 228
+}
+
+test "a wing's median bill for the winter isn't lowered by homes that stood empty for some of it" {
+  tab = open_readings(top_floor_away())
+  tab.click("All winter")
+  tab.type("Lowest floor", "22")
+  expect text_of(tab, ".wing .figure") == "₩641,900"
 }
