@@ -3,7 +3,6 @@ import ./lens { Lens }
 import ./runs { Run }
 import ./season { Month, Period }
 import ./selection { Selection }
-import ./stats
 import ./survey { Report, Survey }
 import ./tower { Home }
 
@@ -96,7 +95,7 @@ fn finding_for(run: Run, reports: [Report]) -> Finding {
   Finding {
     run,
     won: reports.sum(report => report.statement.amount(:unexplained)),
-    excess: stats.median(Lens.unexplained.measures(reports)) else panic("a run has homes"),
+    excess: Lens.unexplained.median(reports) else panic("a run has homes"),
     worst: worst.home,
   }
 }
@@ -104,5 +103,5 @@ fn finding_for(run: Run, reports: [Report]) -> Finding {
 // The median excess of a run's homes in some month, which shows when the trouble began.
 pub fn excess_in(survey: Survey, run: Run, month: Month) -> F64? {
   homes = tower.homes.filter(home => run.has(home))
-  stats.median(Lens.unexplained.measures(homes.map(home => survey.report(home, :month(month)))))
+  Lens.unexplained.median(homes.map(home => survey.report(home, :month(month))))
 }

@@ -25,6 +25,21 @@ pub fn Lens.measures(self, reports: [Report]) -> List<F64> {
   reports.filter_map(report => @measure(report))
 }
 
+// The figure for a typical one of these homes, as on a floor or in a wing.
+pub fn Lens.median(self, reports: [Report]) -> F64? { stats.median(@measures(reports)) }
+
+// A bill with unheated or unread months in it doesn't show what a home costs to heat. So it can't
+// move a typical bill, wherever it comes among the others.
+pub proof fn a_partial_bill_moves_no_median(
+  lens: Lens,
+  before: [Report],
+  partial: Report,
+  after: [Report],
+) {
+  require lens != :unexplained and not partial.is_complete()
+  claim identical(lens.median(before + [partial] + after), lens.median(before + after))
+}
+
 // What a home's window stands for. Its drawing and its label both follow this.
 pub type Window = figure(F64) | unheated | failed_meter
 

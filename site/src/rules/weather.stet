@@ -15,7 +15,7 @@ pub fn spread_of(lens: Lens, month: Month, reports: [Report]) -> Spread? {
   Spread {
     month,
     low: try stats.quantile(values, 10),
-    median: try stats.median(values),
+    median: try lens.median(reports),
     high: try stats.quantile(values, 90),
   }
 }

@@ -2,7 +2,6 @@
 import widgets/range_slider
 import ../dashboard
 import ../rules/selection { Floors, Selection }
-import ../rules/stats
 import ../rules/tower { floor_count }
 import ./axis { Axis, axis_for }
 import ./brush { Brush }
@@ -68,7 +67,7 @@ fn median_points(axis: Axis) -> Text {
   var points = List<Text>()
   for floor in 1..=floor_count {
     reports = dashboard.reports.filter(report => report.home.floor == floor and others.has(report))
-    median = stats.median(dashboard.lens.measures(reports)) else continue
+    median = dashboard.lens.median(reports) else continue
     points.push("{axis.place(median, left, right)},{middle_of(floor)}")
   }
 

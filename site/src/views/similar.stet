@@ -2,7 +2,6 @@
 import ../dashboard
 import ../rules/lens { Lens, Span }
 import ../rules/peers
-import ../rules/stats
 import ../rules/survey { Report }
 import ./wording
 
@@ -14,7 +13,7 @@ pub view SimilarHomes(report: Report) {
   live similar = dashboard.reports.filter(other => @homes.has(other.home))
 
   <h3>"Among homes exposed like it"</h3>
-  if stats.median(Lens.billed.measures(@similar)) is some(median) {
+  if Lens.billed.median(@similar) is some(median) {
     <p id="similar" class="hint">
       {comparison(report, @similar.size, median.round().to_int_clamped())}
     </p>

@@ -1,7 +1,6 @@
 // Each wing's homes, under their own lines in the facade. Clicking a wing selects it.
 import ../dashboard
 import ../rules/selection { Selection }
-import ../rules/stats
 import ../rules/tower { Wing }
 import ./axis { Axis, axis_for }
 import ./dot { Dot }
@@ -45,8 +44,7 @@ pub view WingChart() {
 
 view WingPanel(wing: Wing, axis: Axis) {
   live within = Selection { ..dashboard.selection, wing }
-  live median =
-    stats.median(dashboard.lens.measures(dashboard.reports.filter(it => @within.has(it))))
+  live median = dashboard.lens.median(dashboard.reports.filter(it => @within.has(it)))
 
   <g
     class="wing"
