@@ -59,6 +59,8 @@ code in site/src/rules, and say nothing about a call that panics.
   other homes that were heated and metered, and had the same corners, roof, cold floor and unheated
   neighbors, in every month of the period. So if this one was heated too, each paid the same for
   those as it did. Their typical bill is only tested.
+- **An empty home doesn't make its floor look cheap.** It's proved that a bill with an unheated or
+  unread month in it can't move a median bill. Working out the median is only tested.
 - **A run has no gaps, and none is missed.** It's proved that the list has just the unbroken stacks
   of three or more brushed homes that used more than expected, with the costliest first. It's proved
   too which homes with an excess a brush lights, if it covers one or more whole bars. A run's cost,
@@ -98,6 +100,8 @@ These are only tested:
   same side. A home that was unheated or unread for any of the period isn't compared.
 - Under "All winter", a home that was never both heated and metered is drawn as a failed meter if
   its meter failed in even one month. The table gives its months of each.
+- Under "All winter", a bill with unheated or unread months in it has its dot in the charts, but
+  isn't in the median bill of its floor or wing.
 - An unheated home or a failed meter breaks a run in that month. "All winter" judges each home by
   the months in which it was heated and metered.
 

@@ -26,7 +26,10 @@ pub fn Lens.measures(self, reports: [Report]) -> List<F64> {
 }
 
 // The figure for a typical one of these homes, as on a floor or in a wing.
-pub fn Lens.median(self, reports: [Report]) -> F64? { stats.median(@measures(reports)) }
+// An excess already goes by just the heated months, so it counts even if there were others.
+pub fn Lens.median(self, reports: [Report]) -> F64? {
+  stats.median(@measures(reports.filter(report => self == :unexplained or report.is_complete())))
+}
 
 // A bill with unheated or unread months in it doesn't show what a home costs to heat. So it can't
 // move a typical bill, wherever it comes among the others.
@@ -37,6 +40,7 @@ pub proof fn a_partial_bill_moves_no_median(
   after: [Report],
 ) {
   require lens != :unexplained and not partial.is_complete()
+  require before.size + after.size < Size.max_items()
   claim identical(lens.median(before + [partial] + after), lens.median(before + after))
 }
 

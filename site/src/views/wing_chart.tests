@@ -1,5 +1,6 @@
 import test_tabs { css }
-import ../rules/helpers { top_floor_away }
+import ../rules/helpers { numbered, top_floor_away }
+import ../rules/readings { Reading }
 import ./tabs { lit_count, open_readings, open_tidy, text_of }
 
 with test_tabs
@@ -32,4 +33,14 @@ test "a wing's median bill for the winter isn't lowered by homes that stood empt
   tab.click("All winter")
   tab.type("Lowest floor", "22")
   expect text_of(tab, ".wing .figure") == "₩641,900"
+}
+
+test "a home that stood empty for some of the winter still counts toward the median excess" {
+  var records = top_floor_away()
+  for number in [2205, 2206, 2207] { records.set(numbered(number), :march, Reading { kwh: 1440 }) }
+  tab = open_readings(records)
+  tab.click("All winter")
+  tab.click("Unexplained")
+  tab.type("Lowest floor", "22")
+  expect text_of(tab, ".wing .figure") == "+10%"
 }
