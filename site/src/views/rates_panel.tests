@@ -1,6 +1,9 @@
 import test_tabs { css, open_tab }
-import ../rules/helpers { even_readings }
-import ./tabs { open_readings, open_tidy, text_of }
+import ../rules/helpers { even_readings, tidy_winter }
+import ../rules/readings { Reading }
+import ../rules/season { Month }
+import ../rules/tower
+import ./tabs { open_readings, open_tidy, statement_lines, text_of, window }
 
 with test_tabs
 
@@ -24,6 +27,22 @@ test "each exposure shows what it adds in the month, and how many readings that 
 test "an exposure that no home has is unknown, and not free" {
   tab = open_readings(even_readings(900))
   expect text_of(tab, ".rates .neighbor b") == "Unknown | Unknown | Unknown"
+}
+
+test "with no readings from the south wing, what facing west or east adds is unknown" {
+  var records = tidy_winter()
+  for home in tower.homes.filter(home => home.wing() == :south) {
+    for month in Month.all { records.set(home, month, Reading { kwh: none }) }
+  }
+
+  tab = open_readings(records)
+  expect text_of(tab, ".rates b")
+    == "+₩19,400 | +₩29,100 | +₩24,250 | Unknown | Unknown | +₩7,760 | +₩10,670 | +₩14,550"
+
+  // A sheltered home uses 1,040 kWh in one wing and 1,070 in the other.
+  tab.click(window(802))
+  expect statement_lines(tab)[1..3]
+    == ["Heat for a sheltered home +₩102,335", "Expected bill ₩106,735"]
 }
 
 test "the planted faults are the runs that were found, and are hidden again for a new winter" {
