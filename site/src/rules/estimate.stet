@@ -72,6 +72,9 @@ pub fn Estimate.added_by(self, factor: Factor, month: Month) -> EstimatedKwh {
 
 pub fn Estimate.examples_of(self, factor: Factor) -> Int { @examples[Int(factor)] }
 
+// Whether the readings show what the factor adds.
+pub fn Estimate.knows(self, factor: Factor) -> Bool { @examples_of(factor) > 0 }
+
 // Whether a failed meter is silent or stuck at zero, and whether its home is listed as vacant,
 // can't move an estimate. So it doesn't get in as anyone's cold neighbor either.
 pub proof fn a_failed_meter_moves_no_estimate(a: Readings, b: Readings) {

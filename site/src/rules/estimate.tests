@@ -1,4 +1,5 @@
-import ./helpers { even_readings, numbered, tidy_added, tidy_winter }
+import random
+import ./helpers { empty_home, even_readings, heat_tidily, numbered, tidy_added, tidy_winter }
 import ./readings { Reading }
 
 test "it recovers what each factor adds, in spite of faulty homes and failed meters" {
@@ -43,4 +44,44 @@ test "a factor that no home has adds nothing" {
   estimate = Estimate(even_readings(900))
   expect estimate.examples_of(:cold_below) == 0 and estimate.added_by(:cold_below, :january) == 0
   expect Estimate(Readings()).sheltered(:january) == 0
+}
+
+// A winter at the tidy rates, with readings from only some wings, some floors and some homes.
+fn patchy_winter(seed: Int) -> Readings {
+  var rng = random.new(seed), records = Readings()
+  wings = rng.sample(tower.Wing.all, rng.between(1, 3))
+  floors = rng.sample([1, 2, 3, 9, 10, 16, 17, 20, 22], rng.between(1, 9))
+  for home in tower.homes {
+    if not wings.has(home.wing()) or not floors.has(home.floor) or rng.chance(0.3) { continue }
+    for month in Month.all {
+      records.set(home, month, if rng.chance(0.05) { empty_home } else { Reading { kwh: 900 } })
+    }
+  }
+
+  heat_tidily(edit records)
+  records
+}
+
+// Two heated homes differ in nothing but this factor, so anyone could work out what it adds.
+fn is_plain_to_see(records: Readings, factor: Factor) -> Bool {
+  exposures = records.heated_uses(:january).map(((home, _)) => exposure_of(records, home, :january))
+  exposures.any(a => {
+    exposures.any(b => Factor.all.all(it => (a.count(it) != b.count(it)) == (it == factor)))
+  })
+}
+
+test "whichever homes have readings, each rate is either right, or unknown and not charged" (
+  seed: u16,
+) {
+  records = patchy_winter(seed)
+  estimate = Estimate(records)
+  for factor in Factor.all {
+    added = estimate.added_by(factor, :january)
+    if estimate.knows(factor) {
+      // Readings are whole kWh, and half a kWh in October is worth 3 in January.
+      expect (added - tidy_added(factor)).abs() <= 10
+    } else {
+      expect added == 0 and not is_plain_to_see(records, factor)
+    }
+  }
 }

@@ -48,7 +48,7 @@ pub fn tidy_winter() -> Readings {
   tidy
 }
 
-fn heat_tidily(edit records: Readings) {
+pub fn heat_tidily(edit records: Readings) {
   for home in tower.homes {
     for month in Month.all {
       if records.status(home, month) is not :heated(_) { continue }

@@ -62,7 +62,7 @@ view Rate(factor: Factor, span: Span, shows_truth: Bool) {
       }
     </span>
     <b>
-      if @examples == 0 { "Unknown" } else { "{wording.signed_won(@won)}" }
+      if dashboard.survey.estimate.knows(factor) { "{wording.signed_won(@won)}" } else { "Unknown" }
     </b>
     <small>
       if shows_truth {
