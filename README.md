@@ -68,10 +68,11 @@ code in site/src/rules, and say nothing about a call that panics.
 
 These are only tested:
 
-- **The estimates,** which are estimates. They're exact for a winter with no noise in it. Over fifty
-  made-up winters, each is on average within 25 kWh of January's true figure, which is from 53 to
-  265 kWh. The made-up readings follow the same kind of model that's fitted to them, so a real tower
-  would be explained less well.
+- **The estimates,** which are estimates. They're exact for a winter with no noise in it, and if
+  only some of its homes have readings, each is within 10 kWh or "Unknown". Over fifty made-up
+  winters, each is on average within 25 kWh of January's true figure, which is from 53 to 265 kWh.
+  The made-up readings follow the same kind of model that's fitted to them, so a real tower would be
+  explained less well.
 - **What neighbors saved a home, and what its vacancy cost them.** These, and every line of every
   home's explanation, are compared with a plain model in random winters that are thick with empty
   homes and failed meters.
@@ -96,6 +97,9 @@ These are only tested:
 - One robust regression is fitted to the whole winter, and scaled by each month's degree days. So
   December's readings help to estimate what a cold neighbor costs in March, though December's
   vacancies never count there.
+- If the readings can't tell what an exposure adds, as when no home has it, or a file has no south
+  wing to compare the others with, it's "Unknown". It then adds nothing to any explanation, or to
+  what neighbors saved or cost.
 - Similar homes are exposed on the same sides, whichever way they face. Left and right count as the
   same side. A home that was unheated or unread for any of the period isn't compared.
 - Under "All winter", a home that was never both heated and metered is drawn as a failed meter if

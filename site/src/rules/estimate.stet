@@ -16,7 +16,8 @@ const term_count = Month.all.size + Factor.all.size
 
 // There's an unknown for each month's sheltered home and then one for each factor, all of them in
 // kWh per degree day. `examples` counts the monthly readings that had each factor.
-pub type Estimate { unknowns: List<F64>, examples: List<Int> } where unknowns.size == term_count
+pub type Estimate { unknowns: List<F64>, is_settled: List<Bool>, examples: List<Int> }
+  where unknowns.size == term_count
 
 fn term_of(factor: Factor) -> Int { Month.all.size + Int(factor) }
 
@@ -49,7 +50,8 @@ fn observe(readings: Readings, month: Month) -> List<Observation> {
 fn fit_to(observations: [Observation]) -> Estimate {
   samples = observations.map(it => sample_of(it.exposure, it.month, it.kwh))
   Estimate {
-    unknowns: regression.fit(samples, term_count),
+    unknowns: regression.fit(samples, term_count, baselines: Month.all.size),
+    is_settled: regression.find_settled(samples, term_count),
     examples: Factor.all.map(factor => samples.count(sample => sample.terms.has(term_of(factor)))),
   }
 }
@@ -66,14 +68,15 @@ fn Estimate.kwh(self, term: Int, month: Month) -> EstimatedKwh {
 // What a home with no factors at all uses.
 pub fn Estimate.sheltered(self, month: Month) -> EstimatedKwh { @kwh(Int(month), month) }
 
+// Whether the readings show what the factor adds. That takes homes with it and homes without it.
+pub fn Estimate.knows(self, factor: Factor) -> Bool { @is_settled[term_of(factor)] }
+
+// No bill is put down to a factor whose cost is unknown.
 pub fn Estimate.added_by(self, factor: Factor, month: Month) -> EstimatedKwh {
-  @kwh(term_of(factor), month)
+  if @knows(factor) { @kwh(term_of(factor), month) } else { 0 }
 }
 
 pub fn Estimate.examples_of(self, factor: Factor) -> Int { @examples[Int(factor)] }
-
-// Whether the readings show what the factor adds.
-pub fn Estimate.knows(self, factor: Factor) -> Bool { @examples_of(factor) > 0 }
 
 // Whether a failed meter is silent or stuck at zero, and whether its home is listed as vacant,
 // can't move an estimate. So it doesn't get in as anyone's cold neighbor either.

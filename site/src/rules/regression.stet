@@ -11,17 +11,32 @@ const half_weight_error = 3.5
 // This keeps the equations solvable when the samples say nothing about an unknown, which is then 0.
 const ridge = 1e-6
 
+// A baseline is pulled toward 0 far more weakly, so that the other unknowns give way first.
+const baseline_ridge = 1e-12
+
 // The sample says that the unknowns at `terms` add up to `value`. One may be listed more than once.
 pub data Sample { terms: List<Int>, value: F64 }
 
-pub fn fit(samples: [Sample], unknowns: Size) -> List<F64> {
+// The first `baselines` unknowns are given whatever the samples could as well put down to others.
+pub fn fit(samples: [Sample], unknowns: Size, baselines: Size = 0) -> List<F64> {
   var weights = List.filled(samples.size, 1.0)
   for _ in 1..rounds {
-    solution = least_squares(samples, weights, unknowns)
+    solution = least_squares(samples, weights, unknowns, baselines)
     weights = weigh(samples.map(sample => sample.error(solution)))
   }
 
-  least_squares(samples, weights, unknowns)
+  least_squares(samples, weights, unknowns, baselines)
+}
+
+// For each unknown, whether the samples fix its value. They don't if it's in none of them, or only
+// ever comes with certain others. To find out, this makes up values in which that unknown is 1 and
+// the rest are 0, and sees whether the 1 can be recovered.
+pub fn find_settled(samples: [Sample], unknowns: Size) -> List<Bool> {
+  kinds = Set.of(samples.map(sample => sample.terms)).keys()
+  List.filled_by(unknowns, unknown => {
+    trial = kinds.map(terms => Sample { terms, value: F64(terms.count(term => term == unknown)) })
+    least_squares(trial, List.filled(trial.size, 1.0), unknowns, 0)[unknown] > 0.999
+  })
 }
 
 fn Sample.error(self, solution: [F64]) -> F64 {
@@ -35,9 +50,12 @@ fn weigh(errors: [F64]) -> List<F64> {
 }
 
 // Builds the normal equations, with each one's right side in its last column, and solves them.
-fn least_squares(samples: [Sample], weights: [F64], unknowns: Size) -> List<F64> {
+fn least_squares(samples: [Sample], weights: [F64], unknowns: Size, baselines: Size) -> List<F64> {
   var equations = List.filled(unknowns, List.filled(unknowns + 1, 0.0))
-  for row in 0..unknowns { equations[row][row] = ridge }
+  for row in 0..unknowns {
+    equations[row][row] = if row < baselines { baseline_ridge } else { ridge }
+  }
+
   for at, sample in samples {
     for row in sample.terms {
       for column in sample.terms { equations[row][column] += weights[at] }
@@ -74,3 +92,12 @@ test "it solves exact samples, and ignores a wild one" {
 }
 
 expect fit([], 2) == [0.0, 0.0]
+
+test "two unknowns that always come together aren't settled, and a baseline takes their sum" {
+  samples: List<Sample> = [
+    Sample { terms: [0, 1], value: 10.0 },
+    Sample { terms: [0, 1, 2], value: 13.0 },
+  ]
+  expect find_settled(samples, 4) == [false, false, true, false]
+  expect fit(samples, 4, baselines: 1).map(value => value.round_to(3)) == [10.0, 0.0, 3.0, 0.0]
+}
