@@ -1,6 +1,7 @@
 import test_tabs { css }
 import ../rules/helpers { numbered, tidy_winter, troubled_winter }
-import ../rules/readings { Reading }
+import ../rules/readings { Kwh, Reading }
+import ../rules/tower
 import ./tabs { add_up_statement, open_readings, open_tidy, statement_lines, text_of, window }
 
 with test_tabs
@@ -152,4 +153,20 @@ test "two homes are compared over the whole winter, each with its own months' ne
     .filter(word => word.starts_with("₩"))
     .map(word => tabs.read_won(word.replace(".", "")))
   expect add_up_statement(tab) == bills[0] - bills[1]
+}
+
+test "in an October with the heating hardly on, no home is expected to use less than nothing" {
+  var records = tidy_winter()
+  for home in tower.homes {
+    kwh: Kwh = (records.get(home, :october).kwh else 0) / 40
+    records.set(home, :october, Reading { kwh })
+  }
+
+  tab = open_readings(records)
+  tab.click("October")
+  tab.click(window(806))
+  expect statement_lines(tab)[1..4]
+    == ["Heat for a sheltered home +₩97", "Expected bill ₩4,497", "Unexplained +₩194"]
+  expect text_of(tab, "#verdict")
+    == "It used 3 kWh in October, 200% more than its exposure explains."
 }
