@@ -77,6 +77,9 @@ pub fn explain(
   claim result.billed == bill_for(billed_kwh(status, average))
   claim -10 < result.amount(:rounding) <= 0
 
+  // However odd the estimate is, nobody is told that heat should have cost less than nothing.
+  claim result.amount(:sheltered) >= 0 and result.expected() >= standing_charge
+
   claim every factor: Factor {
     exposure.count(factor) > 0 or result.amount(:exposed(factor)) == 0
   }

@@ -109,8 +109,8 @@ pub fn Survey.excess(self, home: Home, months: [Month]) -> Int? {
   // Each month's use is set against that month's own exposure, and the percentage is the nearest.
   spec use = months.sum(month => @counted_use(home, month))
   spec need = months.sum(month => @counted_need(home, month))
-  claim if result is some(percent) and need > 0 {
-    (percent * need - 100 * (use - need)).abs() * 2 <= need
+  claim if result is some(percent) {
+    need > 0 and (percent * need - 100 * (use - need)).abs() * 2 <= need
   }
 
   if not months.any(month => @status(home, month) is :heated(_)) { return none }
