@@ -36,7 +36,7 @@ code in site/src/rules, and say nothing about a call that panics.
   explanation is the sum, over the period's months, of that month's rate for each time that it
   applied in that month. A month in which the home itself was unheated adds nothing. The excess
   sets each heated month against that month's own exposure, and is proved to be the nearest
-  percentage, provided that the expected use is above zero.
+  percentage above or below an expected use that's above zero.
 - **A failed meter is never taken for an unheated home.** It's proved that a missing or zero reading
   is a failed meter even in a vacant home, and that such a home:
   - is nobody's cold neighbor in that month. The count of unheated neighbors is of just those that
@@ -53,8 +53,9 @@ code in site/src/rules, and say nothing about a call that panics.
   the tariff's bill for what the meter showed, or for the average if it failed, and that the gap
   between two bills is right cause by cause. The expected bill is what's left without the
   unexplained, averaged and rounding lines. Rounding is under ₩10 a month, so it can't hide a
-  mistake. The tariff itself is only tested, and so is how the rest is split among the standing
-  charge, a sheltered home's heat and what's unexplained.
+  mistake. A month's expected bill is never below the standing charge, and a sheltered home's heat
+  is never negative. The tariff itself is only tested, and so is how the rest is split among the
+  standing charge, a sheltered home's heat and what's unexplained.
 - **A home is compared with just those that are exposed like it.** It's proved that they're all the
   other homes that were heated and metered, and had the same corners, roof, cold floor and unheated
   neighbors, in every month of the period. So if this one was heated too, each paid the same for
@@ -97,6 +98,8 @@ These are only tested:
 - One robust regression is fitted to the whole winter, and scaled by each month's degree days. So
   December's readings help to estimate what a cold neighbor costs in March, though December's
   vacancies never count there.
+- A heated home is expected to use at least 1 kWh a month. If the estimate comes to less, its line
+  for a sheltered home's heat is raised.
 - If the readings can't tell what an exposure adds, as when no home has it, or a file has no south
   wing to compare the others with, it's "Unknown". It then adds nothing to any explanation, or to
   what neighbors saved or cost.

@@ -35,26 +35,39 @@ fn added_kwh(estimate: Estimate, exposure: Exposure, month: Month, factor: Facto
   exposure.count(factor) * estimate.added_by(factor, month)
 }
 
+fn exposed_kwh(estimate: Estimate, exposure: Exposure, month: Month) -> Int {
+  Factor.all.sum(factor => added_kwh(estimate, exposure, month, factor))
+}
+
+// Readings that fit the estimate badly can take it below zero. But a heated home uses at least
+// 1 kWh, so this is raised until it's that much, both alone and with the home's exposure.
+fn sheltered_kwh(estimate: Estimate, exposure: Exposure, month: Month) -> Int {
+  least = max(1, 1 - exposed_kwh(estimate, exposure, month))
+  max(estimate.sheltered(month), least)
+}
+
 pub fn expected_kwh(estimate: Estimate, exposure: Exposure, month: Month) -> Int {
-  estimate.sheltered(month) + Factor.all.sum(factor => added_kwh(estimate, exposure, month, factor))
+  claim result >= 1
+
+  sheltered_kwh(estimate, exposure, month) + exposed_kwh(estimate, exposure, month)
 }
 
 fn expected_heat(estimate: Estimate, exposure: Exposure, month: Month) -> Statement {
   claim result.billed == won_per_kwh * expected_kwh(estimate, exposure, month)
+  claim result.amount(:sheltered) > 0
   claim result.amount(:unexplained) == 0 and result.amount(:rounding) == 0
   claim result.amount(:frost_guard) == 0 and result.amount(:assumed) == 0
   claim every factor: Factor {
     result.amount(:exposed(factor)) == won_per_kwh * added_kwh(estimate, exposure, month, factor)
   }
 
+  sheltered = sheltered_kwh(estimate, exposure, month)
   var heat = Statement()
-  heat.add(:sheltered, won_per_kwh * estimate.sheltered(month))
+  heat.add(:sheltered, won_per_kwh * sheltered)
   for at, factor in Factor.all {
     invariant heat.billed
-      == won_per_kwh * (
-        estimate.sheltered(month)
-          + Factor.all[..at].sum(done => added_kwh(estimate, exposure, month, done))
-      )
+      == won_per_kwh
+        * (sheltered + Factor.all[..at].sum(done => added_kwh(estimate, exposure, month, done)))
     invariant every other: Factor {
       won = won_per_kwh * added_kwh(estimate, exposure, month, other)
       heat.amount(:exposed(other)) == if Int(other) < at { won } else { 0 }
@@ -63,6 +76,7 @@ fn expected_heat(estimate: Estimate, exposure: Exposure, month: Month) -> Statem
     heat.add(:exposed(factor), won_per_kwh * added_kwh(estimate, exposure, month, factor))
   }
 
+  prove heat.billed == won_per_kwh * (sheltered + exposed_kwh(estimate, exposure, month))
   heat
 }
 

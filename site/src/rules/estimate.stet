@@ -17,7 +17,7 @@ const term_count = Month.all.size + Factor.all.size
 // There's an unknown for each month's sheltered home and then one for each factor, all of them in
 // kWh per degree day. `examples` counts the monthly readings that had each factor.
 pub type Estimate { unknowns: List<F64>, is_settled: List<Bool>, examples: List<Int> }
-  where unknowns.size == term_count
+  where unknowns.size == term_count and is_settled.size == term_count
 
 fn term_of(factor: Factor) -> Int { Month.all.size + Int(factor) }
 

@@ -118,13 +118,15 @@ pub fn Survey.excess(self, home: Home, months: [Month]) -> Int? {
   for at, month in months {
     invariant used == months[..at].sum(done => @counted_use(home, done))
     invariant expected == months[..at].sum(done => @counted_need(home, done))
+    invariant expected >= 0
+    invariant expected > 0 or every done in months[..at] { not @readings.was_heated(home, done) }
 
     :heated(kwh) = @status(home, month) else continue
     used += kwh
     expected += billing.expected_kwh(@estimate, @exposure(home, month), month)
   }
 
-  stats.divide_rounded(100 * (used - expected), max(expected, 1))
+  stats.divide_rounded(100 * (used - expected), expected)
 }
 
 pub data Report {
