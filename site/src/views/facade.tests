@@ -1,6 +1,7 @@
 import test_tabs { BrowserTab, css, wait }
-import ../rules/helpers { empty_home, even_readings, numbered, troubled_winter }
+import ../rules/helpers { empty_home, even_readings, numbered, tidy_winter, troubled_winter }
 import ../rules/readings { Reading }
+import ../rules/tower
 import ./tabs { open_readings, open_tidy, point_within, text_of, window }
 
 with test_tabs
@@ -67,6 +68,18 @@ test "the colors run from the lowest bills to the highest" {
   expect tab.attribute(css("#home-1506 .glass"), "fill") == "rgb(74 36 112)"
   expect tab.attribute(css("#home-1612 .glass"), "fill") == "rgb(255 247 214)"
   expect tab.texts(css("#color-scale span"))[0] == "₩101k"
+}
+
+test "the winter's colors still tell bills apart if one month's readings are nearly all missing" {
+  var records = tidy_winter()
+  for home in tower.homes.filter(home => home != numbered(1506)) {
+    records.set(home, :october, Reading { kwh: none })
+  }
+
+  tab = open_readings(records)
+  tab.click("All winter")
+  expect tab.attribute(css("#home-1506 .glass"), "fill") == "rgb(74 36 112)"
+  expect tab.attribute(css("#home-1612 .glass"), "fill") == "rgb(255 247 214)"
 }
 
 test "the headline's range leaves out empty homes" {
