@@ -79,7 +79,11 @@ pub const excess_span = Span { low: -30.0, high: 30.0 }
 // compared, and a few extreme homes aren't allowed to wash out the rest.
 pub fn Lens.color_span(self, reports: [Report]) -> Span {
   if self == :unexplained { return excess_span }
-  bills = Lens.billed.measures(reports.filter(report => report.is_complete()))
+
+  // Complete bills set the scale, unless they're too few to stand for the rest.
+  drawn = Lens.billed.measures(reports)
+  complete = Lens.billed.measures(reports.filter(report => report.is_complete()))
+  bills = if complete.size * 2 >= drawn.size { complete } else { drawn }
   Span { low: stats.quantile(bills, 2) else 0.0, high: stats.quantile(bills, 98) else 0.0 }
 }
 
