@@ -46,7 +46,7 @@ test "over the winter, each mix of months is drawn as it's labeled" {
     (1110, "0%", "glass"),
     (1211, "unheated", "unheated"),
     (1210, "failed meter", "failed"),
-    (1010, "failed meter", "failed"),
+    (1010, "unheated for 6 months, no reading for 1 month", "failed partly-unheated"),
     (1111, "0%, no reading for 1 month", "glass partly-failed"),
     (
       1109,
@@ -104,6 +104,13 @@ test "the legend names each mark as the facade uses it" {
   tab.click("All winter")
   expect text_of(tab, ".legend li:has(.partly-unheated)") == "Ever unheated"
   expect text_of(tab, ".legend li:has(.partly-failed)") == "Ever failed"
+}
+
+test "the winter's legend explains whole windows too, if there are any" {
+  tab = open_readings(troubled_winter())
+  tab.click("All winter")
+  expect text_of(tab, ".legend li:has(.unheated)") == "Unheated"
+  expect text_of(tab, ".legend li:has(.failed)").ends_with("Failed meter")
 }
 
 test "a home's tooltip doesn't get in the way of clicking the home under it" {
