@@ -1,6 +1,7 @@
 import test_tabs { BrowserTab, css, wait }
 import ../rules/helpers { empty_home, even_readings, numbered, tidy_winter, troubled_winter }
 import ../rules/readings { Reading }
+import ../rules/season { Month }
 import ../rules/tower
 import ./tabs { open_readings, open_tidy, point_within, text_of, window }
 
@@ -60,6 +61,30 @@ test "over the winter, each mix of months is drawn as it's labeled" {
   for (month, marks) in [("March", "unheated"), ("April", "failed")] {
     tab.click(month)
     expect marks_on(tab, 1010) == marks
+  }
+}
+
+test "whatever its mix of months, a window shows each kind that it had, in the legend's marks" {
+  var records = even_readings(900), mixes = List<(Int, Int, Int)>()
+  for unheated in 0..=7 {
+    for failed in 0..=7 - unheated {
+      home = tower.homes[mixes.size]
+      for month in Month.all[..unheated] { records.set(home, month, empty_home) }
+      for month in Month.all[7 - failed..] { records.set(home, month, Reading { kwh: none }) }
+      mixes.push((home.number(), unheated, failed))
+    }
+  }
+
+  tab = open_readings(records)
+  tab.click("All winter")
+  for (number, unheated, failed) in mixes {
+    (marks, label) = (marks_on(tab, number), tab.name_of(window(number)))
+    expect marks.contains("unheated") == (unheated > 0) and marks.contains("failed") == (failed > 0)
+    expect label.contains("unheated") == (unheated > 0)
+    expect (label.contains("no reading") or label.contains("failed meter")) == (failed > 0)
+    for mark in marks.words() {
+      expect mark == "glass" or tab.count(css(".legend .{mark}")) == 1
+    }
   }
 }
 
