@@ -106,7 +106,8 @@ These are only tested:
 - Similar homes are exposed on the same sides, whichever way they face. Left and right count as the
   same side. A home that was unheated or unread for any of the period isn't compared.
 - Under "All winter", a home that was never both heated and metered is drawn as a failed meter if
-  its meter failed in even one month. The table gives its months of each.
+  its meter failed in even one month, with an "Ever unheated" corner if it was ever that. Its label
+  and the table give its months of each.
 - Under "All winter", a bill with unheated or unread months in it has its dot in the charts, but
   isn't in the median bill of its floor or wing.
 - An unheated home or a failed meter breaks a run in that month. "All winter" judges each home by

@@ -47,14 +47,18 @@ pub view Legend() {
       </svg>
       <span>{wording.short_measure(dashboard.lens, dashboard.color_span.high)}</span>
     </li>
+    if has_key(:unheated) { <Key label="Unheated"><UnheatedWindow/></Key> }
+    if has_key(:failed_meter) { <Key label="Failed meter"><FailedWindow/></Key> }
     if dashboard.period == :winter {
       <Key label="Ever unheated"><PartlyUnheated/></Key>
       <Key label="Ever failed"><PartlyFailed/></Key>
-    } else {
-      <Key label="Unheated"><UnheatedWindow/></Key>
-      <Key label="Failed meter"><FailedWindow/></Key>
     }
   </ul>
+}
+
+// A winter seldom has such a window, and its legend is short of room.
+fn has_key(window: lens.Window) -> Bool {
+  dashboard.period != :winter or dashboard.reports.any(it => dashboard.lens.window(it) == window)
 }
 
 view Key(label: Str, children: view()) {

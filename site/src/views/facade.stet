@@ -78,7 +78,10 @@ view HomeWindow(report: Report) {
     match dashboard.lens.window(report) {
       :figure(value) => <HeatedWindow report={report} value={value}/>
       :unheated => <UnheatedWindow/>
-      :failed_meter => <FailedWindow/>
+      :failed_meter => {
+        <FailedWindow/>
+        if report.unheated_months > 0 { <PartlyUnheated/> }
+      }
     }
   </g>
 }

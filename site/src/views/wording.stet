@@ -80,22 +80,22 @@ fn describe_band(band: Band) -> Text {
 // What a home's window stands for, as in "1203: ₩98,700".
 pub fn window_label(lens: Lens, report: Report) -> Text {
   number = report.home.number()
-  value = match lens.window(report) {
-    :figure(figure) => figure
+  var parts = List<Text>()
+  match lens.window(report) {
+    :figure(value) => parts.push(measure(lens, value))
     :unheated => return "{number}: unheated"
-    :failed_meter => return "{number}: failed meter"
+    :failed_meter => if report.unheated_months == 0 { return "{number}: failed meter" }
   }
 
-  var label = "{number}: {measure(lens, value)}"
   if report.unheated_months > 0 {
-    label += ", unheated for {report.unheated_months.with_noun("month", "months")}"
+    parts.push("unheated for {report.unheated_months.with_noun("month", "months")}")
   }
 
   if report.failed_months > 0 {
-    label += ", no reading for {report.failed_months.with_noun("month", "months")}"
+    parts.push("no reading for {report.failed_months.with_noun("month", "months")}")
   }
 
-  label
+  "{number}: {parts.join(", ")}"
 }
 
 expect [won(1200), won(-7), signed_won(1200), signed_won(0)] == ["₩1,200", "−₩7", "+₩1,200", "₩0"]
