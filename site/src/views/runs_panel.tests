@@ -1,4 +1,4 @@
-import test_tabs { css }
+import test_tabs { css, wait }
 import ../rules/helpers { numbered, tidy_winter }
 import ../rules/readings { Reading }
 import ./tabs { open_readings, open_tidy, text_of }
@@ -31,6 +31,16 @@ test "a run shows which months it had an excess in, and isn't listed in the othe
   expect tab.attribute(css(".history .bright"), "data-tip") == "January: +25%"
   tab.click("February")
   expect text_of(tab, "#no-runs").starts_with("No three") and tab.count(css(".run")) == 0
+}
+
+test "a run's excess in each month shows when it has the keyboard's focus" {
+  tab = open_tidy()
+  tab.click("Brush +12% and up")
+  tab.focus(css("input[aria-label='Greatest excess']"))
+  tab.press("tab")
+  wait(1s)
+  expect tab.is_focused(css(".runs button"))
+  expect tab.is_visible("Oct 0%, Nov 0%, Dec 0%, Jan +25%, Feb 0%, Mar 0%, Apr 0%")
 }
 
 test "a failed meter isn't part of a run, and nor are homes with no excess" {

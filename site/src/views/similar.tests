@@ -22,6 +22,15 @@ test "a home is compared with the middle one of those that are exposed like it" 
     .starts_with("No other heated home was exposed on just these sides in December.")
 }
 
+test "the similar homes and their bills can be listed, and opened, with the keyboard" {
+  tab = open_tidy()
+  tab.click(window(1701))
+  tab.press_in(css("summary", text: "List them"), "enter")
+  expect text_of(tab, ".peers button") == "2003: ₩153,780 | 1612: ₩156,690 | 1910: ₩156,690"
+  tab.press_in(css(".peers button", text: "1910: ₩156,690"), "enter")
+  expect text_of(tab, "#home-title") == "Home 1910" and tab.is_focused(css("#home-title"))
+}
+
 test "an empty home isn't compared, but is told what it cost its neighbors" {
   tab = open_tidy()
   tab.click(window(802))
