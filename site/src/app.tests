@@ -22,6 +22,20 @@ test "each window shows its own home's reading, for the month that's chosen" {
   }
 }
 
+test "every tooltip is on, or inside, something that shows one when the keyboard reaches it" {
+  tab = open_tab("/")
+  tab.click(each("January", "All winter"))
+  tab.click("Brush +12% and up")
+  tab.click(css("#home-802"))
+  reached = "button[data-tip], [tabindex][data-tip], button[data-tip] [data-tip]"
+
+  // The similar homes are too many to tab through, so they have a list of their own.
+  dots = tab.count(css(".peer"))
+  expect tab.count(css("[data-tip]")) == tab.count(css(reached)) + dots and dots > 0
+  tab.click(css("summary", text: "List them"))
+  expect tab.count(css(".peers button")) == dots
+}
+
 test "the page fits a phone, a tablet and a laptop" {
   tab = open_tab("/")
   tab.resize(each(360, 800, 1280), 800)
