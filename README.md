@@ -14,7 +14,7 @@ It's written in Stet, whose pages are experimental, and has only been tried in C
 - **Pick a month,** or the whole winter, and color the homes by what was billed, what was expected,
   or the unexplained difference.
 - **Click a home,** or use the arrow keys, to see its bill cause by cause, beside the homes that are
-  exposed like it. **Compare** explains the gap between any two bills.
+  exposed like it, which **List them** names. **Compare** explains the gap between any two bills.
 - **Drag across the excess** to light those homes. Three or more in a stack are listed as a run to
   inspect. Drag over floors, or click a wing, to narrow it down. Escape shows them all again.
 - **Make up another** winter, look for its three hidden faults, and then check the answer under

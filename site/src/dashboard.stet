@@ -59,6 +59,12 @@ pub fn clear_selection() { @selection = Selection {} }
 
 pub fn choose(home: Home) { @chosen = home }
 
+// The explanation may be far up the page, so the focus takes the reader there.
+pub fn explain(home: Home) {
+  choose(home)
+  Window.focus("home-title")
+}
+
 pub fn start_comparing() { @pinned = @chosen }
 
 pub fn stop_comparing() { @pinned = none }

@@ -32,10 +32,8 @@ fn how_long(months: Int) -> Text {
   if dashboard.period == :winter { " for {months.with_noun("month", "months")}" } else { "" }
 }
 
-// The explanation may be far up the page, so the focus takes the reader there.
 fn explain(number: Int) {
-  dashboard.choose(tower.home_numbered(number) else panic("each row is a home"))
-  Window.focus("home-title")
+  dashboard.explain(tower.home_numbered(number) else panic("each row is a home"))
 }
 
 pub view HomesTable() {

@@ -44,7 +44,7 @@ view FindingRow(rank: Int, finding: Finding) {
   live run = finding.run
 
   <li>
-    <button class="plain" on.click={dashboard.choose(finding.worst)}>
+    <button class="plain" data-tip={history_label(@run)} on.click={dashboard.choose(finding.worst)}>
       <span class="rank">"{rank}"</span>
       <span class="place">
         "Line {@run.line.zero_pad(2)}, {wording.floors(@run.bottom, @run.top)}"
@@ -54,6 +54,15 @@ view FindingRow(rank: Int, finding: Finding) {
       <History run={@run}/>
     </button>
   </li>
+}
+
+fn history_label(run: Run) -> Text {
+  months = Month.all.map(month => {
+    excess = inspection.excess_in(dashboard.survey, run, month)
+    "{month.short} {excess.map(it => wording.measure(:unexplained, it)) else "–"}"
+  })
+
+  months.join(", ")
 }
 
 view History(run: Run) {

@@ -18,6 +18,7 @@ pub view SimilarHomes(report: Report) {
       {comparison(report, @similar.size, median.round().to_int_clamped())}
     </p>
     <Strip report={report} similar={@similar}/>
+    <PeerList similar={@similar}/>
   } else {
     <p id="similar" class="hint">
       "No other heated home was exposed on just these sides {wording.during(dashboard.period)}. "
@@ -41,6 +42,22 @@ fn comparison(report: Report, count: Int, median: Int) -> Text {
   }
 
   "{others} {wording.won(median)}. This one paid {difference}."
+}
+
+// The lowest bill comes first.
+view PeerList(similar: List<Report>) {
+  <details>
+    <summary>"List them"</summary>
+    <ul class="peers">
+      for other in similar.sorted_by(it => (it.statement.billed, it.home.number())) {
+        <li>
+          <button class="link" on.click={dashboard.explain(other.home)}>
+            {wording.window_label(:billed, other)}
+          </button>
+        </li>
+      }
+    </ul>
+  </details>
 }
 
 // Every home that was heated throughout is a faint tick, and the similar ones are dots.

@@ -53,6 +53,7 @@ view WingPanel(wing: Wing, axis: Axis) {
     tabindex="0"
     aria-label="{wing.label} wing"
     aria-pressed={dashboard.selection.wing == wing}
+    data-tip="The figure and the line mark the median home"
     on.click={toggle(wing)}
     on.keydown.enter={toggle(wing)}
     on.keydown.space.prevent={toggle(wing)}
@@ -60,7 +61,7 @@ view WingPanel(wing: Wing, axis: Axis) {
     <rect y="2" width={wing_width} height={height - 4} rx="6"/>
     <text class="title" x="7" y="19">"Faces {wing.name}"</text>
     if @median is some(median) {
-      <text class="figure" x={wing_width - 7} y="19" text-anchor="end" data-tip="The median home">
+      <text class="figure" x={wing_width - 7} y="19" text-anchor="end">
         {wording.measure(dashboard.lens, median)}
       </text>
       <path class="median" d="M0 {axis.place(median, bottom, top)}h{wing_width}"/>
