@@ -55,6 +55,13 @@ test "a file of the wrong shape is refused" {
     == "No home has a reading for November. October to April are all needed."
 }
 
+test "a month whose only readings are of unheated homes isn't said to have none" {
+  month = each(Month.all)
+  text = with_every_month("").replace("{month.label},900,no", "{month.label},20,yes")
+  expect refusal(text)
+    == "No heated home has a reading for {month.label}. October to April are all needed."
+}
+
 test "no text makes it panic" (text: Text) {
   _ = refusal(text)
   _ = refusal(header + text)
