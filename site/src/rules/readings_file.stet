@@ -40,7 +40,7 @@ pub fn read(text: Str) -> Readings {
   for month in Month.all {
     if tower.homes.any(home => records.status(home, month) is :heated(_)) { continue }
     fail Unreadable {
-      reason: "No home has a reading for {month.label}. October to April are all needed.",
+      reason: "No heated home has a reading for {month.label}. October to April are all needed.",
     }
   }
 

@@ -52,7 +52,7 @@ test "a file of the wrong shape is refused" {
   expect refusal("") == "The first line has to name the columns home, month, kwh, vacant."
   expect refusal("{header}101,March\n") == "Line 2 isn't a proper CSV row."
   expect refusal("{header}101,October,90,no\n101,November,0,no\n")
-    == "No home has a reading for November. October to April are all needed."
+    == "No heated home has a reading for November. October to April are all needed."
 }
 
 test "a month whose only readings are of unheated homes isn't said to have none" {
