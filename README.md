@@ -9,6 +9,27 @@ It's written in Stet, whose pages are experimental, and has only been tried in C
     stet run --watch    # serves it at http://127.0.0.1:8080, and needs Node 22.15 or later
     stet release        # writes the site to site/dist
 
+## Open questions for the owner
+
+1. **Should a meter that dies partway through a month count as failed in that month?** Only a blank
+   or zero reading does now. So a vacant home that reads 870, 1 and 0 kWh from December to February
+   is "unheated" in January, and its neighbors are told so, though its heating may have been on. In
+   a home that's lived in, 1 kWh is billed as read. The readings alone can't settle it. A column for
+   known meter faults would. Distrusting the last reading before a failure would catch many, but
+   would bill some homes that really were empty for the average.
+2. **Should a home that's lived in, and reads zero, be billed for the average?** It is now, even in
+   October, when it may simply not have been heated. The same column would tell these apart.
+3. **Will a month ever be heated much less than its weather suggests?** What an exposure adds goes
+   by degree days alone. With October's readings in the first winter cut to a quarter, the usual
+   brush lists nine runs in place of two, mostly of sheltered homes. Scaling by the heat that the
+   tower really used would suit a boiler that's switched on late, but not a sunny month.
+4. **How many readings should a rate need?** One is enough now. So if a winter has just one vacancy,
+   a fault in the home above is all put down to that neighbor, and drops out of its run. Asking for
+   more would show a real cold neighbor's cost as unexplained.
+5. **Should a winter's run pass through a home whose meter failed?** One metered month with an
+   excess now joins a home to a run, and a meter that's dead all winter cuts the run, and can hide
+   it. It could instead skip over such homes, and say that it did.
+
 ## Using it
 
 - **Pick a month,** or the whole winter, and color the homes by what was billed, what was expected,
@@ -37,8 +58,9 @@ code in site/src/rules, and say nothing about a call that panics.
   applied in that month. A month in which the home itself was unheated adds nothing. The excess
   sets each heated month against that month's own exposure, and is proved to be the nearest
   percentage above or below an expected use that's above zero.
-- **A failed meter is never taken for an unheated home.** It's proved that a missing or zero reading
-  is a failed meter even in a vacant home, and that such a home:
+- **A meter that shows nothing is never taken for an unheated home.** One that stops partway through
+  a month can be, as the first question above says. It's proved that a missing or zero reading is a
+  failed meter even in a vacant home, and that such a home:
   - is nobody's cold neighbor in that month. The count of unheated neighbors is of just those that
     were unheated in some month of the period, each once.
   - isn't given an unheated window. That takes being unheated in every month of the period.
