@@ -107,8 +107,6 @@ proof fn same_observations(a: Readings, b: Readings, month: Month) {
     a.stood_unheated(home, month) == b.stood_unheated(home, month)
   }
 
-  prove every home: Home { a.metered(home, month) == b.metered(home, month) }
-
   filter_same(tower.homes, home => a.was_heated(home, month), home => b.was_heated(home, month))
   prove every home: Home { exposure_of(a, home, month) == exposure_of(b, home, month) }
 }

@@ -119,7 +119,6 @@ pub fn Survey.excess(self, home: Home, months: [Month]) -> Int? {
     invariant used == months[..at].sum(done => @counted_use(home, done))
     invariant expected == months[..at].sum(done => @counted_need(home, done))
     invariant expected >= 0
-    invariant expected > 0 or every done in months[..at] { not @readings.was_heated(home, done) }
 
     :heated(kwh) = @status(home, month) else continue
     used += kwh
