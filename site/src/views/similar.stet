@@ -44,19 +44,23 @@ fn comparison(report: Report, count: Int, median: Int) -> Text {
   "{others} {wording.won(median)}. This one paid {difference}."
 }
 
-// The lowest bill comes first.
+// The lowest bill comes first. There can be over a hundred, so they're only drawn when asked for.
 view PeerList(similar: List<Report>) {
-  <details>
-    <summary>"List them"</summary>
-    <ul class="peers">
-      for other in similar.sorted_by(it => (it.statement.billed, it.home.number())) {
-        <li>
-          <button class="link" on.click={dashboard.explain(other.home)}>
-            {wording.window_label(:billed, other)}
-          </button>
-        </li>
-      }
-    </ul>
+  var is_open = false
+
+  <details open={@is_open}>
+    <summary on.click.prevent={@is_open = not @is_open}>"List them"</summary>
+    if @is_open {
+      <ul class="peers">
+        for other in similar.sorted_by(it => (it.statement.billed, it.home.number())) {
+          <li>
+            <button class="link" on.click={dashboard.explain(other.home)}>
+              {wording.window_label(:billed, other)}
+            </button>
+          </li>
+        }
+      </ul>
+    }
   </details>
 }
 
