@@ -18,8 +18,8 @@ test "a factor adds less in a milder month" {
 test "only heated and metered homes are examples" {
   estimate = Estimate(tidy_winter())
   expect estimate.examples_of(:roof) == 12 * 7
-  expect estimate.examples_of(:cold_above) == 3 and estimate.examples_of(:cold_beside) == 6
-  expect estimate.examples_of(:faces_east) == 70 * 7 - 1
+  expect estimate.examples_of(:cold_above) == 4 and estimate.examples_of(:cold_beside) == 8
+  expect estimate.examples_of(:faces_east) == 70 * 7 - 2
 }
 
 test "a month in which most meters are stuck at zero doesn't lower the estimate" {
@@ -36,7 +36,7 @@ test "a failed meter isn't an example of anything, however it fails" {
   var records = tidy_winter()
   for month in Month.all { records.set(numbered(1701), month, failed) }
   estimate = Estimate(records)
-  expect estimate.examples_of(:roof) == 11 * 7 and estimate.examples_of(:cold_above) == 3
+  expect estimate.examples_of(:roof) == 11 * 7 and estimate.examples_of(:cold_above) == 4
   expect Factor.all.all(factor => estimate.added_by(factor, :january) == tidy_added(factor))
 }
 

@@ -36,11 +36,13 @@ pub table tidy_added(factor: Factor) -> Int {
 
 // 1006 is empty in January alone, and 1502 in December and January. 610 is empty in January too,
 // but its meter is stuck at zero. The meter of 1207 doesn't answer in January. Floors 5 to 8 of
-// line 3 use 260 kWh too much in January, which is 25%.
+// line 3 use 260 kWh too much in January, which is 25%. 410 is empty in March, so that at least
+// three homes have had an unheated neighbor on each side.
 pub fn tidy_winter() -> Readings {
   var tidy = even_readings(900)
   tidy.set(numbered(1006), :january, empty_home)
   for month in [Month.december, Month.january] { tidy.set(numbered(1502), month, empty_home) }
+  tidy.set(numbered(410), :march, empty_home)
   tidy.set(numbered(610), :january, Reading { kwh: 0, is_vacant: true })
   tidy.set(numbered(1207), :january, Reading { kwh: none })
   heat_tidily(edit tidy)

@@ -13,7 +13,7 @@ test "each exposure shows what it adds in the month, and how many readings that 
   tab = open_tidy()
   expect text_of(tab, ".rates b")
     == "+₩19,400 | +₩29,100 | +₩24,250 | +₩3,880 | +₩6,790 | +₩7,760 | +₩10,670 | +₩14,550"
-  expect text_of(tab, ".rates .neighbor small") == "6 readings | 3 readings | 3 readings"
+  expect text_of(tab, ".rates .neighbor small") == "8 readings | 4 readings | 4 readings"
   expect (tab.attribute(css(".rates li:last-child .estimate"), "style") else "").contains("50%")
   tab.click("April")
   expect tab.texts(css(".rates b"))[1] == "+₩7,857"
