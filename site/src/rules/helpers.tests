@@ -19,6 +19,23 @@ pub fn even_readings(kwh: Kwh) -> Readings {
 
 pub const empty_home = Reading { kwh: 30, is_vacant: true }
 
+// In a level winter every home reads 1,000 kWh, so no exposure adds anything, and these stand out.
+pub const high = Reading { kwh: 1300 }
+pub const vacant = Reading { kwh: 20, is_vacant: true }
+pub const blank = Reading { kwh: none }
+
+// Each change gives its reading to some homes, in each of the months.
+pub fn level_winter(changes: [(List<Int>, Reading)], months: [Month] = [:january]) -> Readings {
+  var level = even_readings(1000)
+  for (numbers, reading) in changes {
+    for number in numbers {
+      for month in months { level.set(numbered(number), month, reading) }
+    }
+  }
+
+  level
+}
+
 // In the tidy winter, homes use exactly these amounts in January, and in proportion in other
 // months. They're all different, so that a test notices if two are swapped.
 const tidy_sheltered = 1000

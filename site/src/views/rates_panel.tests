@@ -1,6 +1,6 @@
 import test_tabs { css, open_tab }
-import ../rules/helpers { even_readings, tidy_winter }
-import ../rules/readings { Reading }
+import ../rules/helpers { blank, even_readings, high, level_winter, numbered, tidy_winter, vacant }
+import ../rules/readings { Reading, Readings }
 import ../rules/season { Month }
 import ../rules/tower
 import ./tabs { open_readings, open_tidy, statement_lines, text_of, window }
@@ -27,6 +27,55 @@ test "each exposure shows what it adds in the month, and how many readings that 
 test "an exposure that no home has is unknown, and not free" {
   tab = open_readings(even_readings(900))
   expect text_of(tab, ".rates .neighbor b") == "Unknown | Unknown | Unknown"
+}
+
+test "one household's use isn't blamed on the only empty home, however long that was empty" {
+  var records = level_winter([([1106, 1206, 1306], high)])
+  for month in each([Month.january][..], Month.all[..]) {
+    records.set(numbered(1006), month, vacant)
+  }
+
+  tab = open_readings(records)
+  expect text_of(tab, ".rates .neighbor b") == "Unknown | Unknown | Unknown"
+  tab.click(window(1106))
+  expect text_of(tab, "#counts span") == "2 outside walls | 1 unheated neighbor"
+  expect statement_lines(tab)[2..]
+    == ["Expected bill ₩101,400", "Unexplained +₩29,100", "Billed ₩130,500"]
+  tab.click(window(1006))
+  expect tab.count(css(".share")) == 0
+  tab.click("Brush +12% and up")
+  expect text_of(tab, ".place, .runs small") == "Line 06, floors 11 to 13 | ₩87,300 extra"
+}
+
+test "a thrifty household isn't told that the empty home above saved it money" {
+  tab = open_readings(level_winter([([1006], vacant), ([906], Reading { kwh: 800 })]))
+  tab.click(window(906))
+  expect statement_lines(tab)[2..]
+    == ["Expected bill ₩101,400", "Unexplained −₩19,400", "Billed ₩82,000"]
+}
+
+// Three homes are empty, and the three above them have these readings.
+fn above_three_vacancies(first_two: Reading, third: Reading) -> Readings {
+  level_winter([([1002, 1006, 1010], vacant), ([1102, 1106], first_two), ([1110], third)])
+}
+
+test "three homes are enough for a rate, and one of ₩0 is still known" {
+  tab = open_readings(above_three_vacancies(Reading { kwh: 1150 }, Reading { kwh: 1150 }))
+  expect text_of(tab, ".rates .neighbor b") == "₩0 | ₩0 | +₩14,550"
+}
+
+test "a rate is unknown if one of its three homes has no reading" {
+  tab = open_readings(above_three_vacancies(Reading { kwh: 1150 }, blank))
+  expect text_of(tab, ".rates .neighbor b") == "₩0 | ₩0 | Unknown"
+  tab.click(window(1106))
+  expect statement_lines(tab)[2..4] == ["Expected bill ₩101,400", "Unexplained +₩14,550"]
+}
+
+test "an unheated neighbor's rate is unknown if the readings would make it a saving" {
+  tab = open_readings(above_three_vacancies(Reading { kwh: 850 }, Reading { kwh: 850 }))
+  expect text_of(tab, ".rates .neighbor b") == "₩0 | ₩0 | Unknown"
+  tab.click(window(1106))
+  expect statement_lines(tab)[2..4] == ["Expected bill ₩101,400", "Unexplained −₩14,550"]
 }
 
 test "with no readings from the south wing, what facing west or east adds is unknown" {
