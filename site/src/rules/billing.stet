@@ -1,10 +1,11 @@
 // The tariff, and the explanation of one home's bill for one month.
 import ./estimate { Estimate }
-import ./exposure { Exposure, Factor }
+import ./exposure { Exposure, Factor, exposure_of }
 import ./readings { Kwh, Readings, Status }
 import ./season { Month }
 import ./statement { Statement }
 import ./stats
+import ./tower { Home }
 
 pub const standing_charge = 4400
 pub const won_per_kwh = 97
@@ -122,4 +123,22 @@ pub fn explain(
   statement.add(:standing_charge, standing_charge)
   statement.add(:rounding, -((standing_charge + won_per_kwh * kwh) % 10))
   statement
+}
+
+// Whatever the estimate, leaving more homes unheated never lowers a home's expected bill.
+pub proof fn an_unheated_neighbor_lowers_no_bill(
+  estimate: Estimate,
+  warmer: Readings,
+  colder: Readings,
+  home: Home,
+  month: Month,
+  status: Status,
+  average: Kwh,
+) {
+  require every other: Home {
+    if warmer.stood_unheated(other, month) { colder.stood_unheated(other, month) }
+  }
+
+  claim explain(status, exposure_of(colder, home, month), month, estimate, average).expected()
+    >= explain(status, exposure_of(warmer, home, month), month, estimate, average).expected()
 }

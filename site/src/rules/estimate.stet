@@ -3,7 +3,7 @@
 // A home's use in a month is taken to be that of a sheltered home in the south wing, plus a rate
 // for each of its factors, times the month's degree days. The rates are shared by the whole winter,
 // since one month has too few empty homes to learn from.
-import ./exposure { Exposure, Factor, exposure_of }
+import ./exposure { Exposure, Factor, exposure_of, times_exposed }
 import ./readings { Kwh, Readings }
 import ./regression { Sample }
 import ./season { Month }
@@ -28,7 +28,20 @@ data Observation { exposure: Exposure, month: Month, kwh: Kwh }
 pub fn Estimate.new(readings: Readings) -> Estimate {
   claim identical(result, fit_to(Month.all.flat_map(month => observed(readings, month))))
 
+  // No rate is just the habits of one or two households.
+  claim every factor: Factor {
+    if result.knows(factor) {
+      tower.homes.count(home => is_example(readings, home, factor)) >= 3
+    }
+  }
+
   fit_to(Month.all.flat_map(month => observe(readings, month)))
+}
+
+spec fn is_example(readings: Readings, home: Home, factor: Factor) -> Bool {
+  any month in Month.all {
+    readings.was_heated(home, month) and times_exposed(readings, home, month, factor) > 0
+  }
 }
 
 // There's one for each heated home, and so none for a failed meter or an unheated home.
@@ -73,6 +86,9 @@ pub fn Estimate.knows(self, factor: Factor) -> Bool { @is_settled[term_of(factor
 
 // No bill is put down to a factor whose cost is unknown.
 pub fn Estimate.added_by(self, factor: Factor, month: Month) -> EstimatedKwh {
+  claim @knows(factor) or result == 0
+  claim if factor.is_neighbor() { result >= 0 }
+
   if @knows(factor) { @kwh(term_of(factor), month) } else { 0 }
 }
 

@@ -62,6 +62,13 @@ fn patchy_winter(seed: Int) -> Readings {
   records
 }
 
+fn homes_that_had(records: Readings, factor: Factor) -> Int {
+  tower.homes.count(home => Month.all.any(month => {
+    records.status(home, month) is :heated(_)
+      and exposure_of(records, home, month).count(factor) > 0
+  }))
+}
+
 // Two heated homes differ in nothing but this factor, so anyone could work out what it adds.
 fn is_plain_to_see(records: Readings, factor: Factor) -> Bool {
   exposures = records.heated_uses(:january).map(((home, _)) => exposure_of(records, home, :january))
@@ -83,5 +90,25 @@ test "whichever homes have readings, each rate is either right, or unknown and n
     } else {
       expect added == 0 and not is_plain_to_see(records, factor)
     }
+  }
+}
+
+test "however the homes beside a few vacancies live, a rate takes three of them and is no saving" (
+  seed: u16,
+) {
+  var rng = random.new(seed), records = even_readings(1000)
+  for home in rng.sample(tower.homes, rng.between(1, 5)) {
+    months = rng.sample(Month.all, rng.between(1, 7))
+    for month in months { records.set(home, month, empty_home) }
+    for neighbor in home.neighbors() {
+      kwh: Kwh? = if rng.chance(0.2) { none } else { rng.between(600, 1400) }
+      for month in months { records.set(neighbor, month, Reading { kwh }) }
+    }
+  }
+
+  estimate = Estimate(records)
+  for factor in Factor.all.filter(it => it.is_neighbor()) {
+    expect homes_that_had(records, factor) >= 3 or not estimate.knows(factor)
+    expect Month.all.all(month => estimate.added_by(factor, month) >= 0)
   }
 }
