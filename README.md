@@ -23,10 +23,7 @@ It's written in Stet, whose pages are experimental, and has only been tried in C
    by degree days alone. With October's readings in the first winter cut to a quarter, the usual
    brush lists nine runs in place of two, mostly of sheltered homes. Scaling by the heat that the
    tower really used would suit a boiler that's switched on late, but not a sunny month.
-4. **How many readings should a rate need?** One is enough now. So if a winter has just one vacancy,
-   a fault in the home above is all put down to that neighbor, and drops out of its run. Asking for
-   more would show a real cold neighbor's cost as unexplained.
-5. **Should a winter's run pass through a home whose meter failed?** One metered month with an
+4. **Should a winter's run pass through a home whose meter failed?** One metered month with an
    excess now joins a home to a run, and a meter that's dead all winter cuts the run, and can hide
    it. It could instead skip over such homes, and say that it did.
 
@@ -78,6 +75,13 @@ code in site/src/rules, and say nothing about a call that panics.
   mistake. A month's expected bill is never below the standing charge, and a sheltered home's heat
   is never negative. The tariff itself is only tested, and so is how the rest is split among the
   standing charge, a sheltered home's heat and what's unexplained.
+- **One household's use never sets a rate.** It's proved that a rate is "Unknown" unless three or
+  more different homes had that exposure in a month in which they were heated and metered, and that
+  an unknown rate adds nothing to an explanation. That a rate is known when it could be is only
+  tested.
+- **An unheated neighbor never lowers an expected bill.** It's proved that its rate is never below
+  ₩0, and that at any one set of rates, leaving more homes unheated around a home can't lower its
+  expected bill for the month.
 - **A home is compared with just those that are exposed like it.** It's proved that they're all the
   other homes that were heated and metered, and had the same corners, roof, cold floor and unheated
   neighbors, in every month of the period. So if this one was heated too, each paid the same for
@@ -122,9 +126,12 @@ These are only tested:
   vacancies never count there.
 - A heated home is expected to use at least 1 kWh a month. If the estimate comes to less, its line
   for a sheltered home's heat is raised.
-- If the readings can't tell what an exposure adds, as when no home has it, or a file has no south
-  wing to compare the others with, it's "Unknown". It then adds nothing to any explanation, or to
-  what neighbors saved or cost.
+- An exposure's rate is "Unknown" if any of these holds. It then adds nothing to any explanation, or
+  to what neighbors saved or cost.
+  - Fewer than three different homes had it in a month in which they were heated and metered.
+  - The readings can't tell it from another, as when a file has no south wing to compare with.
+  - It's for an unheated neighbor, and would come to less than ₩0 in any month. Rates are rounded
+    to whole kWh first, and one of ₩0 is known.
 - Similar homes are exposed on the same sides, whichever way they face. Left and right count as the
   same side. A home that was unheated or unread for any of the period isn't compared.
 - Under "All winter", a home that was never both heated and metered is drawn as a failed meter if

@@ -95,6 +95,15 @@ pub fn explain(
   // However odd the estimate is, nobody is told that heat should have cost less than nothing.
   claim result.amount(:sheltered) >= 0 and result.expected() >= standing_charge
 
+  claim result.expected()
+    == standing_charge
+      + won_per_kwh
+        * (if status is :unheated(kwh) {
+          Int(kwh)
+        } else {
+          expected_kwh(estimate, exposure, month)
+        })
+
   claim every factor: Factor {
     exposure.count(factor) > 0 or result.amount(:exposed(factor)) == 0
   }
@@ -141,4 +150,17 @@ pub proof fn an_unheated_neighbor_lowers_no_bill(
 
   claim explain(status, exposure_of(colder, home, month), month, estimate, average).expected()
     >= explain(status, exposure_of(warmer, home, month), month, estimate, average).expected()
+
+  (cold, warm) = (exposure_of(colder, home, month), exposure_of(warmer, home, month))
+  prove every factor: Factor {
+    added_kwh(estimate, cold, month, factor) >= added_kwh(estimate, warm, month, factor)
+  }
+
+  sum_le(
+    Factor.all,
+    factor => added_kwh(estimate, warm, month, factor),
+    factor => added_kwh(estimate, cold, month, factor),
+  )
+  prove exposed_kwh(estimate, cold, month) >= exposed_kwh(estimate, warm, month)
+  prove expected_kwh(estimate, cold, month) >= expected_kwh(estimate, warm, month)
 }

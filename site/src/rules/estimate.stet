@@ -14,19 +14,32 @@ pub type EstimatedKwh = Int where -99_999 <= it <= 99_999
 
 const term_count = Month.all.size + Factor.all.size
 
+// With fewer homes than this behind it, a rate would only be their habits and faults.
+pub const fewest_homes = 3
+
+// What stands behind a factor's rate: the monthly readings that had it, and the homes they're from.
+data Evidence { readings: Int, homes: Int, is_enough: Bool }
+
 // There's an unknown for each month's sheltered home and then one for each factor, all of them in
-// kWh per degree day. `examples` counts the monthly readings that had each factor.
-pub type Estimate { unknowns: List<F64>, is_settled: List<Bool>, examples: List<Int> }
-  where unknowns.size == term_count and is_settled.size == term_count
+// kWh per degree day.
+pub type Estimate { unknowns: List<F64>, evidence: List<Evidence> }
+  where unknowns.size == term_count and evidence.size == Factor.all.size
+  claim every factor: Factor {
+    if @evidence[Int(factor)].is_enough { not is_false_saving(factor, @unknowns[term_of(factor)]) }
+  }
 
 fn term_of(factor: Factor) -> Int { Month.all.size + Int(factor) }
 
 // One home's use in one month, and what it was exposed to then.
-data Observation { exposure: Exposure, month: Month, kwh: Kwh }
+data Observation { home: Home, exposure: Exposure, month: Month, kwh: Kwh }
 
 // The fit is given these observations, and nothing else of the records.
 pub fn Estimate.new(readings: Readings) -> Estimate {
   claim identical(result, fit_to(Month.all.flat_map(month => observed(readings, month))))
+
+  claim every factor: Factor {
+    result.homes_with(factor) == tower.homes.count(home => is_example(readings, home, factor))
+  }
 
   // No rate is just the habits of one or two households.
   claim every factor: Factor {
@@ -35,6 +48,7 @@ pub fn Estimate.new(readings: Readings) -> Estimate {
     }
   }
 
+  proof examples_are_observed(readings)
   fit_to(Month.all.flat_map(month => observe(readings, month)))
 }
 
@@ -47,6 +61,7 @@ spec fn is_example(readings: Readings, home: Home, factor: Factor) -> Bool {
 // There's one for each heated home, and so none for a failed meter or an unheated home.
 spec fn observed(readings: Readings, month: Month) -> [Observation] {
   readings.heated_homes(month).map(home => Observation {
+    home,
     exposure: exposure_of(readings, home, month),
     month,
     kwh: readings.metered(home, month),
@@ -56,17 +71,57 @@ spec fn observed(readings: Readings, month: Month) -> [Observation] {
 fn observe(readings: Readings, month: Month) -> List<Observation> {
   claim result == observed(readings, month)
 
-  readings.heated_uses(month)
-    .map(((home, kwh)) => Observation { exposure: exposure_of(readings, home, month), month, kwh })
+  readings.heated_uses(month).map(((home, kwh)) => Observation {
+    home,
+    exposure: exposure_of(readings, home, month),
+    month,
+    kwh,
+  })
 }
 
+// A factor with too little behind it is still fitted, so that it doesn't bend the others' rates.
 fn fit_to(observations: [Observation]) -> Estimate {
-  samples = observations.map(it => sample_of(it.exposure, it.month, it.kwh))
-  Estimate {
-    unknowns: regression.fit(samples, term_count, baselines: Month.all.size),
-    is_settled: regression.find_settled(samples, term_count),
-    examples: Factor.all.map(factor => samples.count(sample => sample.terms.has(term_of(factor)))),
+  claim every factor: Factor {
+    result.homes_with(factor) == tower.homes.count(home => is_among(observations, home, factor))
   }
+
+  claim every factor: Factor {
+    if result.knows(factor) { result.homes_with(factor) >= 3 }
+  }
+
+  samples = observations.map(it => sample_of(it.exposure, it.month, it.kwh))
+  unknowns = regression.fit(samples, term_count, baselines: Month.all.size)
+  is_settled = regression.find_settled(samples, term_count)
+  evidence = Factor.all.map(factor => {
+    (term, homes) = (term_of(factor), count_homes(observations, factor))
+    Evidence {
+      readings: samples.count(sample => sample.terms.has(term)),
+      homes,
+      is_enough: is_settled[term]
+        and homes >= fewest_homes
+        and not is_false_saving(factor, unknowns[term]),
+    }
+  })
+
+  Estimate { unknowns, evidence }
+}
+
+spec fn is_among(observations: [Observation], home: Home, factor: Factor) -> Bool {
+  any it in observations { it.home == home and it.exposure.count(factor) > 0 }
+}
+
+fn count_homes(observations: [Observation], factor: Factor) -> Int {
+  claim result == tower.homes.count(home => is_among(observations, home, factor))
+
+  exposed = Set.of(observations.filter(it => it.exposure.count(factor) > 0).map(it => it.home))
+  prove every home: Home { exposed.has(home) == is_among(observations, home, factor) }
+  tower.homes.count(home => exposed.has(home))
+}
+
+// An unheated home can't warm its neighbors, so a saving from one shows only their thrift. This
+// goes by whole kWh, as bills do, so that a rate of nothing isn't lost to the fit's last digits.
+fn is_false_saving(factor: Factor, rate: F64) -> Bool {
+  factor.is_neighbor() and Month.all.any(month => kwh_in(month, rate) < 0)
 }
 
 fn sample_of(exposure: Exposure, month: Month, kwh: Kwh) -> Sample {
@@ -74,25 +129,30 @@ fn sample_of(exposure: Exposure, month: Month, kwh: Kwh) -> Sample {
   Sample { terms: [Int(month)] + factors, value: F64(kwh) / month.degree_days() }
 }
 
-fn Estimate.kwh(self, term: Int, month: Month) -> EstimatedKwh {
-  (@unknowns[term] * month.degree_days()).round().to_int_clamped(-99_999, 99_999)
+fn kwh_in(month: Month, rate: F64) -> EstimatedKwh {
+  (rate * month.degree_days()).round().to_int_clamped(-99_999, 99_999)
 }
 
 // What a home with no factors at all uses.
-pub fn Estimate.sheltered(self, month: Month) -> EstimatedKwh { @kwh(Int(month), month) }
+pub fn Estimate.sheltered(self, month: Month) -> EstimatedKwh {
+  kwh_in(month, @unknowns[Int(month)])
+}
 
-// Whether the readings show what the factor adds. That takes homes with it and homes without it.
-pub fn Estimate.knows(self, factor: Factor) -> Bool { @is_settled[term_of(factor)] }
+// Whether the readings show what the factor adds. That takes enough homes with it, some without it,
+// and a rate that could be true.
+pub fn Estimate.knows(self, factor: Factor) -> Bool { @evidence[Int(factor)].is_enough }
 
 // No bill is put down to a factor whose cost is unknown.
 pub fn Estimate.added_by(self, factor: Factor, month: Month) -> EstimatedKwh {
   claim @knows(factor) or result == 0
   claim if factor.is_neighbor() { result >= 0 }
 
-  if @knows(factor) { @kwh(term_of(factor), month) } else { 0 }
+  if @knows(factor) { kwh_in(month, @unknowns[term_of(factor)]) } else { 0 }
 }
 
-pub fn Estimate.examples_of(self, factor: Factor) -> Int { @examples[Int(factor)] }
+pub fn Estimate.examples_of(self, factor: Factor) -> Int { @evidence[Int(factor)].readings }
+
+pub fn Estimate.homes_with(self, factor: Factor) -> Int { @evidence[Int(factor)].homes }
 
 // Whether a failed meter is silent or stuck at zero, and whether its home is listed as vacant,
 // can't move an estimate. So it doesn't get in as anyone's cold neighbor either.
@@ -125,4 +185,42 @@ proof fn same_observations(a: Readings, b: Readings, month: Month) {
 
   filter_same(tower.homes, home => a.was_heated(home, month), home => b.was_heated(home, month))
   prove every home: Home { exposure_of(a, home, month) == exposure_of(b, home, month) }
+}
+
+proof fn examples_are_observed(readings: Readings) {
+  spec observations = Month.all.flat_map(month => observed(readings, month))
+  claim every factor: Factor {
+    tower.homes.count(home => is_among(observations, home, factor))
+      == tower.homes.count(home => is_example(readings, home, factor))
+  } by {
+    prove every home: Home {
+      is_among(observations, home, factor) == is_example(readings, home, factor)
+    } by {
+      prove every month: Month {
+        is_among(observed(readings, month), home, factor)
+          == (readings.was_heated(home, month) and times_exposed(readings, home, month, factor) > 0)
+      } by {
+        example_is_observed(readings, home, month, factor)
+      }
+    }
+
+    count_same(
+      tower.homes,
+      home => is_among(observations, home, factor),
+      home => is_example(readings, home, factor),
+    )
+  }
+}
+
+proof fn example_is_observed(readings: Readings, home: Home, month: Month, factor: Factor) {
+  claim is_among(observed(readings, month), home, factor)
+    == (readings.was_heated(home, month) and times_exposed(readings, home, month, factor) > 0)
+
+  tower.every_home_is_listed_once()
+  if readings.heated_homes(month).find(home) is some(at) {
+    prove observed(readings, month)[at].home == home
+    prove observed(readings, month)[at].exposure == exposure_of(readings, home, month)
+  } else {
+    prove not readings.was_heated(home, month)
+  }
 }

@@ -46,6 +46,30 @@ test "a factor that no home has adds nothing" {
   expect Estimate(Readings()).sheltered(:january) == 0
 }
 
+test "a roof, unlike a cold neighbor, may be estimated to save heat" {
+  top_floors = tower.homes.filter(home => home.floor == tower.top_floor(home.line))
+  var records = even_readings(1000)
+  for home in top_floors {
+    for month in Month.all {
+      records.set(home, month, Reading {
+        kwh: 1000 - (0.2 * month.degree_days()).round().to_int_clamped(0, 999),
+      })
+    }
+  }
+
+  expect Estimate(records).added_by(:roof, :january) == -133
+}
+
+test "a cold neighbor's rate is unknown once it's 1 kWh below zero" {
+  for (kwh, is_known) in [(1001, true), (1000, true), (999, false)] {
+    estimate = Estimate(helpers.level_winter([
+      ([1002, 1006, 1010], empty_home),
+      ([1102, 1106, 1110], Reading { kwh: Kwh(kwh) }),
+    ]))
+    expect estimate.knows(:cold_below) == is_known
+  }
+}
+
 // A winter at the tidy rates, with readings from only some wings, some floors and some homes.
 fn patchy_winter(seed: Int) -> Readings {
   var rng = random.new(seed), records = Readings()
@@ -84,11 +108,15 @@ test "whichever homes have readings, each rate is either right, or unknown and n
   estimate = Estimate(records)
   for factor in Factor.all {
     added = estimate.added_by(factor, :january)
+    expect estimate.homes_with(factor) == homes_that_had(records, factor)
     if estimate.knows(factor) {
+      expect homes_that_had(records, factor) >= 3
+
       // Readings are whole kWh, and half a kWh in October is worth 3 in January.
       expect (added - tidy_added(factor)).abs() <= 10
     } else {
-      expect added == 0 and not is_plain_to_see(records, factor)
+      expect added == 0
+      expect homes_that_had(records, factor) < 3 or not is_plain_to_see(records, factor)
     }
   }
 }

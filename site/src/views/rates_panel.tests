@@ -84,9 +84,10 @@ test "with no readings from the south wing, what facing west or east adds is unk
     for month in Month.all { records.set(home, month, Reading { kwh: none }) }
   }
 
+  // That leaves two vacancies, with four homes next door, but only two above and two below.
   tab = open_readings(records)
   expect text_of(tab, ".rates b")
-    == "+₩19,400 | +₩29,100 | +₩24,250 | Unknown | Unknown | +₩7,760 | +₩10,670 | +₩14,550"
+    == "+₩19,400 | +₩29,100 | +₩24,250 | Unknown | Unknown | +₩7,760 | Unknown | Unknown"
 
   // A sheltered home uses 1,040 kWh in one wing and 1,070 in the other.
   tab.click(window(802))
