@@ -1,6 +1,7 @@
 // What each exposure is estimated to add, and for a made-up winter, what it really added.
 import ../dashboard
 import ../rules/billing { won_per_kwh }
+import ../rules/estimate { fewest_homes }
 import ../rules/exposure { Factor }
 import ../rules/lens { Span }
 import ../rules/made_up
@@ -20,7 +21,8 @@ pub view RatesPanel() {
     <h2>"What each exposure adds {wording.during(dashboard.period)}"</h2>
     <p class="hint">
       "Estimated from all of the winter's readings, against a home that faces south and has a "
-      "heated neighbor or a stairwell on every side. One with few readings behind it is rough."
+      "heated neighbor or a stairwell on every side. A rate needs at least {fewest_homes} homes "
+      "behind it, and is rough if it has few."
     </p>
     <Rates key={dashboard.source}/>
   </section>
@@ -47,6 +49,7 @@ view Rates() {
 }
 
 view Rate(factor: Factor, span: Span, shows_truth: Bool) {
+  live homes = dashboard.survey.estimate.homes_with(factor)
   live examples = dashboard.survey.estimate.examples_of(factor)
   live won = estimated_won(factor)
 
@@ -68,7 +71,7 @@ view Rate(factor: Factor, span: Span, shows_truth: Bool) {
       if shows_truth {
         "really {wording.signed_won(true_won(factor))}"
       } else {
-        "{@examples.with_noun("reading", "readings")}"
+        "{@homes.with_noun("home", "homes")}, {@examples.with_noun("reading", "readings")}"
       }
     </small>
   </li>

@@ -9,11 +9,13 @@ with test_tabs
 
 const truth_switch = "Show what this made-up winter really hides"
 
-test "each exposure shows what it adds in the month, and how many readings that rests on" {
+test "each exposure shows what it adds in the month, and the homes and readings behind that" {
   tab = open_tidy()
   expect text_of(tab, ".rates b")
     == "+₩19,400 | +₩29,100 | +₩24,250 | +₩3,880 | +₩6,790 | +₩7,760 | +₩10,670 | +₩14,550"
-  expect text_of(tab, ".rates .neighbor small") == "8 readings | 4 readings | 4 readings"
+  expect text_of(tab, ".rates .neighbor small")
+    == "6 homes, 8 readings | 3 homes, 4 readings | 3 homes, 4 readings"
+  expect tab.texts(css(".rates small"))[1] == "12 homes, 84 readings"
   expect (tab.attribute(css(".rates li:last-child .estimate"), "style") else "").contains("50%")
   tab.click("April")
   expect tab.texts(css(".rates b"))[1] == "+₩7,857"
@@ -47,6 +49,12 @@ test "one household's use isn't blamed on the only empty home, however long that
   expect text_of(tab, ".place, .runs small") == "Line 06, floors 11 to 13 | ₩87,300 extra"
 }
 
+test "seven readings from one home are one home" {
+  tab = open_readings(level_winter([([1006], vacant)], months: Month.all))
+  expect text_of(tab, ".rates .neighbor small")
+    == "2 homes, 14 readings | 1 home, 7 readings | 1 home, 7 readings"
+}
+
 test "a thrifty household isn't told that the empty home above saved it money" {
   tab = open_readings(level_winter([([1006], vacant), ([906], Reading { kwh: 800 })]))
   tab.click(window(906))
@@ -62,6 +70,7 @@ fn above_three_vacancies(first_two: Reading, third: Reading) -> Readings {
 test "three homes are enough for a rate, and one of ₩0 is still known" {
   tab = open_readings(above_three_vacancies(Reading { kwh: 1150 }, Reading { kwh: 1150 }))
   expect text_of(tab, ".rates .neighbor b") == "₩0 | ₩0 | +₩14,550"
+  expect text_of(tab, ".rates li:last-child small") == "3 homes, 3 readings"
 }
 
 test "a rate is unknown if one of its three homes has no reading" {
