@@ -77,8 +77,9 @@ code in site/src/rules, and say nothing about a call that panics.
   standing charge, a sheltered home's heat and what's unexplained.
 - **One household's use never sets a rate.** It's proved that a rate is "Unknown" unless three or
   more different homes had that exposure in a month in which they were heated and metered, and that
-  an unknown rate adds nothing to an explanation. That a rate is known when it could be is only
-  tested.
+  an unknown rate adds nothing to an explanation. The exposures that an explanation names as unknown
+  are proved to be just those that the home had in a heated and metered month of the period. That a
+  rate is known when it could be is only tested.
 - **An unheated neighbor never lowers an expected bill.** It's proved that its rate is never below
   ₩0, and that at any one set of rates, leaving more homes unheated around a home can't lower its
   expected bill for the month.
@@ -127,7 +128,7 @@ These are only tested:
 - A heated home is expected to use at least 1 kWh a month. If the estimate comes to less, its line
   for a sheltered home's heat is raised.
 - An exposure's rate is "Unknown" if any of these holds. It then adds nothing to any explanation, or
-  to what neighbors saved or cost.
+  to what neighbors saved or cost. An explanation names it, and so does a comparison, for each home.
   - Fewer than three different homes had it in a month in which they were heated and metered.
   - The readings can't tell it from another, as when a file has no south wing to compare with.
   - It's for an unheated neighbor, and would come to less than ₩0 in any month. Rates are rounded

@@ -128,6 +128,24 @@ pub fn Survey.excess(self, home: Home, months: [Month]) -> Int? {
   stats.divide_rounded(100 * (used - expected), expected)
 }
 
+// The exposures that have no line in a home's explanation because their cost is unknown. Only a
+// heated and metered month has anything unexplained, so no other counts.
+pub fn Survey.unknown_exposures(self, home: Home, months: [Month]) -> List<Factor> {
+  claim every factor: Factor {
+    had_it = any month in months {
+      @readings.was_heated(home, month) and times_exposed(@readings, home, month, factor) > 0
+    }
+
+    result.has(factor) == (had_it and not @estimate.knows(factor))
+  }
+
+  Factor.all.filter(factor => {
+    not @estimate.knows(factor) and months.any(month => {
+      @status(home, month) is :heated(_) and @exposure(home, month).count(factor) > 0
+    })
+  })
+}
+
 pub data Report {
   key home: Home,
   statement: Statement,

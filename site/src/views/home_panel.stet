@@ -3,6 +3,7 @@ import icons { Icon }
 import ../dashboard
 import ../rules/season { Month }
 import ../rules/survey { Report }
+import ../rules/tower { Home }
 import ./similar { NeighborsShare, SimilarHomes }
 import ./surroundings { Surroundings }
 import ./waterfall { Waterfall }
@@ -45,6 +46,7 @@ view Explanation(report: Report) {
   }
   <Surroundings home={report.home}/>
   <Waterfall statement={report.statement} expected_label="Expected bill" billed_label="Billed"/>
+  <UnknownCosts home={report.home}/>
   <NeighborsShare report={report}/>
   if report.is_complete() { <SimilarHomes report={report}/> }
 }
@@ -63,6 +65,19 @@ view Comparison(report: Report, other: Report) {
     expected_label="Expected difference"
     billed_label="Difference in the bills"
   />
+  <UnknownCosts home={report.home}/>
+  <UnknownCosts home={other.home}/>
+}
+
+view UnknownCosts(home: Home) {
+  live unknown = dashboard.survey.unknown_exposures(home, dashboard.period.months())
+
+  if not @unknown.is_empty() {
+    <p class="hint unknown-costs">
+      "The cost of {wording.factor_list(@unknown)} is unknown. Whatever that added to the bill of "
+      "{home.number()} is in the unexplained line."
+    </p>
+  }
 }
 
 fn verdict(report: Report) -> Text {

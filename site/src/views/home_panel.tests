@@ -1,6 +1,10 @@
 import test_tabs { css }
-import ../rules/helpers { numbered, tidy_winter, troubled_winter }
+import ../rules/helpers {
+  blank, high, level_winter, numbered, tidy_winter, troubled_winter, vacant,
+}
 import ../rules/readings { Kwh, Reading }
+import ../rules/readings_file
+import ../rules/season { Month }
 import ../rules/tower
 import ./tabs { add_up_statement, open_readings, open_tidy, statement_lines, text_of, window }
 
@@ -169,4 +173,72 @@ test "in an October with the heating hardly on, no home is expected to use less 
     == ["Heat for a sheltered home +₩97", "Expected bill ₩4,497", "Unexplained +₩194"]
   expect text_of(tab, "#verdict")
     == "It used 3 kWh in October, 200% more than its exposure explains."
+}
+
+const unknown_below = "The cost of an unheated home below is unknown. Whatever that added to the bill of 1106 is in the unexplained line."
+
+test "an explanation names an exposure whose cost is unknown" {
+  var records = level_winter([([1106, 1206, 1306], high)])
+  for month in each([Month.january][..], Month.all[..]) {
+    records.set(numbered(1006), month, vacant)
+  }
+
+  tab = open_readings(records)
+  tab.click(window(1106))
+  expect text_of(tab, ".unknown-costs") == unknown_below
+
+  // A comparison names them for both of its homes.
+  tab.click("Compare")
+  tab.click(window(906))
+  expect tab.texts(css(".unknown-costs")) == [
+    "The cost of an unheated home above is unknown. Whatever that added to the bill of 906 is in the unexplained line.",
+    unknown_below,
+  ]
+
+  tab.click(window(1206))
+  expect text_of(tab, ".unknown-costs") == unknown_below
+}
+
+test "an unknown cost is named only for months in which the home had it, and was heated and metered" {
+  var records = level_winter([([1006, 1007], vacant), ([906], blank)])
+  records.set(numbered(1206), :march, vacant)
+  records.set(numbered(1105), :april, vacant)
+  for (number, month) in [(1005, Month.april), (1107, Month.january), (1306, Month.march)] {
+    records.set(numbered(number), month, blank)
+  }
+
+  tab = open_readings(records)
+  for (number, period, opening) in [
+    (1106, "January", "The cost of an unheated home below is unknown."),
+    (1106, "February", ""),
+    (
+      1106,
+      "All winter",
+      "The cost of an unheated home above and an unheated home below is unknown.",
+    ),
+    (906, "January", ""),
+    (906, "All winter", ""),
+    (1006, "January", ""),
+  ] {
+    tab.click(window(number))
+    tab.click(period)
+    expect text_of(tab, ".unknown-costs").cut_text(" Whatever").0 == opening
+  }
+}
+
+test "any exposure is named if its cost is unknown, and none is if it's known" {
+  var records = tidy_winter()
+  tab = open_readings(records)
+  tab.click(window(1501))
+  expect tab.count(css(".unknown-costs")) == 0
+
+  // With readings from line 1 alone, every home has a corner and faces west, and one has a roof.
+  for home in tower.homes.filter(home => home.line != 1) {
+    for month in Month.all { records.set(home, month, blank) }
+  }
+
+  tabs.open_text(tab, "one line.csv", readings_file.write(records))
+  tab.click(window(1701))
+  expect text_of(tab, ".unknown-costs")
+    .starts_with("The cost of a corner wall, a roof overhead and facing west is unknown.")
 }

@@ -1,4 +1,5 @@
 // How figures and periods are written.
+import ../rules/exposure { Factor }
 import ../rules/lens { Lens }
 import ../rules/season { Month, Period }
 import ../rules/selection { Band, Floors, Selection }
@@ -49,6 +50,24 @@ pub fn cause_label(cause: Cause) -> Str {
     :assumed => "No reading, so set to the average"
     :rounding => "Rounded down to ₩10"
   }
+}
+
+table factor_phrase(factor: Factor) -> Str {
+  :corner      => "a corner wall"
+  :roof        => "a roof overhead"
+  :cold_floor  => "the ground or a passage below"
+  :faces_west  => "facing west"
+  :faces_east  => "facing east"
+  :cold_beside => "an unheated home next door"
+  :cold_above  => "an unheated home above"
+  :cold_below  => "an unheated home below"
+}
+
+// As in "a corner wall, a roof overhead and facing west".
+pub fn factor_list(factors: [Factor]) -> Text {
+  phrases = factors.map(factor => Text(factor_phrase(factor)))
+  if phrases.size < 2 { return phrases.join("") }
+  "{phrases[..phrases.size - 1].join(", ")} and {phrases[phrases.size - 1]}"
 }
 
 pub fn month_list(months: [Month]) -> Text { months.map(month => month.short).join(", ") }
