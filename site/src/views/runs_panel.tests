@@ -1,7 +1,8 @@
-import test_tabs { css, wait }
-import ../rules/helpers { numbered, tidy_winter }
-import ../rules/readings { Reading }
-import ./tabs { open_readings, open_tidy, text_of }
+import test_tabs { BrowserTab, css, open_tab, wait }
+import ../rules/helpers { blank, high, level_winter, numbered, tidy_winter, vacant }
+import ../rules/readings { Reading, Readings }
+import ../rules/season { Month }
+import ./tabs { lit_count, open_readings, open_tidy, text_of }
 
 with test_tabs
 
@@ -49,4 +50,61 @@ test "a failed meter isn't part of a run, and nor are homes with no excess" {
   tab = open_readings(records)
   tab.type("Least excess", "-10")
   expect text_of(tab, "#no-runs").starts_with("No three")
+}
+
+fn open_brushed(records: Readings) -> BrowserTab {
+  tab = open_readings(records)
+  tab.click("Brush +12% and up")
+  tab
+}
+
+fn listed(tab: BrowserTab) -> Text { text_of(tab, ".place, .runs b, .runs small") }
+
+test "a run passes over a failed meter or an empty home, which isn't lit or counted" {
+  tab = open_brushed(level_winter([([503, 603, 803, 903], high), ([703], each(blank, vacant))]))
+  expect listed(tab) == "Line 03, floors 5 to 9 | +30% | ₩116,400 extra"
+  expect lit_count(tab) == 4 and tab.count(css("#home-703.unlit")) == 1
+
+  // The outline goes round all five floors.
+  expect tab.attribute(css(".run"), "transform") == tab.attribute(css("#home-903"), "transform")
+  expect tab.attribute(css(".run rect"), "height") == "105"
+}
+
+test "a run doesn't pass over a home that used what's expected" {
+  expect listed(open_brushed(level_winter([([503, 603, 803, 903], high)]))) == ""
+}
+
+test "a run passes over two homes in a row, but not three" {
+  two = open_brushed(level_winter([([503, 803, 903], high), ([603, 703], blank)]))
+  expect listed(two) == "Line 03, floors 5 to 9 | +30% | ₩87,300 extra"
+  three = open_brushed(level_winter([([503, 903, 1003], high), ([603, 703, 803], blank)]))
+  expect listed(three) == ""
+}
+
+test "a run begins and ends on homes with an excess, and needs three of them" {
+  three = open_brushed(level_winter([([503, 603, 703], high), ([403, 803], blank)]))
+  expect listed(three) == "Line 03, floors 5 to 7 | +30% | ₩87,300 extra"
+  two = open_brushed(level_winter([([503, 703], high), ([403, 603, 803], blank)]))
+  expect listed(two) == ""
+}
+
+test "a winter's run passes over a home only if it has no heated and metered month" {
+  var records = level_winter([([503, 603, 803, 903], high), ([703], blank)], months: Month.all)
+  dead = open_brushed(records)
+  dead.click("All winter")
+  expect listed(dead) == "Line 03, floors 5 to 9 | +30% | ₩814,800 extra"
+
+  records.set(numbered(703), :april, Reading { kwh: 1000 })
+  mended = open_brushed(records)
+  expect listed(mended) == "Line 03, floors 5 to 9 | +30% | ₩116,400 extra"
+  mended.click("All winter")
+  expect listed(mended) == ""
+}
+
+test "in the opening January, the inspector is sent to the whole of line 12's fault" {
+  tab = open_tab("/")
+  tab.click("Brush +12% and up")
+  expect text_of(tab, ".place")
+    == "Line 12, floors 9 to 15 | Line 05, floors 15 to 20 | Line 03, floors 11 to 16"
+  expect tab.texts(css(".runs small"))[0] == "₩223,585 extra"
 }
