@@ -30,7 +30,7 @@ pub live reports = @survey.reports(@period)
 pub live lit_reports = @reports.filter(report => @selection.has(report))
 
 pub live findings: List<Finding> = if @selection.band.is_brushed() {
-  inspection.findings(@lit_reports)
+  inspection.findings(@reports, @selection)
 } else {
   []
 }
