@@ -23,9 +23,6 @@ It's written in Stet, whose pages are experimental, and has only been tried in C
    by degree days alone. With October's readings in the first winter cut to a quarter, the usual
    brush lists nine runs in place of two, mostly of sheltered homes. Scaling by the heat that the
    tower really used would suit a boiler that's switched on late, but not a sunny month.
-4. **Should a winter's run pass through a home whose meter failed?** One metered month with an
-   excess now joins a home to a run, and a meter that's dead all winter cuts the run, and can hide
-   it. It could instead skip over such homes, and say that it did.
 
 ## Using it
 
@@ -64,7 +61,8 @@ code in site/src/rules, and say nothing about a call that panics.
   - has no frost guard's line, no excess and no blame for its neighbors' bills for that month.
   - is left out of the month's average, which is the heated homes' mean to the nearest kWh.
   - is left out of the estimates, which are fitted to just the heated homes' readings.
-  - is in no run for that month. In a winter's run, each home was heated and metered at some time.
+  - is no evidence for a run in that month. Each home that a winter's run counts was heated and
+    metered at some time.
 - **A vacant home with its heating on isn't unheated.** It's proved that one that used over 0.5 kWh
   for each degree day is heated, and that one whose working meter shows up to 0.45 is unheated. The
   exact limits between those, which are given below, are only tested.
@@ -89,10 +87,11 @@ code in site/src/rules, and say nothing about a call that panics.
   those as it did. Their typical bill is only tested.
 - **An empty home doesn't make its floor look cheap.** It's proved that a bill with an unheated or
   unread month in it can't move a median bill. Working out the median is only tested.
-- **A run has no gaps, and none is missed.** It's proved that the list has just the unbroken stacks
-  of three or more brushed homes that used more than expected, with the costliest first. It's proved
-  too which homes with an excess a brush lights, if it covers one or more whole bars. A run's cost,
-  its median, and that it's listed only once are only tested.
+- **Every run is listed once and whole.** It's proved that the list has just the runs that are
+  described below, each once and as long as it can be, with the costliest first, and that no home is
+  in two. A run is proved to count just its brushed homes that used more than expected. It's proved
+  too which homes with an excess a brush lights, if it covers one or more whole bars. Working out a
+  run's cost, its median and its monthly figures from those homes is only tested.
 
 These are only tested:
 
@@ -140,8 +139,12 @@ These are only tested:
   and the table give its months of each.
 - Under "All winter", a bill with unheated or unread months in it has its dot in the charts, but
   isn't in the median bill of its floor or wing.
-- An unheated home or a failed meter breaks a run in that month. "All winter" judges each home by
-  the months in which it was heated and metered.
+- A run begins and ends on brushed homes that used more than expected, and needs three of those. It
+  passes over one or two homes in a row that were unheated or unread in every month of the period,
+  as often as it needs to. Three in a row end it, and so does any other home.
+- A home that's passed over is inside the run's outline, but isn't lit, and has no part in its cost,
+  its percentage or any of its monthly figures.
+- "All winter" judges each home by the months in which it was heated and metered, and one is enough.
 
 ## The code
 

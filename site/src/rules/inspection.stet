@@ -1,24 +1,14 @@
 // Turns the brushed homes into a list of places to inspect.
 import ./lens { Lens }
-import ./runs { Run }
+import ./runs { Marks, Run }
 import ./season { Month, Period }
 import ./selection { Selection }
 import ./survey { Report, Survey }
 import ./tower { Home }
 
-// `won` is what the run's homes paid beyond what's expected, and `excess` is their median.
-pub data Finding { key run: Run, won: Int, excess: F64, worst: Home }
-
-spec fn is_suspect(reports: [Report], brush: Selection, home: Home) -> Bool {
-  any report in reports {
-    report.home == home and brush.has(report) and (report.excess else 0) > 0
-  }
-}
-
-// It was unheated or unread in every month of the period, so it has no excess to judge.
-spec fn is_unjudged(reports: [Report], home: Home) -> Bool {
-  any report in reports { report.home == home and report.excess is none }
-}
+// `homes` are the run's suspects, and leave out any that it passes over. `won` is what they paid
+// beyond what's expected, and `excess` is their median.
+pub data Finding { key run: Run, homes: List<Home>, won: Int, excess: F64, worst: Home }
 
 fn homes_of(reports: [Report]) -> Set<Home> {
   claim every home: Home {
@@ -28,95 +18,97 @@ fn homes_of(reports: [Report]) -> Set<Home> {
   Set.of(reports.map(report => report.home))
 }
 
-spec fn has_suspect(reports: [Report], brush: Selection, line: Int, floor: Int) -> Bool {
-  tower.home_at(line, floor) is some(home) and is_suspect(reports, brush, home)
-}
-
-spec fn has_unjudged(reports: [Report], line: Int, floor: Int) -> Bool {
-  tower.home_at(line, floor) is some(home) and is_unjudged(reports, home)
-}
-
-// From one suspect up to another, with only suspects and unjudged homes between them, and never
-// three of the unjudged in a row.
-spec fn is_stretch(reports: [Report], brush: Selection, line: Int, bottom: Int, top: Int) -> Bool {
-  has_suspect(reports, brush, line, bottom)
-    and has_suspect(reports, brush, line, top)
-    and (every floor in bottom..=top {
-      has_suspect(reports, brush, line, floor) or has_unjudged(reports, line, floor)
-    })
-    and every floor in bottom + 1..top {
-      has_suspect(reports, brush, line, floor - 1)
-        or has_suspect(reports, brush, line, floor)
-        or has_suspect(reports, brush, line, floor + 1)
+// A suspect is brushed, and used more than expected. An unjudged home has no excess, since it was
+// unheated or unread in every month of the period.
+fn marks_of(reports: [Report], brush: Selection) -> Marks {
+  claim every home: Home {
+    result.suspects.has(home) == any report in reports {
+      report.home == home and brush.has(report) and (report.excess else 0) > 0
     }
+  }
+
+  claim every home: Home {
+    result.unjudged.has(home)
+      == any report in reports { report.home == home and report.excess is none }
+  }
+
+  Marks {
+    suspects: homes_of(reports.filter(report => brush.has(report) and (report.excess else 0) > 0)),
+    unjudged: homes_of(reports.filter(report => report.excess is none)),
+  }
 }
 
-// A stretch with a third suspect between its ends, which is part of no longer stretch.
-spec fn is_stack(reports: [Report], brush: Selection, run: Run) -> Bool {
-  is_stretch(reports, brush, run.line, run.bottom, run.top)
-    and (any floor in run.bottom + 1..run.top { has_suspect(reports, brush, run.line, floor) })
-    and (every lower in 1..run.bottom { not is_stretch(reports, brush, run.line, lower, run.top) })
-    and every higher in run.top + 1..=tower.floor_count {
-      not is_stretch(reports, brush, run.line, run.bottom, higher)
-    }
-}
-
-// The costliest comes first. A home that used no more than expected is never part of one.
+// Every run is listed once, and the costliest comes first.
 pub fn findings(reports: [Report], brush: Selection) -> List<Finding> {
-  claim every finding in result { is_stack(reports, brush, finding.run) }
+  spec marked = marks_of(reports, brush)
+  claim every finding in result {
+    runs.is_run(marked, finding.run.line, finding.run.bottom, finding.run.top)
+  }
+
   claim every run: Run {
-    if is_stack(reports, brush, run) {
+    if runs.is_run(marked, run.line, run.bottom, run.top) {
       any finding in result { finding.run == run }
+    }
+  }
+
+  claim every finding in result {
+    every home: Home {
+      finding.homes.has(home) == (finding.run.has(home) and marked.suspects.has(home))
     }
   }
 
   claim result.all_distinct(finding => finding.run)
   claim every at in 1..result.size { result[at - 1].won >= result[at].won }
 
-  suspects = reports.filter(report => brush.has(report) and (report.excess else 0) > 0)
-  marked = homes_of(suspects)
-  prove every home: Home { marked.has(home) == is_suspect(reports, brush, home) }
-
-  found = runs.find_runs(marked)
-    .map(run => finding_for(run, suspects.filter(report => run.has(report.home))))
+  marks = marks_of(reports, brush)
+  found = runs.find_runs(marks).map(run => finding_for(run, marks, reports))
   found.sorted_by(finding => -finding.won)
 }
 
-// However the homes are brushed, a run begins and ends on homes that were heated and metered at
-// some time in the period, and has a third between them. So nobody is sent to inspect for a failed
-// meter or for standing empty.
+// However the homes are brushed, those that a run counts were heated and metered at some time in
+// the period. They include both of its ends and a third home. So nobody is sent to inspect for a
+// failed meter or for standing empty.
 pub proof fn a_failed_meter_is_no_evidence(survey: Survey, period: Period, brush: Selection) {
   claim if survey.reports(period) returns reports {
     every finding in findings(reports, brush) {
       run = finding.run
-      was_ever_heated(survey, period, run.line, run.bottom)
-        and was_ever_heated(survey, period, run.line, run.top)
-        and any floor in run.bottom + 1..run.top {
-          was_ever_heated(survey, period, run.line, floor)
-        }
+      (every home in finding.homes { was_ever_heated(survey, home, period) })
+        and counts_floor(finding, run.bottom)
+        and counts_floor(finding, run.top)
+        and any floor in run.bottom + 1..run.top { counts_floor(finding, floor) }
     }
   }
 }
 
-spec fn was_ever_heated(survey: Survey, period: Period, line: Int, floor: Int) -> Bool {
-  tower.home_at(line, floor) is some(home)
-    and any month in period.months() { survey.readings.was_heated(home, month) }
+spec fn counts_floor(finding: Finding, floor: Int) -> Bool {
+  tower.home_at(finding.run.line, floor) is some(home) and finding.homes.has(home)
 }
 
-fn finding_for(run: Run, reports: [Report]) -> Finding {
-  claim result.run == run
+spec fn was_ever_heated(survey: Survey, home: Home, period: Period) -> Bool {
+  any month in period.months() { survey.readings.was_heated(home, month) }
+}
 
-  worst = reports.max_by(report => report.excess else 0) else panic("a run has homes")
+fn finding_for(run: Run, marks: Marks, reports: [Report]) -> Finding {
+  claim result.run == run
+  claim every home: Home {
+    result.homes.has(home)
+      == (run.has(home)
+        and marks.suspects.has(home)
+        and any report in reports { report.home == home })
+  }
+
+  suspects = reports.filter(report => run.has(report.home) and marks.suspects.has(report.home))
+  worst = suspects.max_by(report => report.excess else 0) else panic("a run has homes")
   Finding {
     run,
-    won: reports.sum(report => report.statement.amount(:unexplained)),
-    excess: Lens.unexplained.median(reports) else panic("a run has homes"),
+    homes: suspects.map(report => report.home),
+    won: suspects.sum(report => report.statement.amount(:unexplained)),
+    excess: Lens.unexplained.median(suspects) else panic("a run has homes"),
     worst: worst.home,
   }
 }
 
-// The median excess of a run's homes in some month, which shows when the trouble began.
-pub fn excess_in(survey: Survey, run: Run, month: Month) -> F64? {
-  homes = tower.homes.filter(home => run.has(home))
-  Lens.unexplained.median(homes.map(home => survey.report(home, :month(month))))
+// The median excess of a run's suspects in some month, which shows when the trouble began.
+pub fn excess_in(survey: Survey, finding: Finding, month: Month) -> F64? {
+  Lens.unexplained.median(finding.homes.map(home => survey.report(home, :month(month))))
 }

@@ -14,8 +14,8 @@ test "over many winters, the usual brush finds most planted faults and little el
     false_alarms += reported.count(it => not made.faults.any(fault => overlaps(it.run, fault)))
   }
 
-  // There are 90. An empty home or a failed meter in the middle of one can hide it for a month.
-  expect found >= 81 and false_alarms <= 3
+  // There are 90. A thrifty household in the middle of one can hide it.
+  expect found >= 87 and false_alarms <= 3
 }
 
 fn floors_found(survey: Survey, period: Period) -> List<(Int, Int)> {
@@ -23,7 +23,7 @@ fn floors_found(survey: Survey, period: Period) -> List<(Int, Int)> {
     .map(finding => (finding.run.bottom, finding.run.top))
 }
 
-test "a failed meter or an empty home cuts a run for its own month, but not for the winter" {
+test "a failed meter or an empty home cuts no run, in its own month or over the winter" {
   var records = tidy_winter()
   for floor in 5..=11 {
     for month in [Month.january, Month.february] {
@@ -33,7 +33,7 @@ test "a failed meter or an empty home cuts a run for its own month, but not for 
 
   records.set(numbered(803), :january, each(Reading { kwh: none }, Reading { kwh: 0 }, empty_home))
   survey = Survey(records)
-  expect floors_found(survey, :month(:january)).sorted() == [(5, 7), (9, 11)]
+  expect floors_found(survey, :month(:january)) == [(5, 11)]
   expect floors_found(survey, :month(:february)) == [(5, 11)]
   expect floors_found(survey, :winter) == [(5, 11)]
 }
@@ -111,7 +111,7 @@ test "every run is listed once and whole, whichever homes can't be judged" (
       for homes in plain_runs(survey, period, brush, line) {
         run = Run { line, bottom: homes[0].floor, top: homes[homes.size - 1].floor }
         won = homes.sum(home => survey.report(home, period).statement.amount(:unexplained))
-        expect listed.filter(it => it.run == run).map(it => it.won) == [won]
+        expect listed.filter(it => it.run == run).map(it => (it.homes, it.won)) == [(homes, won)]
         count += 1
       }
     }

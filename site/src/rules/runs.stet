@@ -4,49 +4,111 @@ import ./tower { Home, Line }
 
 pub const shortest_run = 3
 
+// The most homes in a row that a run passes over.
+const longest_gap = 2
+
 pub data Run { line: Line, bottom: tower.Floor, top: tower.Floor }
 
 pub fn Run.height(self) -> Int { @top - @bottom + 1 }
 
 pub fn Run.has(self, home: Home) -> Bool { home.line == @line and @bottom <= home.floor <= @top }
 
-fn is_marked(marked: Set<Home>, line: Line, floor: Int) -> Bool {
-  tower.home_at(line, floor) is some(home) and marked.has(home)
+// A run is made of suspects. An unjudged home says nothing either way, so a run may pass over it.
+pub data Marks { suspects: Set<Home>, unjudged: Set<Home> }
+
+fn is_among(homes: Set<Home>, line: Line, floor: Int) -> Bool {
+  tower.home_at(line, floor) is some(home) and homes.has(home)
 }
 
-// A run is tall enough, has no gap, and takes in every marked home that would make it taller.
-pub spec fn is_run(marked: Set<Home>, line: Line, bottom: Int, top: Int) -> Bool {
-  top - bottom + 1 >= 3
-    and (every floor in bottom..=top { is_marked(marked, line, floor) })
-    and not is_marked(marked, line, bottom - 1)
-    and not is_marked(marked, line, top + 1)
+// From one suspect up to another, with only suspects and unjudged homes between them, and never
+// three of the unjudged in a row.
+spec fn is_stretch(marks: Marks, line: Line, bottom: Int, top: Int) -> Bool {
+  is_among(marks.suspects, line, bottom)
+    and is_among(marks.suspects, line, top)
+    and (every floor in bottom..=top {
+      is_among(marks.suspects, line, floor) or is_among(marks.unjudged, line, floor)
+    })
+    and every floor in bottom + 1..top {
+      is_among(marks.suspects, line, floor - 1)
+        or is_among(marks.suspects, line, floor)
+        or is_among(marks.suspects, line, floor + 1)
+    }
+}
+
+// A run is a stretch with a third suspect between its ends, and is part of no longer stretch.
+pub spec fn is_run(marks: Marks, line: Line, bottom: Int, top: Int) -> Bool {
+  is_stretch(marks, line, bottom, top)
+    and (any floor in bottom + 1..top { is_among(marks.suspects, line, floor) })
+    and (every lower in 1..bottom { not is_stretch(marks, line, lower, top) })
+    and every higher in top + 1..=tower.floor_count { not is_stretch(marks, line, bottom, higher) }
+}
+
+// The next suspect that a run could reach from this floor, going up (1) or down (-1).
+fn next_suspect(marks: Marks, line: Line, from: tower.Floor, step: Int) -> tower.Floor? {
+  for distance in 1..=longest_gap + 1 {
+    floor = from + step * distance
+    if is_among(marks.suspects, line, floor) { return floor }
+    if not is_among(marks.unjudged, line, floor) { return none }
+  }
+
+  none
 }
 
 // The run that starts on this floor, if one does.
-fn run_from(marked: Set<Home>, line: Line, bottom: tower.Floor) -> Run? {
+fn run_from(marks: Marks, line: Line, bottom: tower.Floor) -> Run? {
   claim if result is some(run) {
-    run.line == line and run.bottom == bottom and is_run(marked, line, bottom, run.top)
+    run.line == line and run.bottom == bottom and is_run(marks, line, bottom, run.top)
   }
 
   claim every top: tower.Floor {
-    if is_run(marked, line, bottom, top) { result == Run { line, bottom, top } }
+    if is_run(marks, line, bottom, top) { result == Run { line, bottom, top } }
   }
 
-  if is_marked(marked, line, bottom - 1) { return none }
-  var above: Int = bottom
-  while is_marked(marked, line, above) { above += 1 }
-  if above - bottom < shortest_run { return none }
-  Run { line, bottom, top: above - 1 }
+  if not is_among(marks.suspects, line, bottom) { return none }
+  if next_suspect(marks, line, bottom, -1) is some(lower) {
+    prove every top in bottom..=tower.floor_count {
+      if is_stretch(marks, line, bottom, top) { is_stretch(marks, line, lower, top) }
+    }
+
+    return none
+  }
+
+  var top = bottom, count = 1
+  while next_suspect(marks, line, top, 1) is some(next) {
+    invariant bottom <= top and is_stretch(marks, line, bottom, top)
+    invariant count >= 1 and (count >= 2) == (top > bottom)
+    invariant (count >= 3) == any floor in bottom + 1..top { is_among(marks.suspects, line, floor) }
+
+    top = next
+    count += 1
+  }
+
+  prove every lower in 1..bottom { not is_stretch(marks, line, lower, top) }
+  prove every higher in top + 1..=tower.floor_count { not is_stretch(marks, line, bottom, higher) }
+  if count < shortest_run { return none }
+  Run { line, bottom, top }
 }
 
-pub fn find_runs(marked: Set<Home>) -> List<Run> {
-  claim every run in result { is_run(marked, run.line, run.bottom, run.top) }
+pub fn find_runs(marks: Marks) -> List<Run> {
+  claim every run in result { is_run(marks, run.line, run.bottom, run.top) }
   claim every home: Home {
     every top: tower.Floor {
       run = Run { line: home.line, bottom: home.floor, top }
-      if is_run(marked, run.line, run.bottom, run.top) { result.has(run) }
+      if is_run(marks, run.line, run.bottom, run.top) { result.has(run) }
     }
   }
 
-  marked.keys().filter_map(home => run_from(marked, home.line, home.floor))
+  claim result.all_distinct(run => run)
+
+  marks.suspects.keys().filter_map(home => run_from(marks, home.line, home.floor))
+}
+
+// No home is in two different runs.
+pub proof fn runs_never_overlap(marks: Marks, a: Run, b: Run, home: Home) {
+  require is_run(marks, a.line, a.bottom, a.top) and is_run(marks, b.line, b.bottom, b.top)
+  claim if a.has(home) and b.has(home) { a == b }
+
+  if a.has(home) and b.has(home) {
+    prove is_stretch(marks, a.line, a.bottom, b.top) and is_stretch(marks, a.line, b.bottom, a.top)
+  }
 }

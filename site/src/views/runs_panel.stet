@@ -3,7 +3,6 @@ import icons { Icon }
 import ../dashboard
 import ../rules/inspection { Finding }
 import ../rules/lens { excess_span }
-import ../rules/runs { Run }
 import ../rules/season { Month }
 import ../rules/selection { Selection }
 import ./colors
@@ -44,31 +43,35 @@ view FindingRow(rank: Int, finding: Finding) {
   live run = finding.run
 
   <li>
-    <button class="plain" data-tip={history_label(@run)} on.click={dashboard.choose(finding.worst)}>
+    <button
+      class="plain"
+      data-tip={history_label(finding)}
+      on.click={dashboard.choose(finding.worst)}
+    >
       <span class="rank">"{rank}"</span>
       <span class="place">
         "Line {@run.line.zero_pad(2)}, {wording.floors(@run.bottom, @run.top)}"
       </span>
       <b>{wording.measure(:unexplained, finding.excess)}</b>
       <small>"{wording.won(finding.won)} extra"</small>
-      <History run={@run}/>
+      <History finding={finding}/>
     </button>
   </li>
 }
 
-fn history_label(run: Run) -> Text {
+fn history_label(finding: Finding) -> Text {
   months = Month.all.map(month => {
-    excess = inspection.excess_in(dashboard.survey, run, month)
+    excess = inspection.excess_in(dashboard.survey, finding, month)
     "{month.short} {excess.map(it => wording.measure(:unexplained, it)) else "–"}"
   })
 
   months.join(", ")
 }
 
-view History(run: Run) {
+view History(finding: Finding) {
   <span class="history" aria-hidden="true">
     for month in Month.all {
-      if inspection.excess_in(dashboard.survey, run, month) is some(excess) {
+      if inspection.excess_in(dashboard.survey, finding, month) is some(excess) {
         color = colors.color_of(:unexplained, excess_span, excess)
         <span
           class.bright={excess.abs() >= 18.0}

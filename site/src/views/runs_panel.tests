@@ -1,6 +1,7 @@
 import test_tabs { BrowserTab, css, open_tab, wait }
 import ../rules/helpers { blank, high, level_winter, numbered, tidy_winter, vacant }
 import ../rules/readings { Reading, Readings }
+import ../rules/readings_file
 import ../rules/season { Month }
 import ./tabs { lit_count, open_readings, open_tidy, text_of }
 
@@ -44,11 +45,15 @@ test "a run's excess in each month shows when it has the keyboard's focus" {
   expect tab.is_visible("Oct 0%, Nov 0%, Dec 0%, Jan +25%, Feb 0%, Mar 0%, Apr 0%")
 }
 
-test "a failed meter isn't part of a run, and nor are homes with no excess" {
+test "a failed meter isn't one of a run's three homes, and nor is a home with no excess" {
   var records = tidy_winter()
   records.set(numbered(703), :january, Reading { kwh: none })
   tab = open_readings(records)
   tab.type("Least excess", "-10")
+  expect listed(tab) == "Line 03, floors 5 to 8 | +25% | ₩75,660 extra"
+
+  records.set(numbered(603), :january, blank)
+  tabs.open_text(tab, "two failed.csv", readings_file.write(records))
   expect text_of(tab, "#no-runs").starts_with("No three")
 }
 
@@ -68,6 +73,17 @@ test "a run passes over a failed meter or an empty home, which isn't lit or coun
   // The outline goes round all five floors.
   expect tab.attribute(css(".run"), "transform") == tab.attribute(css("#home-903"), "transform")
   expect tab.attribute(css(".run rect"), "height") == "105"
+}
+
+test "a home that's passed over has no part in the run's other months" {
+  var records = level_winter([([503, 603, 803], high), ([703], blank)])
+  for (number, kwh) in [(603, 1100), (703, 1900), (803, 1400)] {
+    records.set(numbered(number), :february, Reading { kwh: readings.Kwh(kwh) })
+  }
+
+  // With 703's +90%, February's median would be +25%.
+  expect open_brushed(records).attribute(css(".runs button"), "data-tip")
+    == "Oct 0%, Nov 0%, Dec 0%, Jan +30%, Feb +10%, Mar 0%, Apr 0%"
 }
 
 test "a run doesn't pass over a home that used what's expected" {
