@@ -89,9 +89,10 @@ code in site/src/rules, and say nothing about a call that panics.
   unread month in it can't move a median bill. Working out the median is only tested.
 - **Every run is listed once and whole.** It's proved that the list has just the runs that are
   described below, each once and as long as it can be, with the costliest first, and that no home is
-  in two. A run is proved to count just its brushed homes that used more than expected. It's proved
-  too which homes with an excess a brush lights, if it covers one or more whole bars. Working out a
-  run's cost, its median and its monthly figures from those homes is only tested.
+  in two. A run is proved to count just its brushed homes that used more than expected, and to name
+  the rest as passed over. It's proved too which homes with an excess a brush lights, if it covers
+  one or more whole bars. Working out a run's cost, its median and its monthly figures from the
+  homes that it counts is only tested.
 
 These are only tested:
 
@@ -142,8 +143,9 @@ These are only tested:
 - A run begins and ends on brushed homes that used more than expected, and needs three of those. It
   passes over one or two homes in a row that were unheated or unread in every month of the period,
   as often as it needs to. Three in a row end it, and so does any other home.
-- A home that's passed over is inside the run's outline, but isn't lit, and has no part in its cost,
-  its percentage or any of its monthly figures.
+- A home that's passed over is inside the run's outline, and is named in its entry as unheated, a
+  failed meter or both. It isn't lit, and has no part in the run's cost, its percentage or any of
+  its monthly figures.
 - "All winter" judges each home by the months in which it was heated and metered, and one is enough.
 
 ## The code

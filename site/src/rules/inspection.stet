@@ -6,9 +6,9 @@ import ./selection { Selection }
 import ./survey { Report, Survey }
 import ./tower { Home }
 
-// `homes` are the run's suspects, and leave out any that it passes over. `won` is what they paid
-// beyond what's expected, and `excess` is their median.
-pub data Finding { key run: Run, homes: List<Home>, won: Int, excess: F64, worst: Home }
+// `homes` are the run's suspects. `won` is what they paid beyond what's expected, and `excess` is
+// their median. The run's other homes are in `passed_over`.
+pub data Finding { key run: Run, homes: List<Home>, won: Int, excess: F64, worst: Home, passed_over: List<Report> }
 
 fn homes_of(reports: [Report]) -> Set<Home> {
   claim every home: Home {
@@ -57,6 +57,10 @@ pub fn findings(reports: [Report], brush: Selection) -> List<Finding> {
     }
   }
 
+  claim every finding in result {
+    identical(finding.passed_over, reports.filter(report => finding.run.has(report.home) and not marked.suspects.has(report.home)))
+  }
+
   claim result.all_distinct(finding => finding.run)
   claim every at in 1..result.size { result[at - 1].won >= result[at].won }
 
@@ -97,6 +101,8 @@ fn finding_for(run: Run, marks: Marks, reports: [Report]) -> Finding {
         and any report in reports { report.home == home })
   }
 
+  claim identical(result.passed_over, reports.filter(report => run.has(report.home) and not marks.suspects.has(report.home)))
+
   suspects = reports.filter(report => run.has(report.home) and marks.suspects.has(report.home))
   worst = suspects.max_by(report => report.excess else 0) else panic("a run has homes")
   Finding {
@@ -105,6 +111,7 @@ fn finding_for(run: Run, marks: Marks, reports: [Report]) -> Finding {
     won: suspects.sum(report => report.statement.amount(:unexplained)),
     excess: Lens.unexplained.median(suspects) else panic("a run has homes"),
     worst: worst.home,
+    passed_over: reports.filter(report => run.has(report.home) and not marks.suspects.has(report.home)),
   }
 }
 

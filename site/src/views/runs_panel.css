@@ -19,6 +19,7 @@ li button:hover { background: var(--accent); }
 .place { grid-area: place; font-weight: 600; }
 b { grid-area: figure; color: var(--hot); }
 small { grid-area: cost; color: var(--muted-foreground); }
+.passed-over { grid-column: 2 / -1; color: var(--muted-foreground); font-size: 0.8rem; line-height: 1.25; }
 
 .history { grid-area: history; display: flex; gap: 1px; font-size: 0.62rem; line-height: 0.95rem; text-align: center; }
 .history span { width: 0.8rem; border-radius: 2px; }

@@ -5,6 +5,7 @@ import ../rules/inspection { Finding }
 import ../rules/lens { excess_span }
 import ../rules/season { Month }
 import ../rules/selection { Selection }
+import ../rules/survey { Report }
 import ./colors
 import ./wording
 
@@ -55,8 +56,25 @@ view FindingRow(rank: Int, finding: Finding) {
       <b>{wording.measure(:unexplained, finding.excess)}</b>
       <small>"{wording.won(finding.won)} extra"</small>
       <History finding={finding}/>
+      if not finding.passed_over.is_empty() {
+        <span class="passed-over">
+          "Passes over {finding.passed_over.map(passed_label).join(", ")}"
+        </span>
+      }
     </button>
   </li>
+}
+
+fn passed_label(report: Report) -> Text {
+  why = if report.failed_months == 0 {
+    "unheated"
+  } else if report.unheated_months == 0 {
+    "failed meter"
+  } else {
+    "unheated and failed meter"
+  }
+
+  "{report.home.number()} ({why})"
 }
 
 fn history_label(finding: Finding) -> Text {

@@ -50,7 +50,8 @@ test "a failed meter isn't one of a run's three homes, and nor is a home with no
   records.set(numbered(703), :january, Reading { kwh: none })
   tab = open_readings(records)
   tab.type("Least excess", "-10")
-  expect listed(tab) == "Line 03, floors 5 to 8 | +25% | ₩75,660 extra"
+  expect listed(tab)
+    == "Line 03, floors 5 to 8 | +25% | ₩75,660 extra | Passes over 703 (failed meter)"
 
   records.set(numbered(603), :january, blank)
   tabs.open_text(tab, "two failed.csv", readings_file.write(records))
@@ -63,11 +64,12 @@ fn open_brushed(records: Readings) -> BrowserTab {
   tab
 }
 
-fn listed(tab: BrowserTab) -> Text { text_of(tab, ".place, .runs b, .runs small") }
+fn listed(tab: BrowserTab) -> Text { text_of(tab, ".place, .runs b, .runs small, .passed-over") }
 
 test "a run passes over a failed meter or an empty home, which isn't lit or counted" {
-  tab = open_brushed(level_winter([([503, 603, 803, 903], high), ([703], each(blank, vacant))]))
-  expect listed(tab) == "Line 03, floors 5 to 9 | +30% | ₩116,400 extra"
+  (reading, why) = each((blank, "failed meter"), (vacant, "unheated"))
+  tab = open_brushed(level_winter([([503, 603, 803, 903], high), ([703], reading)]))
+  expect listed(tab) == "Line 03, floors 5 to 9 | +30% | ₩116,400 extra | Passes over 703 ({why})"
   expect lit_count(tab) == 4 and tab.count(css("#home-703.unlit")) == 1
 
   // The outline goes round all five floors.
@@ -92,7 +94,8 @@ test "a run doesn't pass over a home that used what's expected" {
 
 test "a run passes over two homes in a row, but not three" {
   two = open_brushed(level_winter([([503, 803, 903], high), ([603, 703], blank)]))
-  expect listed(two) == "Line 03, floors 5 to 9 | +30% | ₩87,300 extra"
+  expect listed(two)
+    == "Line 03, floors 5 to 9 | +30% | ₩87,300 extra | Passes over 603 (failed meter), 703 (failed meter)"
   three = open_brushed(level_winter([([503, 903, 1003], high), ([603, 703, 803], blank)]))
   expect listed(three) == ""
 }
@@ -108,13 +111,33 @@ test "a winter's run passes over a home only if it has no heated and metered mon
   var records = level_winter([([503, 603, 803, 903], high), ([703], blank)], months: Month.all)
   dead = open_brushed(records)
   dead.click("All winter")
-  expect listed(dead) == "Line 03, floors 5 to 9 | +30% | ₩814,800 extra"
+  expect listed(dead)
+    == "Line 03, floors 5 to 9 | +30% | ₩814,800 extra | Passes over 703 (failed meter)"
 
   records.set(numbered(703), :april, Reading { kwh: 1000 })
   mended = open_brushed(records)
-  expect listed(mended) == "Line 03, floors 5 to 9 | +30% | ₩116,400 extra"
+  expect listed(mended)
+    == "Line 03, floors 5 to 9 | +30% | ₩116,400 extra | Passes over 703 (failed meter)"
   mended.click("All winter")
   expect listed(mended) == ""
+}
+
+test "a home that's passed over is said to be unheated, unread or both, in the chosen period" {
+  var records = level_winter(
+    [([503, 703, 1003], high), ([603, 803], vacant), ([903], blank)],
+    months: Month.all,
+  )
+  records.set(numbered(803), :april, Reading { kwh: 0, is_vacant: true })
+  tab = open_brushed(records)
+  for (period, why) in [
+    ("January", "unheated"),
+    ("April", "failed meter"),
+    ("All winter", "unheated and failed meter"),
+  ] {
+    tab.click(period)
+    expect text_of(tab, ".passed-over")
+      == "Passes over 603 (unheated), 803 ({why}), 903 (failed meter)"
+  }
 }
 
 test "in the opening January, the inspector is sent to the whole of line 12's fault" {
@@ -123,4 +146,5 @@ test "in the opening January, the inspector is sent to the whole of line 12's fa
   expect text_of(tab, ".place")
     == "Line 12, floors 9 to 15 | Line 05, floors 15 to 20 | Line 03, floors 11 to 16"
   expect tab.texts(css(".runs small"))[0] == "₩223,585 extra"
+  expect text_of(tab, ".runs li:first-child .passed-over") == "Passes over 1312 (unheated)"
 }
