@@ -68,3 +68,11 @@ test "the brush and the chosen home are drawn over their own bars" {
   expect tab.attribute(css(".bar[transform^='translate(105 '] .lit"), "height") == "0"
   expect tab.attribute(css(".bar[transform^='translate(105 '] .unlit"), "height") == "80"
 }
+
+test "the upper handle is named for the excess that the lit homes are below" {
+  tab = open_tidy()
+  tab.type("Excess below", "0")
+  expect lit_count(tab) == 0
+  tab.type("Excess below", "2")
+  expect lit_count(tab) == 220
+}
