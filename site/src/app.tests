@@ -1,6 +1,8 @@
 import test_tabs { css, open_tab }
+import ./rules/helpers { even_readings }
 import ./rules/made_up
 import ./rules/season { Month }
+import ./views/tabs { open_readings }
 
 with test_tabs
 
@@ -57,4 +59,15 @@ test "on a phone, a button leads from the facade down to the explanation" {
   tab.click("Explain the bill of 2205")
   expect tab.is_focused(css("#home-title"))
     and 0.0 <= tab.bounding_box(css("#home-title")).y < 700.0
+}
+
+test "a slider's handle lights a home at just its own value, unless it's named for what's below" {
+  tab = open_readings(even_readings(1000))
+  expect tab.count(css("input[type=range]")) == 4
+
+  // 1006 is on floor 10, and has an excess of 0%.
+  (slider, value) = each(("Floors", "10"), ("Excess in percent", "0"))
+  handle = css("[aria-label='{slider}'] input:{each("first", "last")}-of-type")
+  tab.type(handle, value)
+  expect (tab.count(css("#home-1006.unlit")) == 1) == tab.name_of(handle).ends_with(" below")
 }
