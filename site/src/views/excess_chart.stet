@@ -103,7 +103,7 @@ view BandSlider() {
   <range_slider.Slider
     aria-label="Excess in percent"
     low_label="Least excess"
-    high_label="Greatest excess"
+    high_label="Excess below"
     min={selection.lowest_excess}
     max={selection.highest_excess}
     step={selection.bar_width}

@@ -21,7 +21,7 @@ test "dragging either way lights the homes under the brush, until the button is 
   point_within(tab, area, 0.1, 0.5)
   expect text_of(tab, "#selection") == "4 homes with an excess of +10% to +31%"
   expect lit_count(tab) == 4 and tab.count(css("#home-503.unlit")) == 0
-  expect tab.value("Least excess") == "10" and tab.value("Greatest excess") == "32"
+  expect tab.value("Least excess") == "10" and tab.value("Excess below") == "32"
 
   // A drag that runs off the end of the chart leaves that end open.
   point_within(tab, area, 0.51, 0.5)
@@ -53,7 +53,7 @@ test "the slider brushes too, and the brush lasts until it's cleared" {
   expect lit_count(tab) == 227
   tab.press("escape")
   expect lit_count(tab) == 228 and tab.value("Least excess") == "-30"
-  tab.type("Greatest excess", "0")
+  tab.type("Excess below", "0")
   tab.click("Show all")
   expect lit_count(tab) == 228
 }

@@ -38,7 +38,7 @@ test "a run shows which months it had an excess in, and isn't listed in the othe
 test "a run's excess in each month shows when it has the keyboard's focus" {
   tab = open_tidy()
   tab.click("Brush +12% and up")
-  tab.focus(css("input[aria-label='Greatest excess']"))
+  tab.focus(css("input[aria-label='Excess below']"))
   tab.press("tab")
   wait(1s)
   expect tab.is_focused(css(".runs button"))
