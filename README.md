@@ -9,20 +9,15 @@ It's written in Stet, whose pages are experimental, and has only been tried in C
     stet run --watch    # serves it at http://127.0.0.1:8080, and needs Node 22.15 or later
     stet release        # writes the site to site/dist
 
-## Open questions for the owner
+## Limits
 
-1. **Should a meter that dies partway through a month count as failed in that month?** Only a blank
-   or zero reading does now. So a vacant home that reads 870, 1 and 0 kWh from December to February
-   is "unheated" in January, and its neighbors are told so, though its heating may have been on. In
-   a home that's lived in, 1 kWh is billed as read. The readings alone can't settle it. A column for
-   known meter faults would. Distrusting the last reading before a failure would catch many, but
-   would bill some homes that really were empty for the average.
-2. **Should a home that's lived in, and reads zero, be billed for the average?** It is now, even in
-   October, when it may simply not have been heated. The same column would tell these apart.
-3. **Will a month ever be heated much less than its weather suggests?** What an exposure adds goes
-   by degree days alone. With October's readings in the first winter cut to a quarter, the usual
-   brush lists nine runs in place of two, mostly of sheltered homes. Scaling by the heat that the
-   tower really used would suit a boiler that's switched on late, but not a sunny month.
+- **A reading above zero is trusted.** A meter that stops partway through a month looks like a home
+  that used little. It's billed as read, and a vacant home can then pass for unheated. **If a meter
+  is known to have stopped partway through a month, blank its reading for that month.**
+- **A reading of zero is a failed meter.** The home is billed for the average, even if it's lived in
+  and simply wasn't heated, as may happen in October.
+- **What an exposure adds goes by degree days.** In a month that's heated much less than its weather
+  suggests, sheltered homes seem to use too much, and can be listed as runs.
 
 ## Using it
 
@@ -31,7 +26,8 @@ It's written in Stet, whose pages are experimental, and has only been tried in C
 - **Click a home,** or use the arrow keys, to see its bill cause by cause, beside the homes that are
   exposed like it, which **List them** names. **Compare** explains the gap between any two bills.
 - **Drag across the excess** to light those homes. Three or more in a stack are listed as a run to
-  inspect. Drag over floors, or click a wing, to narrow it down. Escape shows them all again.
+  inspect, even with an empty home or a failed meter among them. Drag over floors, or click a wing,
+  to narrow it down. Escape shows them all again.
 - **Make up another** winter, look for its three hidden faults, and then check the answer under
   "What each exposure adds".
 - **Save CSV** and **Open CSV** let you change the readings. The columns are `home`, `month`, `kwh`
@@ -53,7 +49,7 @@ code in site/src/rules, and say nothing about a call that panics.
   sets each heated month against that month's own exposure, and is proved to be the nearest
   percentage above or below an expected use that's above zero.
 - **A meter that shows nothing is never taken for an unheated home.** One that stops partway through
-  a month can be, as the first question above says. It's proved that a missing or zero reading is a
+  a month can be, as the first limit above says. It's proved that a missing or zero reading is a
   failed meter even in a vacant home, and that such a home:
   - is nobody's cold neighbor in that month. The count of unheated neighbors is of just those that
     were unheated in some month of the period, each once.

@@ -20,7 +20,9 @@ pub view Method() {
       <dt>"Failed meters"</dt>
       <dd>
         "A meter that shows zero or nothing has failed. That home is billed for the average of "
-        "the heated ones, is left out of the estimates, and is never counted as a cold neighbor."
+        "the heated ones, is left out of the estimates, and is never counted as a cold neighbor. "
+        "Any reading above zero is trusted, so if you know that a meter stopped partway through a "
+        "month, blank its reading for that month in the CSV file."
       </dd>
       <dt>"The tariff"</dt>
       <dd>
