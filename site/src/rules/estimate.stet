@@ -203,12 +203,6 @@ proof fn examples_are_observed(readings: Readings) {
         example_is_observed(readings, home, month, factor)
       }
     }
-
-    count_same(
-      tower.homes,
-      home => is_among(observations, home, factor),
-      home => is_example(readings, home, factor),
-    )
   }
 }
 

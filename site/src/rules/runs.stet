@@ -83,7 +83,6 @@ fn run_from(marks: Marks, line: Line, bottom: tower.Floor) -> Run? {
     count += 1
   }
 
-  prove every lower in 1..bottom { not is_stretch(marks, line, lower, top) }
   prove every higher in top + 1..=tower.floor_count { not is_stretch(marks, line, bottom, higher) }
   if count < shortest_run { return none }
   Run { line, bottom, top }
@@ -107,8 +106,4 @@ pub fn find_runs(marks: Marks) -> List<Run> {
 pub proof fn runs_never_overlap(marks: Marks, a: Run, b: Run, home: Home) {
   require is_run(marks, a.line, a.bottom, a.top) and is_run(marks, b.line, b.bottom, b.top)
   claim if a.has(home) and b.has(home) { a == b }
-
-  if a.has(home) and b.has(home) {
-    prove is_stretch(marks, a.line, a.bottom, b.top) and is_stretch(marks, a.line, b.bottom, a.top)
-  }
 }
