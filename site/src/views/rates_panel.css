@@ -1,8 +1,9 @@
 ul { padding: 0; list-style: none; }
 .rates { display: grid; grid-template-columns: auto minmax(2rem, 1fr) auto auto; gap: 0.5rem 0.7rem; font-variant-numeric: tabular-nums; }
-.rates li { display: grid; grid-column: 1 / -1; grid-template-columns: subgrid; align-items: center; margin: 0; }
+.rates li { display: grid; grid-column: 1 / -1; grid-template-columns: subgrid; align-items: center; min-height: 2rem; margin: 0; }
 .rates b, .rates small { text-align: end; white-space: nowrap; }
 .rates small { color: var(--muted-foreground); }
+.rates small span { display: block; line-height: 1.15; }
 
 .track { position: relative; height: 0.7rem; border-radius: 3px; background: var(--muted); }
 .estimate { display: block; height: 100%; border-radius: 3px; background: var(--warm); transition: width 0.3s; }
@@ -15,4 +16,5 @@ ul { padding: 0; list-style: none; }
   .rates { grid-template-columns: 1fr auto; }
   .rates li { row-gap: 0; }
   .rates b { grid-area: 1 / 2; }
+  .rates small span { display: inline; }
 }

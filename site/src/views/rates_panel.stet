@@ -71,7 +71,8 @@ view Rate(factor: Factor, span: Span, shows_truth: Bool) {
       if shows_truth {
         "really {wording.signed_won(true_won(factor))}"
       } else {
-        "{@homes.with_noun("home", "homes")}, {@examples.with_noun("reading", "readings")}"
+        <span>"{@homes.with_noun("home", "homes")}, "</span>
+        <span>"{@examples.with_noun("reading", "readings")}"</span>
       }
     </small>
   </li>

@@ -1,5 +1,5 @@
-section { min-height: 14.2rem; outline: none; }
-.runs { max-height: 10rem; margin-inline: -0.35rem; padding: 0; overflow-y: auto; list-style: none; }
+section { min-height: 15.4rem; outline: none; }
+.runs { max-height: 11.2rem; margin-inline: -0.35rem; padding: 0; overflow-y: auto; list-style: none; }
 li { margin: 0; }
 
 li button {

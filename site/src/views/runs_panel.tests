@@ -148,3 +148,11 @@ test "in the opening January, the inspector is sent to the whole of line 12's fa
   expect tab.texts(css(".runs small"))[0] == "₩223,585 extra"
   expect text_of(tab, ".runs li:first-child .passed-over") == "Passes over 1312 (unheated)"
 }
+
+test "the opening January's three runs fit without scrolling" {
+  tab = open_tab("/")
+  tab.resize(each(360, 1100, 1280), 900)
+  tab.click("Brush +12% and up")
+  (list, last) = (tab.bounding_box(css(".runs")), tab.bounding_box(css(".runs li:last-child")))
+  expect last.y + last.height <= list.y + list.height + 0.5
+}
