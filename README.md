@@ -18,6 +18,11 @@ It's written in Stet, whose pages are experimental, and has only been tried in C
   and simply wasn't heated, as may happen in October.
 - **What an exposure adds goes by degree days.** In a month that's heated much less than its weather
   suggests, sheltered homes seem to use too much, and can be listed as runs.
+- **Three homes aren't always enough for a true rate.** If the faulty ones among them have half of
+  the readings or more, their fault can still be put down to the exposure.
+- **Without a south wing, the unexplained line holds only part of what a wing adds.** Facing west
+  and facing east are then unknown, and most of their cost is in the heat for a sheltered home,
+  though an explanation says that it's in the unexplained line.
 
 ## Using it
 
@@ -69,11 +74,11 @@ code in site/src/rules, and say nothing about a call that panics.
   mistake. A month's expected bill is never below the standing charge, and a sheltered home's heat
   is never negative. The tariff itself is only tested, and so is how the rest is split among the
   standing charge, a sheltered home's heat and what's unexplained.
-- **One household's use never sets a rate.** It's proved that a rate is "Unknown" unless three or
-  more different homes had that exposure in a month in which they were heated and metered, and that
-  an unknown rate adds nothing to an explanation. The exposures that an explanation names as unknown
-  are proved to be just those that the home had in a heated and metered month of the period. That a
-  rate is known when it could be is only tested.
+- **A rate needs three homes.** It's proved that a rate is "Unknown" unless three or more different
+  homes had that exposure in a month in which they were heated and metered, that the count of those
+  homes is right, and that an unknown rate adds nothing to an explanation. The exposures that an
+  explanation names as unknown are proved to be just those that the home had in a heated and metered
+  month of the period. That a rate is known when it could be is only tested.
 - **An unheated neighbor never lowers an expected bill.** It's proved that its rate is never below
   ₩0, and that at any one set of rates, leaving more homes unheated around a home can't lower its
   expected bill for the month.

@@ -95,14 +95,13 @@ pub fn explain(
   // However odd the estimate is, nobody is told that heat should have cost less than nothing.
   claim result.amount(:sheltered) >= 0 and result.expected() >= standing_charge
 
-  claim result.expected()
-    == standing_charge
-      + won_per_kwh
-        * (if status is :unheated(kwh) {
-          Int(kwh)
-        } else {
-          expected_kwh(estimate, exposure, month)
-        })
+  spec need = if status is :unheated(kwh) {
+    Int(kwh)
+  } else {
+    expected_kwh(estimate, exposure, month)
+  }
+
+  claim result.expected() == standing_charge + won_per_kwh * need
 
   claim every factor: Factor {
     exposure.count(factor) > 0 or result.amount(:exposed(factor)) == 0

@@ -41,7 +41,7 @@ pub fn Estimate.new(readings: Readings) -> Estimate {
     result.homes_with(factor) == tower.homes.count(home => is_example(readings, home, factor))
   }
 
-  // No rate is just the habits of one or two households.
+  // One or two homes are never enough for a rate, however many readings they have.
   claim every factor: Factor {
     if result.knows(factor) {
       tower.homes.count(home => is_example(readings, home, factor)) >= 3

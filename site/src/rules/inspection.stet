@@ -8,7 +8,14 @@ import ./tower { Home }
 
 // `homes` are the run's suspects. `won` is what they paid beyond what's expected, and `excess` is
 // their median. The run's other homes are in `passed_over`.
-pub data Finding { key run: Run, homes: List<Home>, won: Int, excess: F64, worst: Home, passed_over: List<Report> }
+pub data Finding {
+  key run: Run,
+  homes: List<Home>,
+  won: Int,
+  excess: F64,
+  worst: Home,
+  passed_over: List<Report>,
+}
 
 fn homes_of(reports: [Report]) -> Set<Home> {
   claim every home: Home {
@@ -58,7 +65,12 @@ pub fn findings(reports: [Report], brush: Selection) -> List<Finding> {
   }
 
   claim every finding in result {
-    identical(finding.passed_over, reports.filter(report => finding.run.has(report.home) and not marked.suspects.has(report.home)))
+    identical(
+      finding.passed_over,
+      reports.filter(
+        report => finding.run.has(report.home) and not marked.suspects.has(report.home)
+      ),
+    )
   }
 
   claim result.all_distinct(finding => finding.run)
@@ -101,7 +113,10 @@ fn finding_for(run: Run, marks: Marks, reports: [Report]) -> Finding {
         and any report in reports { report.home == home })
   }
 
-  claim identical(result.passed_over, reports.filter(report => run.has(report.home) and not marks.suspects.has(report.home)))
+  claim identical(
+    result.passed_over,
+    reports.filter(report => run.has(report.home) and not marks.suspects.has(report.home)),
+  )
 
   suspects = reports.filter(report => run.has(report.home) and marks.suspects.has(report.home))
   worst = suspects.max_by(report => report.excess else 0) else panic("a run has homes")
@@ -111,7 +126,9 @@ fn finding_for(run: Run, marks: Marks, reports: [Report]) -> Finding {
     won: suspects.sum(report => report.statement.amount(:unexplained)),
     excess: Lens.unexplained.median(suspects) else panic("a run has homes"),
     worst: worst.home,
-    passed_over: reports.filter(report => run.has(report.home) and not marks.suspects.has(report.home)),
+    passed_over: reports.filter(
+      report => run.has(report.home) and not marks.suspects.has(report.home)
+    ),
   }
 }
 
