@@ -17,7 +17,8 @@ It's written in Stet, whose pages are experimental, and has only been tried in C
 - **A reading of zero is a failed meter.** The home is billed for the average, even if it's lived in
   and simply wasn't heated, as may happen in October.
 - **What an exposure adds goes by degree days.** In a month that's heated much less than its weather
-  suggests, sheltered homes seem to use too much, and can be listed as runs.
+  suggests, sheltered homes seem to use too much, and can be listed as runs. If the heating came on
+  late, give that month its true days of heating.
 - **Three homes aren't always enough for a true rate.** If the faulty ones among them have half of
   the readings or more, their fault can still be put down to the exposure.
 - **Without a south wing, the unexplained line holds only part of what a wing adds.** Facing west
@@ -35,9 +36,49 @@ It's written in Stet, whose pages are experimental, and has only been tried in C
   to narrow it down. Escape shows them all again.
 - **Make up another** winter, look for its three hidden faults, and then check the answer under
   "What each exposure adds".
+- **Weather and tariff** has each month's four figures. Change one and press Enter, or leave its
+  field, and everything follows.
 - **Save CSV** and **Open CSV** let you change the readings. The columns are `home`, `month`, `kwh`
-  and `vacant`, and each month from October to April needs at least one heated home. The tower, the
-  weather and the tariff are fixed, and nothing is kept after a reload.
+  and `vacant`, and any of the four figures. The tower is fixed, and nothing is kept after a reload.
+
+## A winter's own months, weather and tariff
+
+A month from October to April is *on record* if it has a reading above zero. One is enough, and gaps
+are allowed. A file is refused if it has none, or has one with no heated home.
+
+- Any other month has no bills, failed meters or vacancies, and no part in any estimate, chart,
+  comparison or run. Its button is disabled, and gives no temperature.
+- "All winter" means the months on record. If those aren't all seven, they're named on its button,
+  in the headings and with the rates.
+- If a newly opened file lacks the chosen month, its latest month is chosen.
+
+| Column | Figure | Allowed | Usual |
+|-|-|-|-|
+| `celsius` | Mean outside temperature | −30.0 to 17.0, in tenths | See below |
+| `days` | Days of heating | Whole, from 1 to the month's length (29 for February) | See below |
+| `standing` | Standing charge | Whole won, 0 to 100,000 | 4,400 |
+| `price` | Price of a kWh | Whole won, 1 to 1,000 | 97 |
+
+| Usual | Oct | Nov | Dec | Jan | Feb | Mar | Apr |
+|-|-|-|-|-|-|-|-|
+| `celsius` | 14.6 | 8.2 | −0.6 | −3.4 | 1.8 | 5.4 | 12.0 |
+| `days` | 31 | 30 | 31 | 31 | 28 | 31 | 30 |
+| Most kWh in an unheated home | 50 | 140 | 280 | 320 | 220 | 190 | 90 |
+
+- Exposures go by the month's own degree days, (18 − `celsius`) × `days`. The most kWh in an unheated
+  home is the usual limit, times those, over the usual degree days, rounded down.
+- Each month is billed and explained at its own tariff, with the whole standing charge, and rounded
+  down to ₩10. "All winter" adds up the months. An excess is a percentage of kWh.
+- On the page, a value that isn't allowed, or that would leave the month with no heated home, is
+  refused with the reason, and the old figure stays.
+- In a file, a figure may be on any of its month's rows, and a month with none has the usual one. A
+  figure that isn't allowed, or differs from an earlier one for its month, refuses the file by its
+  line, even in a month that isn't on record.
+- A figure may be written as the page shows it, as in −3.4 or 4,400.
+- "Save CSV" writes just the months on record, with their figures on every row. Opening a file
+  replaces every figure, and "Make up another" restores the usual ones.
+- A made-up winter's readings come from the usual weather. So what it "really hides" follows a
+  change of tariff, and not a change of weather.
 
 ## Its rules, and what's proved
 
@@ -66,7 +107,7 @@ code in site/src/rules, and say nothing about a call that panics.
     metered at some time.
 - **A vacant home with its heating on isn't unheated.** It's proved that one that used over 0.5 kWh
   for each degree day is heated, and that one whose working meter shows up to 0.45 is unheated. The
-  exact limits between those, which are given below, are only tested.
+  exact limits between those, which are given above, are only tested.
 - **Each explanation adds up exactly to the billed amount.** It's proved that the lines add up to
   the tariff's bill for what the meter showed, or for the average if it failed, and that the gap
   between two bills is right cause by cause. The expected bill is what's left without the
@@ -114,12 +155,7 @@ These are only tested:
 
 - A home is unheated if it's listed as vacant, and a working meter shows no more than a frost guard
   would use. A low reading alone isn't enough, and nor is a vacancy with the heating left on.
-  The limits are about half a kWh for each degree day:
-
-  | Month | Oct | Nov | Dec | Jan | Feb | Mar | Apr |
-  |-|-|-|-|-|-|-|-|
-  | Most kWh in an unheated home | 50 | 140 | 280 | 320 | 220 | 190 | 90 |
-
+  The limits, which are given above, are about half a kWh for each degree day.
 - A failed meter is billed for the month's average heated home. If that home really was empty, its
   neighbors' extra use shows as unexplained.
 - A wall on a stairwell is neither an outside wall nor a neighbor.
@@ -132,8 +168,8 @@ These are only tested:
   to what neighbors saved or cost. An explanation names it, and so does a comparison, for each home.
   - Fewer than three different homes had it in a month in which they were heated and metered.
   - The readings can't tell it from another, as when a file has no south wing to compare with.
-  - It's for an unheated neighbor, and would come to less than ₩0 in any month. Rates are rounded
-    to whole kWh first, and one of ₩0 is known.
+  - It's for an unheated neighbor, and would come to less than ₩0 in any month on record. Rates are
+    rounded to whole kWh first, and one of ₩0 is known.
 - Similar homes are exposed on the same sides, whichever way they face. Left and right count as the
   same side. A home that was unheated or unread for any of the period isn't compared.
 - Under "All winter", a home that was never both heated and metered is drawn as a failed meter if
