@@ -25,6 +25,9 @@ pub var chosen = first_home
 // The home that the chosen one is being compared with.
 pub var pinned: Home? = none
 
+// These are the period's months. There's always one, since the period is always on record.
+pub live months = @survey.months_in(@period)
+
 pub live monthly_reports = Month.all.map(month => @survey.reports(:month(month)))
 pub live reports = @survey.reports(@period)
 pub live lit_reports = @reports.filter(report => @selection.has(report))
@@ -41,6 +44,9 @@ pub live color_span = @lens.color_span(@reports)
 pub fn open_file(name: Str, readings: Readings) {
   @source = :file(name)
   @survey = Survey(readings)
+  if @survey.months_in(@period).is_empty() {
+    @period = :month(@survey.months_on_record.last() else panic("a file has a month on record"))
+  }
 }
 
 pub fn make_up_another() {

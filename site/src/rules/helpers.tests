@@ -36,6 +36,16 @@ pub fn level_winter(changes: [(List<Int>, Reading)], months: [Month] = [:january
   level
 }
 
+// The same records, without any other month's rows.
+pub fn only_in(months: [Month], records: Readings) -> Readings {
+  var part = Readings()
+  for home in tower.homes {
+    for month in months { part.set(home, month, records.get(home, month)) }
+  }
+
+  part
+}
+
 // In the tidy winter, homes use exactly these amounts in January, and in proportion in other
 // months. They're all different, so that a test notices if two are swapped.
 const tidy_sheltered = 1000

@@ -101,7 +101,7 @@ spec fn counts_floor(finding: Finding, floor: Int) -> Bool {
 }
 
 spec fn was_ever_heated(survey: Survey, home: Home, period: Period) -> Bool {
-  any month in period.months() { survey.readings.was_heated(home, month) }
+  any month in survey.months_in(period) { survey.readings.was_heated(home, month) }
 }
 
 fn finding_for(run: Run, marks: Marks, reports: [Report]) -> Finding {

@@ -77,7 +77,7 @@ fn plain_runs(survey: Survey, period: Period, brush: Selection, line: Int) -> Li
   var spelled = ""
   for home in homes {
     report = survey.report(home, period)
-    if period.months().all(month => survey.status(home, month) is not :heated(_)) {
+    if survey.months_in(period).all(month => survey.status(home, month) is not :heated(_)) {
       spelled.add("?")
     } else {
       spelled.add(if brush.has(report) and (report.excess else 0) > 0 { "X" } else { "." })

@@ -56,7 +56,7 @@ pub fn Lens.window(self, report: Report) -> Window {
 // a failed meter is enough to rule that out.
 pub proof fn a_window_shows_what_happened(lens: Lens, survey: Survey, home: Home, period: Period) {
   window = lens.window(survey.report(home, period))
-  (records, months) = (survey.readings, period.months())
+  (records, months) = (survey.readings, survey.months_in(period))
   claim (window is :unheated) == every month in months { records.stood_unheated(home, month) }
   claim (window is :figure(_)) == any month in months { records.was_heated(home, month) }
 }

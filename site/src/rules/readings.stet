@@ -90,6 +90,17 @@ pub spec fn Readings.heated_homes(self, month: Month) -> [Home] {
 
 pub spec fn Readings.metered(self, home: Home, month: Month) -> Kwh { @get(home, month).kwh else 0 }
 
+pub spec fn Readings.is_on_record(self, month: Month) -> Bool {
+  any home in tower.homes { @metered(home, month) > 0 }
+}
+
+// The months that have a reading above zero, from October on.
+pub fn Readings.months_on_record(self) -> List<Month> {
+  claim result == Month.all.filter(month => @is_on_record(month))
+
+  Month.all.filter(month => tower.homes.any(home => @status(home, month) is not :failed_meter))
+}
+
 pub fn Readings.status(self, home: Home, month: Month) -> Status {
   claim (result is :failed_meter) == @meter_failed(home, month)
   claim (result is :unheated(_)) == @stood_unheated(home, month)

@@ -15,7 +15,7 @@ pub data Unreadable { reason: Text }
 pub fn write(records: Readings) -> Text {
   var out = csv.Writer.for_programs(',')
   out.write_row(columns)
-  for month in Month.all {
+  for month in records.months_on_record() {
     for home in tower.homes {
       reading = records.get(home, month)
       kwh = reading.kwh.map(used => "{used}") else ""
@@ -36,12 +36,14 @@ pub fn read(text: Str) -> Readings {
     fail Unreadable { reason: "Line {e.line} isn't a proper CSV row." }
   }
 
+  months = records.months_on_record()
+  if months.is_empty() {
+    fail Unreadable { reason: "No month has a reading above zero." }
+  }
+
   // Nothing could be expected of any home in such a month.
-  for month in Month.all {
-    if tower.homes.any(home => records.status(home, month) is :heated(_)) { continue }
-    fail Unreadable {
-      reason: "No heated home has a reading for {month.label}. October to April are all needed.",
-    }
+  if months.first_where(month => records.heated_uses(month).is_empty()) is some(month) {
+    fail Unreadable { reason: "No heated home has a reading for {month.label}." }
   }
 
   records

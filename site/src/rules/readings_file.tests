@@ -51,15 +51,23 @@ test "a bad row is refused by its line" {
 test "a file of the wrong shape is refused" {
   expect refusal("") == "The first line has to name the columns home, month, kwh, vacant."
   expect refusal("{header}101,March\n") == "Line 2 isn't a proper CSV row."
-  expect refusal("{header}101,October,90,no\n101,November,0,no\n")
-    == "No heated home has a reading for November. October to April are all needed."
+}
+
+test "a month is on record if it has a reading above zero, and one such month is enough" {
+  rows = "101,April,1,no\n101,October,90,no\n101,November,0,no\n101,March,,yes\n"
+  records = read(header + rows)
+  expect records.months_on_record() == [Month.october, Month.april]
+  expect write(records).lines().size == 1 + 2 * 228
+  expect refusal("{header}101,October,90,no\n") == "accepted"
+  for empty in ["", "101,November,0,no\n101,March,,yes\n"] {
+    expect refusal(header + empty) == "No month has a reading above zero."
+  }
 }
 
 test "a month whose only readings are of unheated homes isn't said to have none" {
   month = each(Month.all)
   text = with_every_month("").replace("{month.label},900,no", "{month.label},20,yes")
-  expect refusal(text)
-    == "No heated home has a reading for {month.label}. October to April are all needed."
+  expect refusal(text) == "No heated home has a reading for {month.label}."
 }
 
 test "no text makes it panic" (text: Text) {

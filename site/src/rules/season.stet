@@ -19,18 +19,6 @@ pub fn Month.degree_days(self) -> F64 { (balance_point - @celsius) * F64(@days) 
 
 pub type Period = month(Month) | winter
 
-pub fn Period.months(self) -> List<Month> {
-  claim every month: Month {
-    result.has(month) == (self == :winter or self == :month(month))
-  }
-
-  claim result.all_distinct(month => month)
-
-  match self {
-    :month(month) => [month]
-    :winter => Month.all
-  }
-}
+pub fn Period.has(self, month: Month) -> Bool { self == :winter or self == :month(month) }
 
 expect Month.january.degree_days().is_near(663.4, 0.001)
-expect Period.month(:march).months() == [Month.march] and Period.winter.months().size == 7

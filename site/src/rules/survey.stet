@@ -10,10 +10,12 @@ import ./tower { Home }
 
 pub type Survey {
   pub readonly readings: Readings,
+  pub readonly months_on_record: List<Month>,
   pub readonly estimate: Estimate,
   averages: List<Kwh>,
 } where averages.size == Month.all.size
   // What's worked out in advance is never out of step with the records.
+  claim @months_on_record == Month.all.filter(month => @readings.is_on_record(month))
   claim identical(@estimate, Estimate(@readings))
   claim every month: Month {
     @averages[Int(month)] == billing.average_use(@readings, month)
@@ -23,7 +25,20 @@ pub fn Survey.new(readings: Readings) -> Survey {
   claim identical(result.readings, readings)
 
   averages = Month.all.map(month => billing.average_use(readings, month))
-  Survey { readings, estimate: Estimate(readings), averages }
+  months_on_record = readings.months_on_record()
+  Survey { readings, months_on_record, estimate: Estimate(readings), averages }
+}
+
+// A month that isn't on record is in no period, not even its own.
+pub fn Survey.months_in(self, period: Period) -> List<Month> {
+  claim every month: Month {
+    result.has(month)
+      == (@readings.is_on_record(month) and (period == :winter or period == :month(month)))
+  }
+
+  claim result.all_distinct(month => month)
+
+  @months_on_record.filter(month => period.has(month))
 }
 
 pub fn Survey.status(self, home: Home, month: Month) -> Status { @readings.status(home, month) }
@@ -159,16 +174,16 @@ pub fn Report.is_complete(self) -> Bool { @unheated_months == 0 and @failed_mont
 
 pub fn Survey.report(self, home: Home, period: Period) -> Report {
   claim result.home == home
-  claim identical(result.statement, @explain(home, period.months()))
-  claim result.excess == @excess(home, period.months())
-  claim result.is_complete() == every month in period.months() { @readings.was_heated(home, month) }
+  claim identical(result.statement, @explain(home, @months_in(period)))
+  claim result.excess == @excess(home, @months_in(period))
+  claim result.is_complete() == every month in @months_in(period) { @readings.was_heated(home, month) }
   claim (result.excess is none)
-    == every month in period.months() { not @readings.was_heated(home, month) }
+    == every month in @months_in(period) { not @readings.was_heated(home, month) }
   claim result.unheated_months
-    == period.months().count(month => @readings.stood_unheated(home, month))
-  claim result.failed_months == period.months().count(month => @readings.meter_failed(home, month))
+    == @months_in(period).count(month => @readings.stood_unheated(home, month))
+  claim result.failed_months == @months_in(period).count(month => @readings.meter_failed(home, month))
 
-  months = period.months()
+  months = @months_in(period)
   Report {
     home,
     statement: @explain(home, months),
@@ -183,7 +198,7 @@ pub fn Survey.reports(self, period: Period) -> List<Report> {
   claim every report in result { identical(report, @report(report.home, period)) }
   claim every report in result {
     report.excess is none
-      or any month in period.months() { @readings.was_heated(report.home, month) }
+      or any month in @months_in(period) { @readings.was_heated(report.home, month) }
   }
 
   tower.homes.map(home => @report(home, period))
@@ -193,7 +208,7 @@ pub fn Survey.reports(self, period: Period) -> List<Report> {
 // vacant and had a working meter, in one and the same month of the period that they're looking at.
 pub proof fn no_cold_line_without_a_vacancy(survey: Survey, home: Home, period: Period) {
   require every other: Home {
-    every month in period.months() {
+    every month in survey.months_in(period) {
       reading = survey.readings.get(other, month)
       if tower.share_a_surface(home, other) and reading.is_vacant { (reading.kwh else 0) == 0 }
     }
@@ -204,7 +219,7 @@ pub proof fn no_cold_line_without_a_vacancy(survey: Survey, home: Home, period: 
   }
 
   // With no unheated neighbor in any month, each month's charge is 0, and so is their sum.
-  prove every month in period.months() {
+  prove every month in survey.months_in(period) {
     exposure_of(survey.readings, home, month).unheated_neighbors() == 0
   } by {
     exposure.a_failed_meter_chills_nobody(survey.readings, home, month)
@@ -212,13 +227,13 @@ pub proof fn no_cold_line_without_a_vacancy(survey: Survey, home: Home, period: 
 
   prove every factor: Factor {
     if factor.is_neighbor() {
-      every month in period.months() { survey.charge(home, month, factor) == 0 }
+      every month in survey.months_in(period) { survey.charge(home, month, factor) == 0 }
     }
   }
 
   prove every factor: Factor {
     if factor.is_neighbor() {
-      period.months().sum(month => survey.charge(home, month, factor)) == 0
+      survey.months_in(period).sum(month => survey.charge(home, month, factor)) == 0
     }
   }
 }

@@ -10,13 +10,17 @@ import ./wording
 pub view PeriodPicker() {
   <div class="segmented periods" role="group" aria-label="Period">
     for month in Month.all {
+      is_on_record = dashboard.survey.months_on_record.has(month)
       <button
         aria-label={month.label}
+        disabled={not is_on_record}
         aria-pressed={dashboard.period == :month(month)}
         on.click={dashboard.show_period(:month(month))}
       >
         {month.short}
-        <small>{wording.celsius(month.celsius)}</small>
+        <small>
+          if is_on_record { "{wording.celsius(month.celsius)}" } else { "–" }
+        </small>
       </button>
     }
     <button aria-pressed={dashboard.period == :winter} on.click={dashboard.show_period(:winter)}>

@@ -70,7 +70,7 @@ view Comparison(report: Report, other: Report) {
 }
 
 view UnknownCosts(home: Home) {
-  live unknown = dashboard.survey.unknown_exposures(home, dashboard.period.months())
+  live unknown = dashboard.survey.unknown_exposures(home, dashboard.months)
 
   if not @unknown.is_empty() {
     <p class="hint unknown-costs">
@@ -106,7 +106,7 @@ fn winter_verdict(report: Report) -> Text {
   excess = report.excess else return "It has no month that was both heated and metered."
   left_out = report.unheated_months + report.failed_months
   if left_out == 0 { return "Over the winter it used {against_expected(excess)}." }
-  counted = (Month.all.size - left_out).with_noun("month", "months")
+  counted = (dashboard.months.size - left_out).with_noun("month", "months")
   "In the {counted} that it was heated and metered, it used {against_expected(excess)}."
 }
 

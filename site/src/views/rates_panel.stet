@@ -9,11 +9,11 @@ import ./wording
 
 fn estimated_won(factor: Factor) -> Int {
   won_per_kwh
-    * dashboard.period.months().sum(month => Int(dashboard.survey.estimate.added_by(factor, month)))
+    * dashboard.months.sum(month => Int(dashboard.survey.estimate.added_by(factor, month)))
 }
 
 fn true_won(factor: Factor) -> Int {
-  won_per_kwh * dashboard.period.months().sum(month => Int(made_up.true_kwh(factor, month)))
+  won_per_kwh * dashboard.months.sum(month => Int(made_up.true_kwh(factor, month)))
 }
 
 pub view RatesPanel() {

@@ -3,7 +3,6 @@ import icons { Icon }
 import ../dashboard
 import ../rules/inspection { Finding }
 import ../rules/lens { excess_span }
-import ../rules/season { Month }
 import ../rules/selection { Selection }
 import ../rules/survey { Report }
 import ./colors
@@ -78,7 +77,7 @@ fn passed_label(report: Report) -> Text {
 }
 
 fn history_label(finding: Finding) -> Text {
-  months = Month.all.map(month => {
+  months = dashboard.survey.months_on_record.map(month => {
     excess = inspection.excess_in(dashboard.survey, finding, month)
     "{month.short} {excess.map(it => wording.measure(:unexplained, it)) else "–"}"
   })
@@ -88,7 +87,7 @@ fn history_label(finding: Finding) -> Text {
 
 view History(finding: Finding) {
   <span class="history" aria-hidden="true">
-    for month in Month.all {
+    for month in dashboard.survey.months_on_record {
       if inspection.excess_in(dashboard.survey, finding, month) is some(excess) {
         color = colors.color_of(:unexplained, excess_span, excess)
         <span

@@ -9,7 +9,7 @@ const strip_left = 10.0
 const strip_width = 300.0
 
 pub view SimilarHomes(report: Report) {
-  live homes = peers.similar_homes(dashboard.survey, report.home, dashboard.period.months())
+  live homes = peers.similar_homes(dashboard.survey, report.home, dashboard.months)
   live similar = dashboard.reports.filter(other => @homes.has(other.home))
 
   <h3>"Among homes exposed like it"</h3>
@@ -94,9 +94,8 @@ fn across(span: Span, bill: F64) -> F64 {
 }
 
 pub view NeighborsShare(report: Report) {
-  live months = dashboard.period.months()
-  live saved = peers.saved_by_neighbors(dashboard.survey, report.home, @months)
-  live cost = peers.cost_to_neighbors(dashboard.survey, report.home, @months)
+  live saved = peers.saved_by_neighbors(dashboard.survey, report.home, dashboard.months)
+  live cost = peers.cost_to_neighbors(dashboard.survey, report.home, dashboard.months)
 
   if @saved > 0 {
     <p class="share warm">

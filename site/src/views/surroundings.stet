@@ -12,9 +12,8 @@ table open_air_label(side: Side) -> Str {
 }
 
 pub view Surroundings(home: Home) {
-  live months = dashboard.period.months()
-  live walls = dashboard.survey.exposure(home, @months[0]).outside_walls()
-  live unheated = unheated_neighbors_in(dashboard.survey.readings, home, @months).size
+  live walls = dashboard.survey.exposure(home, dashboard.months[0]).outside_walls()
+  live unheated = unheated_neighbors_in(dashboard.survey.readings, home, dashboard.months).size
 
   <div class="surroundings" role="group" aria-label="What surrounds it">
     <p id="counts">
@@ -35,8 +34,8 @@ pub view Surroundings(home: Home) {
 }
 
 view Neighbor(home: Home) {
-  live unheated = dashboard.survey.readings.unheated_months(home, dashboard.period.months())
-  live failed = dashboard.survey.readings.failed_months(home, dashboard.period.months())
+  live unheated = dashboard.survey.readings.unheated_months(home, dashboard.months)
+  live failed = dashboard.survey.readings.failed_months(home, dashboard.months)
 
   <button
     class="plain"

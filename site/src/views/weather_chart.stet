@@ -69,7 +69,9 @@ pub view WeatherChart() {
           r="3.5"
         />
       }
-      for month in coldest_first { <MonthColumn month={month}/> }
+      for month in coldest_first.filter(it => dashboard.survey.months_on_record.has(it)) {
+        <MonthColumn month={month}/>
+      }
     </svg>
     <ul class="hint key">
       <li class="lit">
