@@ -58,7 +58,7 @@ view Headline() {
   <p id="headline">
     "A Seoul tower has {tower.homes.size} identical homes."
     if @bills.min() is some(lowest) and @bills.max() is some(highest) {
-      " Heating one {wording.during(dashboard.period)} cost anything from "
+      " Heating one {wording.during(dashboard.period, dashboard.months)} cost anything from "
       <strong>{wording.won(lowest)}</strong>
       " to "
       <strong>{wording.won(highest)}</strong>

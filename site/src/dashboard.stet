@@ -28,6 +28,7 @@ pub var pinned: Home? = none
 // These are the period's months. There's always one, since the period is always on record.
 pub live months = @survey.months_in(@period)
 
+pub live is_whole_winter = @survey.months_on_record == Month.all
 pub live monthly_reports = Month.all.map(month => @survey.reports(:month(month)))
 pub live reports = @survey.reports(@period)
 pub live lit_reports = @reports.filter(report => @selection.has(report))

@@ -1,3 +1,4 @@
+.periods { flex-wrap: wrap; max-width: 100%; }
 .periods button { gap: 0.35rem; white-space: nowrap; }
 .periods small { color: var(--muted-foreground); font-weight: 400; }
 
@@ -14,4 +15,5 @@
 @media (max-width: 760px) {
   .periods { display: flex; width: 100%; }
   .periods button { flex: 1; flex-direction: column; gap: 0; height: auto; padding: 0.3rem 0; white-space: normal; line-height: 1.2; }
+  .periods .partial { flex: 1 0 100%; flex-direction: row; gap: 0.35rem; }
 }

@@ -23,8 +23,16 @@ pub view PeriodPicker() {
         </small>
       </button>
     }
-    <button aria-pressed={dashboard.period == :winter} on.click={dashboard.show_period(:winter)}>
+    <button
+      class.partial={not dashboard.is_whole_winter}
+      aria-label="All winter"
+      aria-pressed={dashboard.period == :winter}
+      on.click={dashboard.show_period(:winter)}
+    >
       "All winter"
+      if not dashboard.is_whole_winter {
+        <small>{wording.month_list(dashboard.survey.months_on_record)}</small>
+      }
     </button>
   </div>
 }

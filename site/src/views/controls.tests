@@ -79,3 +79,27 @@ test "a file with no month on record, or one with no heated home, leaves the pag
   expect tab.is_visible("bad.csv wasn't opened. {reason}")
   expect text_of(tab, ".masthead, .toolbar, main") == before
 }
+
+test "part of a winter is named under All winter and with the rates, and a whole one isn't" {
+  tab = open_readings(only_in([:october, :january], level_winter([])))
+  expect text_of(tab, ".periods button:last-child small") == "Oct, Jan"
+  expect text_of(tab, "#rates-basis").starts_with("Estimated from the readings for Oct, Jan, ")
+  tab.click("All winter")
+  expect tab.is_visible("What each exposure adds over the winter (Oct, Jan)")
+  expect tab.is_visible("Bills over the winter (Oct, Jan)")
+  expect text_of(tab, "#headline").contains("Heating one over the winter (Oct, Jan) cost")
+  expect text_of(tab, "#verdict").starts_with("Over the winter (Oct, Jan) it used")
+
+  tab.click("Make up another")
+  expect tab.count(css(".periods button:last-child small")) == 0
+  expect text_of(tab, "#rates-basis").starts_with("Estimated from all of the winter's readings, ")
+  expect tab.is_visible("Bills over the winter")
+}
+
+test "the names of six months fit a phone, a tablet and a laptop" {
+  tab = open_readings(only_in(Month.all[..6], level_winter([])))
+  tab.resize(each(360, 770, 1280), 800)
+  tab.click("All winter")
+  expect not tab.overflows_horizontally(css("html"))
+  expect not tab.overflows_horizontally(css(".periods .partial"))
+}

@@ -55,7 +55,8 @@ view Comparison(report: Report, other: Report) {
   live gap = report.statement.minus(other.statement)
 
   <p id="verdict" role="status">
-    "It paid {wording.won(report.statement.billed)} {wording.during(dashboard.period)}, and "
+    "It paid {wording.won(report.statement.billed)} "
+    "{wording.during(dashboard.period, dashboard.months)}, and "
     "{other.home.number()} paid {wording.won(other.statement.billed)}."
   </p>
   <Surroundings home={report.home}/>
@@ -105,7 +106,7 @@ fn month_verdict(report: Report, month: Month) -> Text {
 fn winter_verdict(report: Report) -> Text {
   excess = report.excess else return "It has no month that was both heated and metered."
   left_out = report.unheated_months + report.failed_months
-  if left_out == 0 { return "Over the winter it used {against_expected(excess)}." }
+  if left_out == 0 { return "Over {wording.winter_of(dashboard.months)} it used {against_expected(excess)}." }
   counted = (dashboard.months.size - left_out).with_noun("month", "months")
   "In the {counted} that it was heated and metered, it used {against_expected(excess)}."
 }

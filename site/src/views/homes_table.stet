@@ -57,7 +57,7 @@ pub view HomesTable() {
 
   <section class="panel bills">
     <header>
-      <h2>"Bills {wording.during(dashboard.period)}"</h2>
+      <h2>"Bills {wording.during(dashboard.period, dashboard.months)}"</h2>
       <data_table.Search table={@table} label="Find a home"/>
     </header>
     <data_table.Table table={@table} label="Homes" empty="No home is selected." class="homes">

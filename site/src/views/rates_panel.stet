@@ -18,11 +18,15 @@ fn true_won(factor: Factor) -> Int {
 
 pub view RatesPanel() {
   <section class="panel">
-    <h2>"What each exposure adds {wording.during(dashboard.period)}"</h2>
-    <p class="hint">
-      "Estimated from all of the winter's readings, against a home that faces south and has a "
-      "heated neighbor or a stairwell on every side. A rate needs at least {fewest_homes} homes "
-      "behind it, and is rough if it has few."
+    <h2>"What each exposure adds {wording.during(dashboard.period, dashboard.months)}"</h2>
+    <p id="rates-basis" class="hint">
+      if dashboard.is_whole_winter {
+        "Estimated from all of the winter's readings, "
+      } else {
+        "Estimated from the readings for {wording.month_list(dashboard.survey.months_on_record)}, "
+      }
+      "against a home that faces south and has a heated neighbor or a stairwell on every side. A "
+      "rate needs at least {fewest_homes} homes behind it, and is rough if it has few."
     </p>
     <Rates key={dashboard.source}/>
   </section>

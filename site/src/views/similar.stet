@@ -21,8 +21,9 @@ pub view SimilarHomes(report: Report) {
     <PeerList similar={@similar}/>
   } else {
     <p id="similar" class="hint">
-      "No other heated home was exposed on just these sides {wording.during(dashboard.period)}. "
-      "Its expected bill comes from homes that have some of them."
+      "No other heated home was exposed on just these sides "
+      "{wording.during(dashboard.period, dashboard.months)}. Its expected bill comes from homes "
+      "that have some of them."
     </p>
   }
 }

@@ -33,11 +33,16 @@ pub fn short_measure(lens: Lens, value: F64) -> Text {
   "{won((value / 1000.0).round().to_int_clamped())}k"
 }
 
-pub fn during(period: Period) -> Text {
+pub fn during(period: Period, months: [Month]) -> Text {
   match period {
     :month(month) => "in {month.label}"
-    :winter => "over the winter"
+    :winter => "over {winter_of(months)}"
   }
+}
+
+// Part of a winter is named by its months, as in "the winter (Oct, Jan)".
+pub fn winter_of(months: [Month]) -> Text {
+  if months == Month.all { "the winter" } else { "the winter ({month_list(months)})" }
 }
 
 pub fn cause_label(cause: Cause) -> Str {
