@@ -1,4 +1,5 @@
 // What the manager has open and has chosen. Everything else on the page follows from these.
+import ./rules/figures { Celsius }
 import ./rules/inspection { Finding }
 import ./rules/lens { Lens }
 import ./rules/made_up
@@ -41,6 +42,8 @@ pub live findings: List<Finding> = if @selection.band.is_brushed() {
 
 pub live chosen_report = @survey.report(@chosen, @period)
 pub live color_span = @lens.color_span(@reports)
+
+pub fn celsius_in(month: Month) -> Celsius { @survey.readings.weather(month).celsius }
 
 pub fn open_file(name: Str, readings: Readings) {
   @source = :file(name)

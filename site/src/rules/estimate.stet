@@ -14,6 +14,8 @@ pub type EstimatedKwh = Int where -99_999 <= it <= 99_999
 
 const term_count = Month.all.size + Factor.all.size
 
+type ByMonth = List<F64> where it.size == Month.all.size
+
 // With fewer homes than this behind it, a rate would only be their habits and faults.
 pub const fewest_homes = 3
 
@@ -22,10 +24,12 @@ data Evidence { readings: Int, homes: Int, is_enough: Bool }
 
 // There's an unknown for each month's sheltered home and then one for each factor, all of them in
 // kWh per degree day.
-pub type Estimate { unknowns: List<F64>, evidence: List<Evidence> }
+pub type Estimate { unknowns: List<F64>, evidence: List<Evidence>, degree_days: ByMonth }
   where unknowns.size == term_count and evidence.size == Factor.all.size
   claim every factor: Factor {
-    if @evidence[Int(factor)].is_enough { not is_false_saving(factor, @unknowns[term_of(factor)]) }
+    if @evidence[Int(factor)].is_enough {
+      not is_false_saving(factor, @unknowns[term_of(factor)], @degree_days)
+    }
   }
 
 fn term_of(factor: Factor) -> Int { Month.all.size + Int(factor) }
@@ -33,9 +37,22 @@ fn term_of(factor: Factor) -> Int { Month.all.size + Int(factor) }
 // One home's use in one month, and what it was exposed to then.
 data Observation { home: Home, exposure: Exposure, month: Month, kwh: Kwh }
 
-// The fit is given these observations, and nothing else of the records.
+// A month that isn't on record has none, so that its weather can't rule out a rate.
+fn degree_days_of(readings: Readings) -> ByMonth {
+  on_record = readings.months_on_record()
+  Month.all.map(month => if on_record.has(month) {
+    readings.weather(month).degree_days()
+  } else {
+    0.0
+  })
+}
+
+// The fit is given these observations and the degree days, and nothing else of the records.
 pub fn Estimate.new(readings: Readings) -> Estimate {
-  claim identical(result, fit_to(Month.all.flat_map(month => observed(readings, month))))
+  claim identical(
+    result,
+    fit_to(Month.all.flat_map(month => observed(readings, month)), degree_days_of(readings)),
+  )
 
   claim every factor: Factor {
     result.homes_with(factor) == tower.homes.count(home => is_example(readings, home, factor))
@@ -49,7 +66,7 @@ pub fn Estimate.new(readings: Readings) -> Estimate {
   }
 
   proof examples_are_observed(readings)
-  fit_to(Month.all.flat_map(month => observe(readings, month)))
+  fit_to(Month.all.flat_map(month => observe(readings, month)), degree_days_of(readings))
 }
 
 spec fn is_example(readings: Readings, home: Home, factor: Factor) -> Bool {
@@ -80,7 +97,7 @@ fn observe(readings: Readings, month: Month) -> List<Observation> {
 }
 
 // A factor with too little behind it is still fitted, so that it doesn't bend the others' rates.
-fn fit_to(observations: [Observation]) -> Estimate {
+fn fit_to(observations: [Observation], degree_days: ByMonth) -> Estimate {
   claim every factor: Factor {
     result.homes_with(factor) == tower.homes.count(home => is_among(observations, home, factor))
   }
@@ -89,7 +106,7 @@ fn fit_to(observations: [Observation]) -> Estimate {
     if result.knows(factor) { result.homes_with(factor) >= 3 }
   }
 
-  samples = observations.map(it => sample_of(it.exposure, it.month, it.kwh))
+  samples = observations.map(it => sample_of(it, degree_days[Int(it.month)]))
   unknowns = regression.fit(samples, term_count, baselines: Month.all.size)
   is_settled = regression.find_settled(samples, term_count)
   evidence = Factor.all.map(factor => {
@@ -99,11 +116,11 @@ fn fit_to(observations: [Observation]) -> Estimate {
       homes,
       is_enough: is_settled[term]
         and homes >= fewest_homes
-        and not is_false_saving(factor, unknowns[term]),
+        and not is_false_saving(factor, unknowns[term], degree_days),
     }
   })
 
-  Estimate { unknowns, evidence }
+  Estimate { unknowns, evidence, degree_days }
 }
 
 spec fn is_among(observations: [Observation], home: Home, factor: Factor) -> Bool {
@@ -120,22 +137,23 @@ fn count_homes(observations: [Observation], factor: Factor) -> Int {
 
 // An unheated home can't warm its neighbors, so a saving from one shows only their thrift. This
 // goes by whole kWh, as bills do, so that a rate of nothing isn't lost to the fit's last digits.
-fn is_false_saving(factor: Factor, rate: F64) -> Bool {
-  factor.is_neighbor() and Month.all.any(month => kwh_in(month, rate) < 0)
+fn is_false_saving(factor: Factor, rate: F64, degree_days: ByMonth) -> Bool {
+  factor.is_neighbor() and degree_days.any(in_month => kwh_over(in_month, rate) < 0)
 }
 
-fn sample_of(exposure: Exposure, month: Month, kwh: Kwh) -> Sample {
+fn sample_of(observation: Observation, degree_days: F64) -> Sample {
+  Observation { exposure, month, kwh, .. } = observation
   factors = Factor.all.flat_map(factor => List.filled(exposure.count(factor), term_of(factor)))
-  Sample { terms: [Int(month)] + factors, value: F64(kwh) / month.degree_days() }
+  Sample { terms: [Int(month)] + factors, value: F64(kwh) / degree_days }
 }
 
-fn kwh_in(month: Month, rate: F64) -> EstimatedKwh {
-  (rate * month.degree_days()).round().to_int_clamped(-99_999, 99_999)
+fn kwh_over(degree_days: F64, rate: F64) -> EstimatedKwh {
+  (rate * degree_days).round().to_int_clamped(-99_999, 99_999)
 }
 
 // What a home with no factors at all uses.
 pub fn Estimate.sheltered(self, month: Month) -> EstimatedKwh {
-  kwh_in(month, @unknowns[Int(month)])
+  kwh_over(@degree_days[Int(month)], @unknowns[Int(month)])
 }
 
 // Whether the readings show what the factor adds. That takes enough homes with it, some without it,
@@ -147,7 +165,11 @@ pub fn Estimate.added_by(self, factor: Factor, month: Month) -> EstimatedKwh {
   claim @knows(factor) or result == 0
   claim if factor.is_neighbor() { result >= 0 }
 
-  if @knows(factor) { kwh_in(month, @unknowns[term_of(factor)]) } else { 0 }
+  if @knows(factor) {
+    kwh_over(@degree_days[Int(month)], @unknowns[term_of(factor)])
+  } else {
+    0
+  }
 }
 
 pub fn Estimate.examples_of(self, factor: Factor) -> Int { @evidence[Int(factor)].readings }
@@ -157,6 +179,7 @@ pub fn Estimate.homes_with(self, factor: Factor) -> Int { @evidence[Int(factor)]
 // Whether a failed meter is silent or stuck at zero, and whether its home is listed as vacant,
 // can't move an estimate. So it doesn't get in as anyone's cold neighbor either.
 pub proof fn a_failed_meter_moves_no_estimate(a: Readings, b: Readings) {
+  require every month: Month { a.weather(month) == b.weather(month) }
   require every home: Home {
     every month: Month {
       a.get(home, month) == b.get(home, month)
@@ -172,6 +195,7 @@ pub proof fn a_failed_meter_moves_no_estimate(a: Readings, b: Readings) {
 }
 
 proof fn same_observations(a: Readings, b: Readings, month: Month) {
+  require a.weather(month) == b.weather(month)
   require every home: Home {
     a.get(home, month) == b.get(home, month)
       or (a.meter_failed(home, month) and b.meter_failed(home, month))

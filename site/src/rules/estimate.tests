@@ -1,5 +1,7 @@
 import random
-import ./helpers { empty_home, even_readings, heat_tidily, numbered, tidy_added, tidy_winter }
+import ./helpers {
+  empty_home, even_readings, heat_tidily, numbered, tidy_added, tidy_winter, with_weather,
+}
 import ./readings { Reading }
 
 test "it recovers what each factor adds, in spite of faulty homes and failed meters" {
@@ -52,7 +54,7 @@ test "a roof, unlike a cold neighbor, may be estimated to save heat" {
   for home in top_floors {
     for month in Month.all {
       records.set(home, month, Reading {
-        kwh: 1000 - (0.2 * month.degree_days()).round().to_int_clamped(0, 999),
+        kwh: 1000 - (0.2 * records.weather(month).degree_days()).round().to_int_clamped(0, 999),
       })
     }
   }
@@ -68,6 +70,30 @@ test "a cold neighbor's rate is unknown once it's 1 kWh below zero" {
     ]))
     expect estimate.knows(:cold_below) == is_known
   }
+}
+
+test "the rates are found under any weather, and go by each month's own degree days" {
+  var records = with_weather(with_weather(tidy_winter(), :april, -2.0, 20), :october, 13.0, 12)
+  heat_tidily(edit records)
+  estimate = Estimate(records)
+
+  // A roof adds 300 kWh over January's 663.4 degree days. These have 400 and 60.
+  expect [Month.january, :april, :october].map(month => Int(estimate.added_by(:roof, month)))
+    == [300, 181, 27]
+}
+
+test "a month that isn't on record can't make a cold neighbor's rate a saving" {
+  // Three homes save 1 kWh in one month of three, which comes to nothing in such mild months.
+  mild: List<Month> = [:october, :november, :april]
+  var records = helpers.level_winter([([1002, 1006, 1010], empty_home)], months: mild)
+  for number in [1102, 1106, 1110] {
+    records.set(numbered(number), :november, Reading { kwh: 999 })
+  }
+
+  records = with_weather(helpers.only_in(mild, records), :january, -30.0, 31)
+  expect Estimate(records).knows(:cold_below)
+  records.set(numbered(2205), :january, Reading { kwh: 1000 })
+  expect not Estimate(records).knows(:cold_below)
 }
 
 // A winter at the tidy rates, with readings from only some wings, some floors and some homes.

@@ -124,9 +124,11 @@ pub fn unheated_neighbors_in(readings: Readings, home: Home, months: [Month]) ->
   home.neighbors().filter(other => not readings.unheated_months(other, months).is_empty())
 }
 
-// A home's exposure depends on nothing but that month's records of the homes that it touches. So a
-// vacancy in another month can't change it, and nor can one that's diagonal or across a stairwell.
+// A home's exposure depends on nothing but that month's weather and its records of the homes that
+// it touches. So a vacancy in another month can't change it, and nor can one that's diagonal or
+// across a stairwell.
 pub proof fn only_touching_homes_matter(a: Readings, b: Readings, home: Home, month: Month) {
+  require a.weather(month) == b.weather(month)
   require every other: Home {
     if tower.share_a_surface(home, other) { a.get(other, month) == b.get(other, month) }
   }

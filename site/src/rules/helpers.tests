@@ -1,4 +1,5 @@
 import ./exposure { Factor }
+import ./figures { Celsius, Days, Figures, Weather, usual_weather }
 import ./readings { Kwh, Reading, Readings }
 import ./season { Month }
 import ./tower { Home }
@@ -46,6 +47,20 @@ pub fn only_in(months: [Month], records: Readings) -> Readings {
   part
 }
 
+pub fn with_weather(
+  take records: Readings,
+  month: Month,
+  celsius: Celsius,
+  days: Days,
+) -> Readings {
+  records.set_figures(month, Figures {
+    ..records.figures(month),
+    weather: Weather { celsius, days },
+  })
+
+  records
+}
+
 // In the tidy winter, homes use exactly these amounts in January, and in proportion in other
 // months. They're all different, so that a test notices if two are swapped.
 const tidy_sheltered = 1000
@@ -89,8 +104,9 @@ pub fn heat_tidily(edit records: Readings) {
 fn tidy_use(tidy: Readings, home: Home, month: Month) -> Kwh {
   exposed = exposure.exposure_of(tidy, home, month)
   in_january = tidy_sheltered + Factor.all.sum(factor => exposed.count(factor) * tidy_added(factor))
-  (F64(in_january) * month.degree_days() / Month.january.degree_days()).round()
-    .to_int_clamped(1, 9999)
+  (
+    F64(in_january) * tidy.weather(month).degree_days() / usual_weather(:january).degree_days()
+  ).round().to_int_clamped(1, 9999)
 }
 
 // A winter at the tidy rates, with every mix of trouble around 1110. Above it, 1210 is listed as

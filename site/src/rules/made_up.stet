@@ -2,6 +2,7 @@
 // find them again in the readings.
 import random { Rng }
 import ./exposure { Factor, exposure_of }
+import ./figures { usual_weather }
 import ./readings { Kwh, Reading, Readings }
 import ./season { Month }
 import ./tower { Home, Line, Wing }
@@ -24,7 +25,7 @@ table true_rate(factor: Factor) -> F64 {
 pub fn true_kwh(factor: Factor, month: Month) -> Kwh { whole_kwh(true_rate(factor), month) }
 
 fn whole_kwh(rate: F64, month: Month) -> Kwh {
-  (rate * month.degree_days()).round().to_int_clamped(1, 99_999)
+  (rate * usual_weather(month).degree_days()).round().to_int_clamped(1, 99_999)
 }
 
 // Something that wastes heat in several homes, one above another, from some month on.

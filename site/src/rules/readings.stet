@@ -1,4 +1,5 @@
 // The manager's records, and what they say about each home in each month.
+import ./figures { Figures, Weather, usual_weather }
 import ./season { Month }
 import ./tower { Home }
 
@@ -15,7 +16,7 @@ pub fn Status.heated_kwh(self) -> Kwh? {
 }
 
 // The most that the frost guard in an empty home uses, which is about a third of a normal month.
-pub table frost_limit(month: Month) -> Kwh {
+table usual_frost_limit(month: Month) -> Kwh {
   :october  => 50
   :november => 140
   :december => 280
@@ -25,30 +26,57 @@ pub table frost_limit(month: Month) -> Kwh {
   :april    => 90
 }
 
+pub fn frost_limit(month: Month, weather: Weather) -> Int {
+  // It's the usual limit, in proportion to the degree days, and rounded down.
+  spec usual_tenths = usual_weather(month).degree_day_tenths()
+  spec scaled = usual_frost_limit(month) * (180 - weather.celsius.units) * weather.days
+  claim result * usual_tenths <= scaled < (result + 1) * usual_tenths
+
+  weather.degree_day_tenths() * usual_frost_limit(month) / usual_weather(month).degree_day_tenths()
+}
+
 // A heated home uses about 1.5 kWh for each degree day. So whatever the table says, a vacant home
 // that used over 0.5 had its heating on, and one that used up to 0.45 had only its frost guard.
-pub proof fn the_frost_limit_follows_the_weather(month: Month, kwh: Kwh) {
-  status = Reading { kwh, is_vacant: true }.status(month)
-  claim if F64(kwh) > 0.5 * month.degree_days() { status == :heated(kwh) }
-  claim if 0.0 < F64(kwh) <= 0.45 * month.degree_days() { status == :unheated(kwh) }
+pub proof fn the_frost_limit_follows_the_weather(month: Month, weather: Weather, kwh: Kwh) {
+  status = Reading { kwh, is_vacant: true }.status(month, weather)
+  claim if 1000 * kwh > 50 * weather.degree_day_tenths() { status == :heated(kwh) }
+  claim if 0 < 1000 * kwh <= 45 * weather.degree_day_tenths() { status == :unheated(kwh) }
 }
 
 // Even an empty home draws a little heat for its frost guard, so a meter that shows nothing has
 // failed. A low reading alone isn't enough either, since the meter may have stopped partway through
 // the month. A home is unheated only if the vacancy list and a working meter agree that it is.
-pub fn Reading.status(self, month: Month) -> Status {
+pub fn Reading.status(self, month: Month, weather: Weather) -> Status {
   claim (result is :failed_meter) == (@kwh is none or @kwh == 0)
-  claim (result is :unheated(_)) == (@is_vacant and 0 < (@kwh else 0) <= frost_limit(month))
+  claim (result is :unheated(_))
+    == (@is_vacant and 0 < (@kwh else 0) <= frost_limit(month, weather))
   claim if result is :heated(used) | :unheated(used) { @kwh == used }
 
   kwh = @kwh else return :failed_meter
   if kwh == 0 { return :failed_meter }
-  if @is_vacant and kwh <= frost_limit(month) { :unheated(kwh) } else { :heated(kwh) }
+  if @is_vacant and kwh <= frost_limit(month, weather) { :unheated(kwh) } else { :heated(kwh) }
 }
 
-pub type Readings { entries: Map<(Home, Month), Reading> = Map() }
+pub type Readings { entries: Map<(Home, Month), Reading> = Map(), by_month: List<Figures> }
+  where by_month.size == Month.all.size
 
-pub fn Readings.new() -> Readings { Readings {} }
+pub fn Readings.new() -> Readings { Readings { by_month: Month.all.map(figures.usual) } }
+
+pub fn Readings.figures(self, month: Month) -> Figures { @by_month[Int(month)] }
+
+pub fn Readings.weather(self, month: Month) -> Weather { @figures(month).weather }
+
+pub fn Readings.set_figures(edit self, month: Month, next: Figures) {
+  claim every other: Month {
+    @figures(other) == if other == month { next } else { old @figures(other) }
+  }
+
+  claim every home: Home {
+    every other: Month { @get(home, other) == old @get(home, other) }
+  }
+
+  @by_month[Int(month)] = next
+}
 
 // A home that's missing from the records is one whose meter didn't answer.
 pub fn Readings.get(self, home: Home, month: Month) -> Reading {
@@ -59,6 +87,7 @@ pub fn Readings.has(self, home: Home, month: Month) -> Bool { @entries.has((home
 
 pub fn Readings.set(edit self, home: Home, month: Month, reading: Reading) {
   claim @get(home, month) == reading
+  claim every other: Month { @figures(other) == old @figures(other) }
   claim every other: Home {
     every other_month: Month {
       if other != home or other_month != month {
@@ -77,7 +106,7 @@ pub spec fn Readings.meter_failed(self, home: Home, month: Month) -> Bool {
 
 pub spec fn Readings.stood_unheated(self, home: Home, month: Month) -> Bool {
   reading = @get(home, month)
-  reading.is_vacant and 0 < (reading.kwh else 0) <= frost_limit(month)
+  reading.is_vacant and 0 < (reading.kwh else 0) <= frost_limit(month, @weather(month))
 }
 
 pub spec fn Readings.was_heated(self, home: Home, month: Month) -> Bool {
@@ -106,7 +135,7 @@ pub fn Readings.status(self, home: Home, month: Month) -> Status {
   claim (result is :unheated(_)) == @stood_unheated(home, month)
   claim if result is :heated(used) | :unheated(used) { @get(home, month).kwh == used }
 
-  @get(home, month).status(month)
+  @get(home, month).status(month, @weather(month))
 }
 
 // What each heated home used.

@@ -176,12 +176,14 @@ pub fn Survey.report(self, home: Home, period: Period) -> Report {
   claim result.home == home
   claim identical(result.statement, @explain(home, @months_in(period)))
   claim result.excess == @excess(home, @months_in(period))
-  claim result.is_complete() == every month in @months_in(period) { @readings.was_heated(home, month) }
+  claim result.is_complete()
+    == every month in @months_in(period) { @readings.was_heated(home, month) }
   claim (result.excess is none)
     == every month in @months_in(period) { not @readings.was_heated(home, month) }
   claim result.unheated_months
     == @months_in(period).count(month => @readings.stood_unheated(home, month))
-  claim result.failed_months == @months_in(period).count(month => @readings.meter_failed(home, month))
+  claim result.failed_months
+    == @months_in(period).count(month => @readings.meter_failed(home, month))
 
   months = @months_in(period)
   Report {

@@ -2,12 +2,15 @@
 import ./lens { Lens }
 import ./season { Month }
 import ./stats
-import ./survey { Report }
+import ./survey { Report, Survey }
 
 // Eight in ten of the homes lie between `low` and `high`.
 pub data Spread { key month: Month, low: F64, median: F64, high: F64 }
 
-pub const coldest_first: List<Month> = Month.all.sorted_by(month => month.celsius.ordered_bits())
+// The months on record. Of two at one temperature, the earlier comes first.
+pub fn coldest_first(survey: Survey) -> List<Month> {
+  survey.months_on_record.sorted_by(month => survey.readings.weather(month).celsius)
+}
 
 // It's none if none of the homes was heated and metered.
 pub fn spread_of(lens: Lens, month: Month, reports: [Report]) -> Spread? {
@@ -19,5 +22,3 @@ pub fn spread_of(lens: Lens, month: Month, reports: [Report]) -> Spread? {
     high: try stats.quantile(values, 90),
   }
 }
-
-expect coldest_first[..3] == [Month.january, Month.december, Month.february]

@@ -19,7 +19,7 @@ pub view PeriodPicker() {
       >
         {month.short}
         <small>
-          if is_on_record { "{wording.celsius(month.celsius)}" } else { "–" }
+          if is_on_record { "{wording.celsius(dashboard.celsius_in(month))}" } else { "–" }
         </small>
       </button>
     }

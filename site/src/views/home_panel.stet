@@ -106,7 +106,10 @@ fn month_verdict(report: Report, month: Month) -> Text {
 fn winter_verdict(report: Report) -> Text {
   excess = report.excess else return "It has no month that was both heated and metered."
   left_out = report.unheated_months + report.failed_months
-  if left_out == 0 { return "Over {wording.winter_of(dashboard.months)} it used {against_expected(excess)}." }
+  if left_out == 0 {
+    return "Over {wording.winter_of(dashboard.months)} it used {against_expected(excess)}."
+  }
+
   counted = (dashboard.months.size - left_out).with_noun("month", "months")
   "In the {counted} that it was heated and metered, it used {against_expected(excess)}."
 }

@@ -3,17 +3,21 @@ import ../dashboard
 import ../rules/season { Month }
 import ../rules/selection { Selection }
 import ../rules/tower { Home }
-import ../rules/weather { Spread, coldest_first }
+import ../rules/weather { Spread }
 import ./axis { Axis }
 import ./wording
 
 const top = 8
 const bottom = 128
 
-fn across(month: Month) -> F64 { (101.0 + month.celsius * 12.6).round_to(1) }
+live months = weather.coldest_first(dashboard.survey)
+
+fn across(month: Month) -> F64 {
+  (101.0 + F64(dashboard.celsius_in(month)) * 12.6).round_to(1)
+}
 
 fn spreads_of(homes: Set<Home>) -> List<Spread> {
-  coldest_first.filter_map(month => {
+  @months.filter_map(month => {
     reports = dashboard.monthly_reports[Int(month)].filter(report => homes.has(report.home))
     weather.spread_of(dashboard.lens, month, reports)
   })
@@ -69,9 +73,7 @@ pub view WeatherChart() {
           r="3.5"
         />
       }
-      for month in coldest_first.filter(it => dashboard.survey.months_on_record.has(it)) {
-        <MonthColumn month={month}/>
-      }
+      for month in @months { <MonthColumn month={month}/> }
     </svg>
     <ul class="hint key">
       <li class="lit">
@@ -87,7 +89,7 @@ view MonthColumn(month: Month) {
   live median = @lit.first_where(spread => spread.month == month)?.median
   live figure =
     @median.map(value => "median {wording.measure(dashboard.lens, value)}") else "no heated home"
-  live label = "{month.label}, {wording.celsius(month.celsius)}C: {@figure}"
+  live label = "{month.label}, {wording.celsius(dashboard.celsius_in(month))}C: {@figure}"
 
   <g
     class="month"
@@ -103,6 +105,6 @@ view MonthColumn(month: Month) {
   >
     <rect x="-15" width="30" height="160" rx="5"/>
     <text y="143">{month.short}</text>
-    <text class="degrees" y="155">{wording.celsius(month.celsius)}</text>
+    <text class="degrees" y="155">{wording.celsius(dashboard.celsius_in(month))}</text>
   </g>
 }

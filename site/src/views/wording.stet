@@ -1,5 +1,6 @@
 // How figures and periods are written.
 import ../rules/exposure { Factor }
+import ../rules/figures { Celsius }
 import ../rules/lens { Lens }
 import ../rules/season { Month, Period }
 import ../rules/selection { Band, Floors, Selection }
@@ -20,7 +21,7 @@ pub fn signed_won(amount: Int) -> Text { "{sign(amount)}{won(amount.abs())}" }
 
 pub fn percent(amount: Int) -> Text { "{sign(amount)}{amount.abs()}%" }
 
-pub fn celsius(degrees: F64) -> Text { "{degrees.to_fixed(1).replace("-", "−")}°" }
+pub fn celsius(degrees: Celsius) -> Text { "{degrees.text().replace("-", "−")}°" }
 
 // A lens's measure in full, and then cut short for an axis.
 pub fn measure(lens: Lens, value: F64) -> Text {
