@@ -1,17 +1,19 @@
-// The tariff, and the explanation of one home's bill for one month.
+// One home's bill for one month, and its explanation.
 import ./estimate { Estimate }
 import ./exposure { Exposure, Factor, exposure_of }
+import ./figures { Tariff }
 import ./readings { Kwh, Readings, Status }
 import ./season { Month }
 import ./statement { Statement }
 import ./stats
 import ./tower { Home }
 
-pub const standing_charge = 4400
-pub const won_per_kwh = 97
-
 // A bill is rounded down to ten won, as is usual in Korea.
-pub fn bill_for(kwh: Kwh) -> Int { (standing_charge + won_per_kwh * kwh) / 10 * 10 }
+pub fn bill_for(tariff: Tariff, kwh: Kwh) -> Int {
+  claim result % 10 == 0 and 0 <= tariff.standing + tariff.price * kwh - result < 10
+
+  (tariff.standing + tariff.price * kwh) / 10 * 10
+}
 
 // A home whose meter failed is billed for this: the mean use of the month's heated homes.
 pub fn average_use(readings: Readings, month: Month) -> Kwh {
@@ -53,31 +55,37 @@ pub fn expected_kwh(estimate: Estimate, exposure: Exposure, month: Month) -> Int
   sheltered_kwh(estimate, exposure, month) + exposed_kwh(estimate, exposure, month)
 }
 
-fn expected_heat(estimate: Estimate, exposure: Exposure, month: Month) -> Statement {
-  claim result.billed == won_per_kwh * expected_kwh(estimate, exposure, month)
+fn expected_heat(
+  estimate: Estimate,
+  exposure: Exposure,
+  month: Month,
+  tariff: Tariff,
+) -> Statement {
+  claim result.billed == tariff.price * expected_kwh(estimate, exposure, month)
   claim result.amount(:sheltered) > 0
   claim result.amount(:unexplained) == 0 and result.amount(:rounding) == 0
   claim result.amount(:frost_guard) == 0 and result.amount(:assumed) == 0
+  claim result.amount(:standing_charge) == 0
   claim every factor: Factor {
-    result.amount(:exposed(factor)) == won_per_kwh * added_kwh(estimate, exposure, month, factor)
+    result.amount(:exposed(factor)) == tariff.price * added_kwh(estimate, exposure, month, factor)
   }
 
   sheltered = sheltered_kwh(estimate, exposure, month)
   var heat = Statement()
-  heat.add(:sheltered, won_per_kwh * sheltered)
+  heat.add(:sheltered, tariff.price * sheltered)
   for at, factor in Factor.all {
     invariant heat.billed
-      == won_per_kwh
+      == tariff.price
         * (sheltered + Factor.all[..at].sum(done => added_kwh(estimate, exposure, month, done)))
     invariant every other: Factor {
-      won = won_per_kwh * added_kwh(estimate, exposure, month, other)
+      won = tariff.price * added_kwh(estimate, exposure, month, other)
       heat.amount(:exposed(other)) == if Int(other) < at { won } else { 0 }
     }
 
-    heat.add(:exposed(factor), won_per_kwh * added_kwh(estimate, exposure, month, factor))
+    heat.add(:exposed(factor), tariff.price * added_kwh(estimate, exposure, month, factor))
   }
 
-  prove heat.billed == won_per_kwh * (sheltered + exposed_kwh(estimate, exposure, month))
+  prove heat.billed == tariff.price * (sheltered + exposed_kwh(estimate, exposure, month))
   heat
 }
 
@@ -88,12 +96,14 @@ pub fn explain(
   month: Month,
   estimate: Estimate,
   average: Kwh,
+  tariff: Tariff,
 ) -> Statement {
-  claim result.billed == bill_for(billed_kwh(status, average))
+  claim result.billed == bill_for(tariff, billed_kwh(status, average))
   claim -10 < result.amount(:rounding) <= 0
+  claim result.amount(:standing_charge) == tariff.standing
 
   // However odd the estimate is, nobody is told that heat should have cost less than nothing.
-  claim result.amount(:sheltered) >= 0 and result.expected() >= standing_charge
+  claim result.amount(:sheltered) >= 0 and result.expected() >= tariff.standing
 
   spec need = if status is :unheated(kwh) {
     Int(kwh)
@@ -101,7 +111,7 @@ pub fn explain(
     expected_kwh(estimate, exposure, month)
   }
 
-  claim result.expected() == standing_charge + won_per_kwh * need
+  claim result.expected() == tariff.standing + tariff.price * need
 
   claim every factor: Factor {
     exposure.count(factor) > 0 or result.amount(:exposed(factor)) == 0
@@ -109,27 +119,27 @@ pub fn explain(
 
   claim every factor: Factor {
     added = exposure.count(factor) * estimate.added_by(factor, month)
-    result.amount(:exposed(factor)) == if status is :unheated(_) { 0 } else { won_per_kwh * added }
+    result.amount(:exposed(factor)) == if status is :unheated(_) { 0 } else { tariff.price * added }
   }
 
   // Nobody is told of an excess that no meter measured, or that their failed meter means no
   // heating.
   claim status is :heated(_) or result.amount(:unexplained) == 0
-  claim result.amount(:frost_guard) == if status is :unheated(kwh) { won_per_kwh * kwh } else { 0 }
+  claim result.amount(:frost_guard) == if status is :unheated(kwh) { tariff.price * kwh } else { 0 }
   claim status is :failed_meter or result.amount(:assumed) == 0
 
   kwh = billed_kwh(status, average)
   var statement = Statement()
   if status is :unheated(_) {
-    statement.add(:frost_guard, won_per_kwh * kwh)
+    statement.add(:frost_guard, tariff.price * kwh)
   } else {
-    statement = expected_heat(estimate, exposure, month)
-    beyond_expected = won_per_kwh * (kwh - expected_kwh(estimate, exposure, month))
+    statement = expected_heat(estimate, exposure, month, tariff)
+    beyond_expected = tariff.price * (kwh - expected_kwh(estimate, exposure, month))
     statement.add(if status is :heated(_) { :unexplained } else { :assumed }, beyond_expected)
   }
 
-  statement.add(:standing_charge, standing_charge)
-  statement.add(:rounding, -((standing_charge + won_per_kwh * kwh) % 10))
+  statement.add(:standing_charge, tariff.standing)
+  statement.add(:rounding, -((tariff.standing + tariff.price * kwh) % 10))
   statement
 }
 
@@ -142,13 +152,16 @@ pub proof fn an_unheated_neighbor_lowers_no_bill(
   month: Month,
   status: Status,
   average: Kwh,
+  tariff: Tariff,
 ) {
   require every other: Home {
     if warmer.stood_unheated(other, month) { colder.stood_unheated(other, month) }
   }
 
-  claim explain(status, exposure_of(colder, home, month), month, estimate, average).expected()
-    >= explain(status, exposure_of(warmer, home, month), month, estimate, average).expected()
+  claim explain(status, exposure_of(colder, home, month), month, estimate, average, tariff)
+      .expected()
+    >= explain(status, exposure_of(warmer, home, month), month, estimate, average, tariff)
+      .expected()
 
   (cold, warm) = (exposure_of(colder, home, month), exposure_of(warmer, home, month))
   prove every factor: Factor {

@@ -1,4 +1,5 @@
 import ./exposure { exposure_of }
+import ./figures { usual_tariff }
 import ./helpers { empty_home, even_readings, numbered, tidy_winter }
 import ./readings { Reading }
 import ./statement { Cause }
@@ -6,11 +7,12 @@ import ./statement { Cause }
 fn january_items(number: Int, status: Status) -> List<(Cause, Int)> {
   tidy = tidy_winter()
   exposed = exposure_of(tidy, numbered(number), :january)
-  items = explain(status, exposed, :january, Estimate(tidy), 1111).items()
+  items = explain(status, exposed, :january, Estimate(tidy), 1111, usual_tariff).items()
   items.map(item => (item.cause, item.won))
 }
 
-expect bill_for(0) == 4400 and bill_for(1001) == 101_490
+expect bill_for(usual_tariff, 0) == 4400 and bill_for(usual_tariff, 1001) == 101_490
+expect bill_for(Tariff { standing: 5000, price: 112 }, 1301) == 150_710
 
 test "a heated home's bill is its exposure, and then what that doesn't explain" {
   expect january_items(1701, :heated(1601)) == [

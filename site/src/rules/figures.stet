@@ -27,9 +27,19 @@ pub fn Weather.degree_days(self) -> F64 { (F64(balance_point) - F64(@celsius)) *
 // The same in tenths, which is exact.
 pub fn Weather.degree_day_tenths(self) -> Int { (balance_point - @celsius).units * @days }
 
-pub data Figures { weather: Weather }
+pub type StandingCharge = Int where 0 <= it <= 100_000
+pub type Price = Int where 1 <= it <= 1000
 
-pub fn usual(month: Month) -> Figures { Figures { weather: usual_weather(month) } }
+// These are in won, for the month and for a kWh.
+pub data Tariff { standing: StandingCharge, price: Price }
+
+pub const usual_tariff = Tariff { standing: 4400, price: 97 }
+
+pub data Figures { weather: Weather, tariff: Tariff }
+
+pub fn usual(month: Month) -> Figures {
+  Figures { weather: usual_weather(month), tariff: usual_tariff }
+}
 
 expect usual_weather(:january).degree_days().is_near(663.4, 0.001)
 expect usual_weather(:january).degree_day_tenths() == 6634

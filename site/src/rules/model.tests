@@ -1,7 +1,8 @@
 // A slow, plain version of the rules, written from README.md. It goes by homes' numbers and the raw
 // records, and borrows only the fitted rates. Don't have it call the code that it checks.
-import random
+import random { Rng }
 import ./exposure { Factor }
+import ./figures { Figures, Tariff, Tenths, Weather }
 import ./helpers { numbered }
 import ./peers
 import ./readings { Reading, Readings }
@@ -11,6 +12,13 @@ import ./survey { Survey }
 
 const top_floors = [17, 17, 20, 20, 22, 22, 22, 22, 19, 19, 16, 16]
 const frost_limits = [50, 140, 280, 320, 220, 190, 90]
+const usual_degree_day_tenths = [1054, 2940, 5766, 6634, 4536, 3906, 1800]
+
+fn frost_limit(records: Readings, month: Month) -> Int {
+  weather = records.weather(month)
+  tenths = (180 - weather.celsius.units) * weather.days
+  frost_limits[Int(month)] * tenths / usual_degree_day_tenths[Int(month)]
+}
 
 fn exists(number: Int) -> Bool {
   (floor, line) = (number / 100, number % 100)
@@ -53,17 +61,23 @@ fn Model.kwh(self, number: Int) -> Int { @survey.readings.get(numbered(number), 
 fn Model.is_cold(self, number: Int) -> Bool {
   exists(number)
     and @survey.readings.get(numbered(number), @month).is_vacant
-    and 1 <= @kwh(number) <= frost_limits[Int(@month)]
+    and 1 <= @kwh(number) <= frost_limit(@survey.readings, @month)
 }
 
 fn Model.is_warm(self, number: Int) -> Bool {
   exists(number) and @kwh(number) > 0 and not @is_cold(number)
 }
 
-fn Model.cost_of(self, factor: Factor) -> Int { 97 * @survey.estimate.added_by(factor, @month) }
+fn Model.standing(self) -> Int { @survey.readings.tariff(@month).standing }
+
+fn Model.price(self) -> Int { @survey.readings.tariff(@month).price }
+
+fn Model.cost_of(self, factor: Factor) -> Int {
+  @price() * @survey.estimate.added_by(factor, @month)
+}
 
 fn Model.lines(self, number: Int) -> List<(Cause, Int)> {
-  var lines: List<(Cause, Int)> = [(:standing_charge, 4400)]
+  var lines: List<(Cause, Int)> = [(:standing_charge, @standing())]
   var kwh = @kwh(number)
   if kwh == 0 {
     warm = numbers.filter(other => @is_warm(other))
@@ -71,7 +85,7 @@ fn Model.lines(self, number: Int) -> List<(Cause, Int)> {
   }
 
   if @is_cold(number) {
-    lines.push((:frost_guard, 97 * kwh))
+    lines.push((:frost_guard, @price() * kwh))
   } else {
     var factors = List<Factor>()
     if number % 100 <= 4 { factors.push(:faces_west) }
@@ -81,14 +95,16 @@ fn Model.lines(self, number: Int) -> List<(Cause, Int)> {
       if @is_cold(place.number) { factors.push(place.if_cold) }
     }
 
-    sheltered = 97 * @survey.estimate.sheltered(@month)
+    // A heated home is expected to use at least 1 kWh, both alone and with its exposure.
+    exposed = factors.sum(factor => @cost_of(factor))
+    sheltered = max(@price() * @survey.estimate.sheltered(@month), @price() - min(exposed, 0))
     lines.push((:sheltered, sheltered))
     for factor in factors { lines.push((:exposed(factor), @cost_of(factor))) }
-    rest = 97 * kwh - sheltered - factors.sum(factor => @cost_of(factor))
+    rest = @price() * kwh - sheltered - exposed
     lines.push((if @is_warm(number) { :unexplained } else { :assumed }, rest))
   }
 
-  lines.push((:rounding, -((4400 + 97 * kwh) % 10)))
+  lines.push((:rounding, -((@standing() + @price() * kwh) % 10)))
   lines
 }
 
@@ -106,15 +122,30 @@ fn Model.blamed(self, number: Int) -> Int {
   @warm_places(number).sum(place => @cost_of(place.from_there))
 }
 
-// Trouble is far thicker here than in a made-up winter, so that its kinds meet in every way.
-fn rough_winter(seed: Int) -> Readings {
+fn some_figures(edit rng: Rng, month: Month) -> Figures {
+  Figures {
+    weather: Weather {
+      celsius: Tenths.units(rng.between(-300, 170)),
+      days: rng.between(1, month.most_days),
+    },
+    tariff: Tariff { standing: rng.between(0, 100_000), price: rng.between(1, 1000) },
+  }
+}
+
+// Trouble is far thicker here than in a made-up winter, so that its kinds meet in every way. Any
+// month but these has only blanks and zeros.
+fn rough_winter(seed: Int, months: [Month]) -> Readings {
   var rng = random.new(seed), records = Readings()
+  for month in months {
+    if rng.chance(0.7) { records.set_figures(month, some_figures(edit rng, month)) }
+  }
+
   for number in numbers {
-    for at, month in Month.all {
-      kwh: Int? = match rng.below(8) {
+    for month in Month.all {
+      kwh: Int? = match rng.below(if months.has(month) { 8 } else { 2 }) {
         0 => none
         1 => 0
-        2 | 3 => frost_limits[at] + rng.between(-1, 1)
+        2 | 3 => max(frost_limit(records, month) + rng.between(-1, 1), 0)
         else => rng.between(1, 2000)
       }
 
@@ -129,10 +160,12 @@ fn rough_winter(seed: Int) -> Readings {
 test "every home's explanation agrees with a plain model, in a month and over the winter" (
   seed: u16,
   month: Month,
+  missing: Set<Month>,
 ) {
   set_time_limit(120s)
-  survey = Survey(rough_winter(seed))
-  for (period, months) in [(Period.month(month), [month][..]), (Period.winter, Month.all[..])] {
+  on_record = Month.all.filter(it => it == month or not missing.has(it))
+  survey = Survey(rough_winter(seed, on_record))
+  for (period, months) in [(Period.month(month), [month][..]), (Period.winter, on_record[..])] {
     models = months.map(one => Model { survey, month: one })
     reports = survey.reports(period)
     expect reports.map(report => report.home.number()).sorted() == numbers

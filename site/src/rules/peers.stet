@@ -1,5 +1,4 @@
 // Sets a home beside others: those that are exposed as it is, and the neighbors that keep it warm.
-import ./billing { won_per_kwh }
 import ./exposure { Factor, neighbor_factor, times_exposed }
 import ./readings { Readings }
 import ./season { Month }
@@ -74,16 +73,16 @@ pub fn saved_by_neighbors(survey: Survey, home: Home, months: [Month]) -> Int {
     survey.readings.was_heated(home, month) and has_heated_neighbor(survey.readings, home, month)
   }
 
-  var kwh = 0
+  var won = 0
   for month in months.filter(month => is_heated(survey, home, month)) {
     for side in Side.all {
       neighbor = home.neighbor(side) else continue
       if not is_heated(survey, neighbor, month) { continue }
-      kwh += survey.estimate.added_by(neighbor_factor(side), month)
+      won += survey.rate(neighbor_factor(side), month)
     }
   }
 
-  won_per_kwh * kwh
+  won
 }
 
 // What a home added to its heated neighbors' bills while it was unheated.
@@ -94,14 +93,14 @@ pub fn cost_to_neighbors(survey: Survey, home: Home, months: [Month]) -> Int {
       and has_heated_neighbor(survey.readings, home, month)
   }
 
-  var kwh = 0
+  var won = 0
   for month in months.filter(month => survey.status(home, month) is :unheated(_)) {
     for side in Side.all {
       neighbor = home.neighbor(side) else continue
       if not is_heated(survey, neighbor, month) { continue }
-      kwh += survey.estimate.added_by(neighbor_factor(side.opposite()), month)
+      won += survey.rate(neighbor_factor(side.opposite()), month)
     }
   }
 
-  won_per_kwh * kwh
+  won
 }

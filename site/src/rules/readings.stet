@@ -1,5 +1,5 @@
 // The manager's records, and what they say about each home in each month.
-import ./figures { Figures, Weather, usual_weather }
+import ./figures { Figures, Tariff, Weather, usual_weather }
 import ./season { Month }
 import ./tower { Home }
 
@@ -65,6 +65,8 @@ pub fn Readings.new() -> Readings { Readings { by_month: Month.all.map(figures.u
 pub fn Readings.figures(self, month: Month) -> Figures { @by_month[Int(month)] }
 
 pub fn Readings.weather(self, month: Month) -> Weather { @figures(month).weather }
+
+pub fn Readings.tariff(self, month: Month) -> Tariff { @figures(month).tariff }
 
 pub fn Readings.set_figures(edit self, month: Month, next: Figures) {
   claim every other: Month {

@@ -54,32 +54,41 @@ pub fn Survey.billed_kwh(self, home: Home, month: Month) -> Kwh {
   billing.billed_kwh(@status(home, month), @averages[Int(month)])
 }
 
+// What having a factor once adds to a heated home's bill, at the month's own price.
+pub fn Survey.rate(self, factor: Factor, month: Month) -> Int {
+  Int(@readings.tariff(month).price) * @estimate.added_by(factor, month)
+}
+
 // What a factor adds to one month's bill. An unheated home has no heat to lose.
 pub spec fn Survey.charge(self, home: Home, month: Month, factor: Factor) -> Int {
   opaque
 
   if @readings.stood_unheated(home, month) { return 0 }
   times = times_exposed(@readings, home, month, factor)
-  billing.won_per_kwh * (times * @estimate.added_by(factor, month))
+  @readings.tariff(month).price * (times * @estimate.added_by(factor, month))
 }
 
 fn Survey.explain_month(self, home: Home, month: Month) -> Statement {
-  claim result.billed == billing.bill_for(@billed_kwh(home, month))
+  claim result.billed == billing.bill_for(@readings.tariff(month), @billed_kwh(home, month))
   claim every factor: Factor {
     result.amount(:exposed(factor)) == @charge(home, month, factor)
   }
 
+  claim result.amount(:standing_charge) == @readings.tariff(month).standing
   claim -9 <= result.amount(:rounding) <= 0 <= result.amount(:frost_guard)
   claim (result.amount(:frost_guard) > 0) == @readings.stood_unheated(home, month)
   claim result.amount(:unexplained) == 0 or @readings.was_heated(home, month)
   claim result.amount(:assumed) == 0 or @readings.meter_failed(home, month)
 
-  average = @averages[Int(month)]
-  billing.explain(@status(home, month), @exposure(home, month), month, @estimate, average)
+  (average, tariff) = (@averages[Int(month)], @readings.tariff(month))
+  billing.explain(@status(home, month), @exposure(home, month), month, @estimate, average, tariff)
 }
 
 pub fn Survey.explain(self, home: Home, months: [Month]) -> Statement {
-  claim result.billed == months.sum(month => billing.bill_for(@billed_kwh(home, month)))
+  claim result.billed
+    == months.sum(month => billing.bill_for(@readings.tariff(month), @billed_kwh(home, month)))
+  claim result.amount(:standing_charge)
+    == months.sum(month => Int(@readings.tariff(month).standing))
   claim -9 * months.size <= result.amount(:rounding) <= 0
 
   // Each month is charged for its own exposure, so a vacancy adds nothing in any other.

@@ -69,7 +69,8 @@ test "any records at all are explained to the won" (entries: List<(Home, Month, 
   survey = Survey(records)
   for (home, month, _) in entries {
     report = survey.report(home, :month(month))
-    charged = 4400 + 97 * survey.billed_kwh(home, month)
+    is_on_record = tower.homes.any(other => (records.get(other, month).kwh else 0) > 0)
+    charged = if is_on_record { 4400 + 97 * survey.billed_kwh(home, month) } else { 0 }
     expect report.statement.items().sum(item => item.won) == charged - charged % 10
   }
 }

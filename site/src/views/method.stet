@@ -1,5 +1,7 @@
 // How the page reaches its figures, in a resident's words.
-import ../rules/billing
+import ../dashboard
+import ../rules/figures { Tariff }
+import ../rules/season { Month }
 import ./wording
 
 pub view Method() {
@@ -25,11 +27,27 @@ pub view Method() {
         "month, blank its reading for that month in the CSV file."
       </dd>
       <dt>"The tariff"</dt>
-      <dd>
-        "It's {wording.won(billing.standing_charge)} a month and {wording.won(billing.won_per_kwh)} "
-        "a kWh, rounded down to ₩10. What's unexplained may be a fault, or just a family that "
-        "likes it warm."
+      <dd id="tariff">
+        "{tariffs_in_force()} What's unexplained may be a fault, or just a family that likes it "
+        "warm."
       </dd>
     </dl>
   </section>
+}
+
+// Months are named only if their tariffs differ.
+fn tariffs_in_force() -> Text {
+  var months_at = Map<Tariff, List<Month>>()
+  for month in dashboard.survey.months_on_record {
+    months_at.get_or_insert(dashboard.survey.readings.tariff(month), []).push(month)
+  }
+
+  if months_at.keys() is [only] { return "It's {charges(only)}, rounded down to ₩10." }
+  sentences =
+    months_at.map((tariff, months) => "In {wording.month_list(months)} it's {charges(tariff)}.")
+  "{sentences.join(" ")} Each month's bill is rounded down to ₩10."
+}
+
+fn charges(tariff: Tariff) -> Text {
+  "{wording.won(tariff.standing)} a month and {wording.won(tariff.price)} a kWh"
 }

@@ -1,6 +1,5 @@
 // What each exposure is estimated to add, and for a made-up winter, what it really added.
 import ../dashboard
-import ../rules/billing { won_per_kwh }
 import ../rules/estimate { fewest_homes }
 import ../rules/exposure { Factor }
 import ../rules/lens { Span }
@@ -8,12 +7,13 @@ import ../rules/made_up
 import ./wording
 
 fn estimated_won(factor: Factor) -> Int {
-  won_per_kwh
-    * dashboard.months.sum(month => Int(dashboard.survey.estimate.added_by(factor, month)))
+  dashboard.months.sum(month => dashboard.survey.rate(factor, month))
 }
 
 fn true_won(factor: Factor) -> Int {
-  won_per_kwh * dashboard.months.sum(month => Int(made_up.true_kwh(factor, month)))
+  dashboard.months.sum(month => {
+    Int(dashboard.survey.readings.tariff(month).price) * made_up.true_kwh(factor, month)
+  })
 }
 
 pub view RatesPanel() {
