@@ -41,5 +41,62 @@ pub fn usual(month: Month) -> Figures {
   Figures { weather: usual_weather(month), tariff: usual_tariff }
 }
 
+// A figure's name is its column in a file.
+pub table Figure | label: Str {
+  celsius        | "Mean outside temperature"
+  days           | "Days of heating"
+  standing       | "Standing charge"
+  price          | "Price of a kWh"
+}
+
+// This ends a sentence such as "It has to be …".
+pub fn Figure.allowed(self, month: Month) -> Text {
+  match self {
+    :celsius => "from −30.0 to 17.0, in tenths"
+    :days => "a whole number from 1 to {month.most_days}"
+    :standing => "whole won from 0 to 100,000"
+    :price => "whole won from 1 to 1,000"
+  }
+}
+
+pub fn Figures.text_of(self, figure: Figure) -> Text {
+  match figure {
+    :celsius => @weather.celsius.text()
+    :days => "{@weather.days}"
+    :standing => "{@tariff.standing}"
+    :price => "{@tariff.price}"
+  }
+}
+
+// These figures, with one of them read from the text. It's none if that isn't allowed in the month.
+pub fn Figures.changed(self, month: Month, figure: Figure, text: Str) -> Figures? {
+  claim if result is some(next) {
+    (figure == :celsius or next.weather.celsius == @weather.celsius)
+      and (if figure == :days { next.weather.days <= month.most_days } else { next.weather.days == @weather.days })
+      and (figure == :standing or next.tariff.standing == @tariff.standing)
+      and (figure == :price or next.tariff.price == @tariff.price)
+  }
+
+  var next = self
+  match figure {
+    :celsius => next.weather.celsius = try Celsius.of(try Tenths.read(text.replace("−", "-")))
+    :days => {
+      days = try Days.of(try text.to_int())
+      if days > month.most_days { return none }
+      next.weather.days = days
+    }
+    :standing => next.tariff.standing = try StandingCharge.of(try read_won(text))
+    :price => next.tariff.price = try Price.of(try read_won(text))
+  }
+
+  next
+}
+
+// Commas are only taken between thousands, since "97,5" may mean 97.5.
+fn read_won(text: Str) -> Int? {
+  won = try text.replace(",", "").to_int()
+  if text.has(',') and text != won.with_commas() { none } else { won }
+}
+
 expect usual_weather(:january).degree_days().is_near(663.4, 0.001)
 expect usual_weather(:january).degree_day_tenths() == 6634

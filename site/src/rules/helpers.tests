@@ -1,5 +1,5 @@
 import ./exposure { Factor }
-import ./figures { Celsius, Days, Figures, Weather, usual_weather }
+import ./figures { Celsius, Days, Figure, Figures, Weather, usual_weather }
 import ./readings { Kwh, Reading, Readings }
 import ./season { Month }
 import ./tower { Home }
@@ -60,6 +60,20 @@ pub fn with_weather(
 
   records
 }
+
+// Values at and beyond the limits, all for February.
+pub const refused_figures: List<(Figure, Text)> = [
+  (:celsius, "17.1"), (:celsius, "1.25"), (:celsius, "-30.1"), (:days, "0"), (:days, "30"),
+  (:days, "2.5"), (:standing, "-1"), (:standing, "100001"), (:price, "0"), (:price, "1001"),
+  (:price, "97,5"), (:price, "abc"),
+]
+
+// Each comes with how it's then written.
+pub const accepted_figures: List<(Figure, Text, Text)> = [
+  (:celsius, "17.0", "17.0"), (:celsius, "-30", "-30.0"), (:celsius, "−0.6", "-0.6"),
+  (:days, "29", "29"), (:days, " 1 ", "1"), (:standing, "0", "0"), (:standing, "100,000", "100000"),
+  (:price, "1", "1"), (:price, "1000", "1000"),
+]
 
 // In the tidy winter, homes use exactly these amounts in January, and in proportion in other
 // months. They're all different, so that a test notices if two are swapped.

@@ -1,8 +1,11 @@
 // The records as a CSV file, with a row for each home in each month:
 //
-//     home,month,kwh,vacant
-//     1203,January,1042,no
+//     home,month,kwh,vacant,celsius,days,standing,price
+//     1203,January,1042,no,-3.4,31,4400,97
+//
+// The last four columns are the month's figures, and are optional.
 import csv
+import ./figures { Figure }
 import ./readings { Kwh, Reading, Readings }
 import ./season { Month }
 import ./tower { Home }
@@ -14,17 +17,15 @@ pub data Unreadable { reason: Text }
 
 pub fn write(records: Readings) -> Text {
   var out = csv.Writer.for_programs(',')
-  out.write_row(columns)
+  out.write_row(columns + Figure.all.map(figure => Text(figure.name)))
   for month in records.months_on_record() {
+    figure_cells = Figure.all.map(figure => records.figures(month).text_of(figure))
     for home in tower.homes {
       reading = records.get(home, month)
       kwh = reading.kwh.map(used => "{used}") else ""
-      out.write_row([
-        "{home.number()}",
-        month.label,
-        kwh,
-        if reading.is_vacant { "yes" } else { "no" },
-      ])
+      vacant = if reading.is_vacant { "yes" } else { "no" }
+      cells: List<Text> = ["{home.number()}", month.label, kwh, vacant]
+      out.write_row(cells + figure_cells)
     }
   }
 
@@ -56,7 +57,7 @@ fn read_rows(text: Str) -> Readings {
     fail Unreadable { reason: "The first line has to name the columns {columns.join(", ")}." }
   }
 
-  var records = Readings()
+  var records = Readings(), given = Set<(Month, Figure)>()
   while rows.next() {
     if rows.row.all(text_in_cell => text_in_cell.is_blank()) { continue }
     (home, month) = (read_home(rows), read_month(rows))
@@ -65,9 +66,35 @@ fn read_rows(text: Str) -> Readings {
     }
 
     records.set(home, month, Reading { kwh: read_kwh(rows), is_vacant: read_vacant(rows) })
+    read_figures(rows, month, edit records, edit given)
   }
 
   records
+}
+
+// `given` has the figures that earlier rows gave.
+fn read_figures(
+  rows: csv.Reader,
+  month: Month,
+  edit records: Readings,
+  edit given: Set<(Month, Figure)>,
+) {
+  for figure in Figure.all {
+    text = rows.get(figure.name)?.trim() else continue
+    if text.is_empty() { continue }
+    earlier = records.figures(month)
+    next = earlier.changed(month, figure, text)
+      else fail on_line(rows, "{figure.name} has to be {figure.allowed(month)}")
+    if given.has((month, figure)) and next != earlier {
+      fail on_line(
+        rows,
+        "{figure.name} differs from the {earlier.text_of(figure)} that an earlier line gives for {month.label}",
+      )
+    }
+
+    _ = given.add((month, figure))
+    records.set_figures(month, next)
+  }
 }
 
 fn on_line(rows: csv.Reader, problem: Str) -> Unreadable {

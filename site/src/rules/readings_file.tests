@@ -1,3 +1,4 @@
+import ./figures { Figures }
 import ./helpers { numbered }
 import ./made_up
 
@@ -70,7 +71,68 @@ test "a month whose only readings are of unheated homes isn't said to have none"
   expect refusal(text) == "No heated home has a reading for {month.label}."
 }
 
+const full_header = "home,month,kwh,vacant,celsius,days,standing,price\n"
+
+test "a figure may be on any of its month's rows, and one that isn't given is the usual one" {
+  records = read(
+    full_header + """
+      101,January,900,no,,,,
+      102,January,900,no,-2,,5000,
+      101,March,900,no,,,,112
+      103,January,900,no,-2.0, ,,
+      """
+  )
+  written =
+    Month.all.map(month => Figure.all.map(it => records.figures(month).text_of(it)).join(" "))
+  expect written[3..6] == ["-2.0 31 5000 97", "1.8 28 4400 97", "5.4 31 4400 112"]
+}
+
+test "a figure that differs from an earlier one for its month is refused by its line" {
+  expect refusal("{full_header}101,January,900,no,,,,97\n102,January,900,no,,,,98\n")
+    == "On line 3, price differs from the 97 that an earlier line gives for January."
+}
+
+test "a figure that isn't allowed is refused by its line, even if its month isn't on record" {
+  (figure, text) = each(helpers.refused_figures)
+  rows = "101,March,900,no,\n101,February,{each("900", "")},no,\"{text}\"\n"
+  expect refusal("home,month,kwh,vacant,{figure.name}\n{rows}")
+    == "On line 3, {figure.name} has to be {figure.allowed(:february)}."
+}
+
+test "a figure may be at its limit, or be written as the page shows it" {
+  (figure, text, written) = each(helpers.accepted_figures)
+  records = read("home,month,kwh,vacant,{figure.name}\n101,February,900,no,\"{text}\"\n")
+  expect records.figures(:february).text_of(figure) == written
+}
+
+test "whether a month has a heated home goes by its weather, wherever that's given" {
+  text = "{full_header}1006,January,300,yes,,,,\n1007,January,,no,,20,,\n"
+  expect read(text).status(numbered(1006), :january) == :heated(300)
+  expect refusal(text.replace(",20,", ",31,")) == "No heated home has a reading for January."
+}
+
+test "any months and figures are written on every row, and read back the same" (
+  chosen: Map<Month, Figures>,
+) {
+  months = Month.all.filter(month => month == :january or chosen.has(month))
+  var records = helpers.only_in(months, helpers.tidy_winter())
+  for month, drawn in chosen {
+    var own = drawn
+    own.weather.days = min(own.weather.days, month.most_days)
+    records.set_figures(month, own)
+  }
+
+  text = write(records)
+  expect read(text) == records
+  expect text.lines().size == 1 + 228 * months.size
+  expect text.lines().all(line => line.split(',').list()[4..].all(it => not it.is_empty()))
+}
+
 test "no text makes it panic" (text: Text) {
+  for figure in Figure.all {
+    _ = refusal("home,month,kwh,vacant,{figure.name}\n101,March,5,no,{text}")
+  }
+
   _ = refusal(text)
   _ = refusal(header + text)
 }

@@ -2,7 +2,10 @@ import test_tabs { css, open_tab }
 import ../rules/helpers { numbered, tidy_winter }
 import ../rules/readings { Reading, Readings }
 import ../rules/season { Month }
-import ./tabs { add_up_statement, open_readings, open_text, open_tidy, text_of, window }
+import ./tabs {
+  add_up_statement, csv_of, open_csv, statement_lines, open_readings, open_text, open_tidy, text_of,
+  window,
+}
 
 with test_tabs
 
@@ -50,4 +53,56 @@ test "a file with one working meter, or with wild readings, is still drawn and a
   tab.click(window(802))
   expect text_of(tab, "#verdict") == "It has no month that was both heated and metered."
   expect tab.count(css(".home .unheated")) == 0 and not tab.screen().contains("NaN")
+}
+
+test "each month is billed at its file's tariff, and an excess is still a share of kWh" {
+  tab = open_csv(csv_of("kwh,vacant,standing,price", [:december, :january], (home, month) => {
+    match (home.number(), month) {
+      (1106, _) => "1301,no,,"
+      (1206, :january) => "1400,no,,"
+      (703, :january) => "1000,no,5000,112"
+      else => "1000,no,,"
+    }
+  }))
+
+  expect tab.name_of(window(1106)) == "1106: ₩150,710"
+  tab.click("December")
+  expect tab.name_of(window(1106)) == "1106: ₩130,590"
+  tab.click("All winter")
+  tab.click(window(1106))
+  expect statement_lines(tab) == [
+    "Standing charge +₩9,400",
+    "Heat for a sheltered home +₩209,000",
+    "Expected bill ₩218,400",
+    "Unexplained +₩62,909",
+    "Rounded down to ₩10 −₩9",
+    "Billed ₩281,300",
+  ]
+  tab.click(window(1206))
+  expect statement_lines(tab).has("Unexplained +₩44,800")
+  expect text_of(tab, "#verdict").ends_with("it used 20% more than its exposure explains.")
+  expect text_of(tab, "#tariff").starts_with(
+    "In Dec it's ₩4,400 a month and ₩97 a kWh. In Jan it's ₩5,000 a month and ₩112 a kWh. Each"
+  )
+}
+
+test "exposures go by the file's weather, so a short October has no false excess" {
+  tab = open_csv(csv_of("kwh,vacant,celsius,days", [:october, :january], (home, month) => {
+    is_corner = home.beyond(:left) is :open_air or home.beyond(:right) is :open_air
+    kwh = if is_corner { 120 } else { 100 }
+    if month == :october { "{kwh},no,13.0,12" } else { "{kwh * 10},no,-2.0,30" }
+  }))
+
+  expect text_of(tab, ".periods :enabled small") == "13.0° | −2.0° | Oct, Jan"
+  tab.click("Unexplained")
+  for (period, corner) in [
+    ("January", "+₩19,400"), ("All winter", "+₩21,340"), ("October", "+₩1,940"),
+  ] {
+    tab.click(period)
+    expect tab.texts(css(".rates b"))[0] == corner
+    expect tab.count(css(".home[aria-label$=': 0%']")) == 228
+  }
+
+  tab.click(window(1106))
+  expect add_up_statement(tab) == 14_100
 }

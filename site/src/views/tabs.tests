@@ -3,15 +3,29 @@ import test_tabs { BrowserTab, css, open_tab }
 import ../rules/helpers { tidy_winter }
 import ../rules/readings { Readings }
 import ../rules/readings_file
+import ../rules/season { Month }
+import ../rules/tower { Home }
 
 pub fn open_text(tab: BrowserTab, name: Str, text: Str) {
   tab.add_file(name, "text/csv", text.bytes)
   tab.type(css("input[type=file]"), name)
 }
 
-pub fn open_readings(records: Readings) -> BrowserTab {
+pub fn open_readings(records: Readings) -> BrowserTab { open_csv(readings_file.write(records)) }
+
+// A file of one row for each home in each month, from a closure that gives the cells after `month`.
+pub fn csv_of(columns: Str, months: [Month], cells: fn(Home, Month) -> Text) -> Text {
+  var text = "home,month,{columns}\n"
+  for month in months {
+    for home in tower.homes { text.add("{home.number()},{month.label},{cells(home, month)}\n") }
+  }
+
+  text
+}
+
+pub fn open_csv(text: Str) -> BrowserTab {
   tab = open_tab("/")
-  open_text(tab, "winter.csv", readings_file.write(records))
+  open_text(tab, "winter.csv", text)
   tab
 }
 
