@@ -57,6 +57,16 @@
 .bills { grid-area: bills; min-width: 0; --background: var(--card); }
 .charts, .details { display: grid; gap: 0.75rem; }
 .details { grid-template-columns: repeat(auto-fit, minmax(min(28rem, 100%), 1fr)); }
+.method { grid-column: 1 / -1; }
+
+/* The figures' headings wrap, so that all four columns fit a phone. */
+.figures table { table-layout: fixed; width: 100%; min-width: 0; }
+.figures :is(th, td) { height: auto; padding: 0.3rem 0.25rem; white-space: normal; }
+.figures th * { white-space: normal; }
+.figures th { vertical-align: bottom; line-height: 1.25; }
+.figures :is(th, td):first-child { width: 3.6rem; padding-inline-start: 0.6rem; }
+.figures th:nth-child(4) { width: 25%; }
+.figures :is(th, td):last-child { padding-inline-end: 0.6rem; }
 
 /* The explanation stays in view while the rest scrolls. */
 .home-panel { grid-area: home; position: sticky; top: 0.75rem; align-self: start; max-height: calc(100dvh - 1.5rem); overflow-y: auto; }

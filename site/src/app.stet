@@ -5,6 +5,7 @@ import ./rules/tower
 import ./views/controls { Legend, LensPicker, PeriodPicker, SelectionSummary }
 import ./views/excess_chart { ExcessChart }
 import ./views/facade { Facade }
+import ./views/figures_panel { FiguresPanel }
 import ./views/floor_chart { FloorChart, FloorSlider }
 import ./views/home_panel { HomePanel }
 import ./views/homes_table { HomesTable }
@@ -44,7 +45,7 @@ view Page() {
       </section>
       <HomePanel/>
       <div class="charts"><ExcessChart/><RunsPanel/><WeatherChart/></div>
-      <div class="details"><RatesPanel/><Method/></div>
+      <div class="details"><FiguresPanel/><RatesPanel/><Method/></div>
       <HomesTable/>
     </main>
     <tooltips.Tooltips/>

@@ -1,5 +1,5 @@
 // What the manager has open and has chosen. Everything else on the page follows from these.
-import ./rules/figures { Celsius }
+import ./rules/figures { Celsius, Figure }
 import ./rules/inspection { Finding }
 import ./rules/lens { Lens }
 import ./rules/made_up
@@ -57,6 +57,11 @@ pub fn make_up_another() {
   seed = if @source is :made_up(last) { last + 1 } else { first_seed }
   @source = :made_up(seed)
   @survey = Survey(made_up.winter(seed).readings)
+}
+
+// If this fails, the old figure stays in force.
+pub fn change_figure(month: Month, figure: Figure, text: Str) {
+  @survey = Survey(@survey.readings.with_figure(month, figure, text))
 }
 
 pub fn show_period(next: Period) { @period = next }

@@ -1,5 +1,5 @@
 // The manager's records, and what they say about each home in each month.
-import ./figures { Figures, Tariff, Weather, usual_weather }
+import ./figures { Figure, Figures, Tariff, Weather, usual_weather }
 import ./season { Month }
 import ./tower { Home }
 
@@ -154,6 +154,28 @@ pub fn Readings.heated_uses(self, month: Month) -> List<(Home, Kwh)> {
   }
 
   uses
+}
+
+pub type Refusal = not_allowed | no_heated_home
+
+// The same records, with one figure changed to what the manager typed.
+pub fn Readings.with_figure(self, month: Month, figure: Figure, text: Str) -> Readings {
+  claim if succeeds { result.figures(month) == @figures(month).changed(month, figure, text) }
+  claim if succeeds { not result.heated_homes(month).is_empty() }
+
+  // No reading changes, and nor does any other month.
+  claim if succeeds {
+    every other: Month {
+      (other == month or result.figures(other) == @figures(other))
+        and every home: Home { result.get(home, other) == @get(home, other) }
+    }
+  }
+
+  next = @figures(month).changed(month, figure, text) else fail Refusal.not_allowed
+  var changed = self
+  changed.set_figures(month, next)
+  if changed.heated_uses(month).is_empty() { fail Refusal.no_heated_home }
+  changed
 }
 
 pub fn Readings.unheated_months(self, home: Home, months: [Month]) -> List<Month> {

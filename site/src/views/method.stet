@@ -5,7 +5,7 @@ import ../rules/season { Month }
 import ./wording
 
 pub view Method() {
-  <section class="panel">
+  <section class="panel method">
     <h2>"How a bill is explained"</h2>
     <dl>
       <dt>"Neighbors"</dt>

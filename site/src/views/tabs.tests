@@ -31,6 +31,11 @@ pub fn open_csv(text: Str) -> BrowserTab {
 
 pub fn open_tidy() -> BrowserTab { open_readings(tidy_winter()) }
 
+pub fn enter(tab: BrowserTab, field: Str, text: Str) {
+  tab.type(field, text)
+  tab.press_in(field, "enter")
+}
+
 pub fn window(number: Int) -> Text { css("#home-{number}") }
 
 pub fn text_of(tab: BrowserTab, selector: Str) -> Text { tab.texts(css(selector)).join(" | ") }

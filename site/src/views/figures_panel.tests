@@ -1,0 +1,156 @@
+import test_tabs { BrowserTab, css, open_tab }
+import ../rules/helpers { accepted_figures, level_winter, only_in, refused_figures }
+import ./tabs {
+  add_up_statement, csv_of, enter, open_csv, open_readings, open_text, open_tidy, text_of, window,
+}
+import ../rules/tower
+
+with test_tabs
+
+const january_price = "Price of a kWh in January"
+
+fn figures_of(tab: BrowserTab, month: Month) -> Text {
+  Figure.all.map(figure => tab.value(label_of(month, figure))).join(" ")
+}
+
+fn window_labels(tab: BrowserTab) -> List<Text> {
+  tower.homes.map(home => tab.name_of(window(home.number())))
+}
+
+test "each month on record has its figures, and opening a file replaces them all" {
+  tab = open_tab("/")
+  expect tab.count(css(".figures input")) == 28
+  expect figures_of(tab, :february) == "1.8 28 4400 97"
+  enter(tab, "Days of heating in March", "9")
+  open_text(tab, "a.csv", "home,month,kwh,vacant,price\n101,March,9,no,120\n101,October,9,no,\n")
+  expect text_of(tab, ".figures tbody td:first-child") == "Oct | Mar"
+  expect figures_of(tab, :october) == "14.6 31 4400 97"
+  expect figures_of(tab, :march) == "5.4 31 4400 120"
+}
+
+test "a new price changes only its own month's won, and comes back with the saved file" {
+  set_time_limit(120s)
+  tab = open_tab("/")
+  tab.click("December")
+  december = window_labels(tab)
+  tab.click("January")
+  tab.click("Brush +12% and up")
+  places = tab.texts(css(".place"))
+  excesses = window_labels(tab)
+
+  enter(tab, january_price, "100")
+  expect text_of(tab, "#home-title") == "Home 1311" and add_up_statement(tab) == 129_300
+  expect text_of(tab, "#verdict").ends_with("January, 7% more than its exposure explains.")
+  expect tab.texts(css(".place")) == places and places.size == 3
+  expect text_of(tab, ".runs li:first-child .place").starts_with("Line 12")
+  expect text_of(tab, ".runs li:first-child small") == "₩230,500 extra"
+  expect window_labels(tab) == excesses
+  expect text_of(tab, "#tariff").contains("In Jan it's ₩4,400 a month and ₩100 a kWh.")
+  tab.click(css(".scene button", text: "Billed"))
+  tab.click("December")
+  expect window_labels(tab) == december
+
+  tab.click("January")
+  tab.click("Save CSV")
+  tab.click("Make up another")
+  expect tab.value(january_price) == "97"
+  expect text_of(tab, "#tariff").starts_with("It's ₩4,400 a month and ₩97 a kWh, rounded down")
+  open_text(tab, "saved.csv", tab.downloads()[0].text())
+  expect tab.value(january_price) == "100" and add_up_statement(tab) == 129_300
+}
+
+test "the rates, and what neighbors saved, go by each month's own price" {
+  tab = open_tidy()
+  enter(tab, january_price, "200")
+  tab.click(window(802))
+  expect tab.texts(css(".rates b"))[1] == "+₩60,000" and text_of(tab, ".share b") == "₩84,000"
+
+  // A roof adds 300 kWh in January, and 905 in the other months.
+  tab.click("All winter")
+  expect tab.texts(css(".rates b"))[1] == "+₩147,785"
+}
+
+test "what a made-up winter really hides follows its price, and not its weather" {
+  tab = open_tab("/")
+  tab.click("Show what this made-up winter really hides")
+  enter(tab, january_price, "100")
+  enter(tab, "Days of heating in January", "20")
+  expect tab.texts(css(".rates small"))[1] == "really +₩26,500"
+}
+
+fn january_with_1006_at(kwh: Int) -> Text {
+  csv_of("kwh,vacant,celsius,days", [:january], (home, _) => match home.number() {
+    503 => ",no,,"
+    1006 => "{kwh},yes,-2.0,30"
+    else => "1000,no,,"
+  })
+}
+
+// Whether 1006 is unheated, and what the failed meter in 503 is billed.
+fn outcome(tab: BrowserTab) -> (Bool, Int) {
+  expect tab.name_of(window(503)) == "503: failed meter"
+  tab.click(window(503))
+  (tab.name_of(window(1006)) == "1006: unheated", add_up_statement(tab))
+}
+
+test "who's unheated follows the weather, in a file and on the page" {
+  expect outcome(open_csv(january_with_1006_at(289))) == (true, 101_400)
+  tab = open_csv(january_with_1006_at(290))
+  expect outcome(tab) == (false, 101_100)
+  enter(tab, "Mean outside temperature in January", "−3.4")
+  enter(tab, "Days of heating in January", "31")
+  expect outcome(tab) == (true, 101_400)
+  expect text_of(tab, ".periods [aria-pressed=true] small") == "−3.4°"
+}
+
+test "a value that isn't allowed is refused with the reason, and the old figure stays" {
+  tab = open_readings(only_in([:february], level_winter([])))
+  before = text_of(tab, "main")
+  for (figure, text) in refused_figures + [(Figure.price, Text(""))] {
+    enter(tab, label_of(:february, figure), text)
+    reason = match figure {
+      :celsius => "Mean outside temperature in February wasn't changed. It has to be from −30.0 to 17.0, in tenths."
+      :days =>
+        "Days of heating in February wasn't changed. It has to be a whole number from 1 to 29."
+      :standing =>
+        "Standing charge in February wasn't changed. It has to be whole won from 0 to 100,000."
+      :price => "Price of a kWh in February wasn't changed. It has to be whole won from 1 to 1,000."
+    }
+
+    expect tab.is_visible(reason)
+    expect figures_of(tab, :february) == "1.8 28 4400 97" and text_of(tab, "main") == before
+    test_tabs.wait(20s)
+    expect not tab.is_visible(reason)
+  }
+}
+
+test "a value at its limit is taken, and the explanation still adds up" {
+  tab = open_readings(only_in([:february], level_winter([])))
+  for (figure, text, written) in accepted_figures {
+    enter(tab, label_of(:february, figure), text)
+    expect tab.value(label_of(:february, figure)) == written
+  }
+
+  expect tab.count(css(".toast")) == 0 and add_up_statement(tab) == 1_100_000
+}
+
+test "a change that would leave a month with no heated home is refused" {
+  tab = open_csv("home,month,kwh,vacant,days\n1006,January,300,yes,20\n")
+  enter(tab, "Days of heating in January", "31")
+  expect tab.is_visible(
+    "Days of heating in January wasn't changed. That would leave January with no heated home."
+  )
+  expect figures_of(tab, :january) == "-3.4 20 4400 97"
+  expect tab.name_of(window(1006)) == "1006: ₩33,500"
+}
+
+test "every field is in sight, with room for the longest figure" {
+  tab = open_tab("/")
+  tab.resize(each(360, 800, 1440), 800)
+  enter(tab, "Standing charge in January", "100000")
+  panel = tab.bounding_box(css(".figures"))
+  last = tab.bounding_box(css("[aria-label='{january_price}']"))
+  expect last.x + last.width < panel.x + panel.width
+    and tab.bounding_box(css(".figures table")).width < panel.width
+  expect not tab.overflows_horizontally(css("[aria-label='Standing charge in January']"))
+}
