@@ -10,6 +10,7 @@ polyline.tower { stroke: #97a3c2; stroke-width: 1.3; stroke-dasharray: 4 3; }
 .month:focus-visible rect { stroke: var(--ring); stroke-width: 2; }
 .current { fill: white; }
 .degrees { font-size: 9.5px; }
+.degrees.long { font-size: 8.5px; }
 
 .key { display: flex; flex-wrap: wrap; gap: 0 0.8rem; margin-bottom: 0; padding: 0; font-size: 0.78rem; }
 .key li { display: flex; align-items: center; gap: 0.3rem; margin: 0; }

@@ -1,5 +1,7 @@
 // The lit homes in each month, against its outside temperature. Clicking a month opens it.
 import ../dashboard
+import ../rules/figures
+import ../rules/lens { Span }
 import ../rules/season { Month }
 import ../rules/selection { Selection }
 import ../rules/tower { Home }
@@ -9,11 +11,28 @@ import ./wording
 
 const top = 8
 const bottom = 128
+const column_width = 30
+
+// The ends of the axis of temperature, in hundredths of a pixel.
+const left = 5816
+const right = 28_496
 
 live months = weather.coldest_first(dashboard.survey)
+live places = places_of(@months.map(month => dashboard.celsius_in(month).units))
+
+// The axis covers the usual weather, and stretches for any that's colder or warmer. Months are then
+// moved aside until their columns don't overlap.
+fn places_of(tenths: [Int]) -> List<Int> {
+  covered = tenths + Month.all.map(month => figures.usual_weather(month).celsius.units)
+  span = Span.around(covered.map(it => F64(it)))
+  wanted =
+    tenths.map(it => left + (F64(right - left) * span.fraction(F64(it))).round().to_int_clamped())
+  weather.keep_apart(wanted, 100 * column_width, right)
+}
 
 fn across(month: Month) -> F64 {
-  (101.0 + F64(dashboard.celsius_in(month)) * 12.6).round_to(1)
+  at = @months.find(month) else panic("only the months on record are drawn")
+  (F64(@places[at]) / 100.0).round_to(1)
 }
 
 fn spreads_of(homes: Set<Home>) -> List<Spread> {
@@ -103,8 +122,10 @@ view MonthColumn(month: Month) {
     on.keydown.enter={dashboard.show_period(:month(month))}
     on.keydown.space.prevent={dashboard.show_period(:month(month))}
   >
-    <rect x="-15" width="30" height="160" rx="5"/>
+    <rect x={-column_width / 2} width={column_width} height="160" rx="5"/>
     <text y="143">{month.short}</text>
-    <text class="degrees" y="155">{wording.celsius(dashboard.celsius_in(month))}</text>
+    <text class="degrees" class.long={dashboard.celsius_in(month) <= -10.0} y="155">
+      {wording.celsius(dashboard.celsius_in(month))}
+    </text>
   </g>
 }

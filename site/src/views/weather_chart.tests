@@ -1,5 +1,6 @@
-import test_tabs { css }
-import ./tabs { open_tidy, text_of, window }
+import test_tabs { BrowserTab, css, open_tab }
+import ../rules/helpers { only_in, tidy_winter }
+import ./tabs { enter, open_readings, open_tidy, text_of, window }
 
 with test_tabs
 
@@ -47,4 +48,57 @@ test "the band is the brushed homes', and the rings are the chosen home's" {
     tab.click(window(number))
     expect tab.attribute(css("#weather-chart .chosen-mark[cx='58.2']"), "cy") == y
   }
+}
+
+fn set_temperatures(tab: BrowserTab, changes: [(Month, Text)]) {
+  for (month, celsius) in changes {
+    enter(tab, "Mean outside temperature in {month.label}", celsius)
+  }
+}
+
+// From left to right, each month's labels are inside the chart and clear of the last month's, and a
+// click on it opens it.
+fn check_months(tab: BrowserTab, in_order: [Month]) {
+  chart = tab.bounding_box(css("#weather-chart"))
+  var taken = 0.0
+  for month in in_order {
+    column = "#weather-chart .month[aria-label^='{month.label}']"
+    tab.click(css(column))
+    expect tab.name_of(css(".periods [aria-pressed=true]")) == month.label
+    labels = ["first", "last"].map(which => tab.bounding_box(css("{column} text:{which}-of-type")))
+    for label in labels {
+      expect label.x > max(taken, chart.x) and label.x + label.width <= chart.x + chart.width
+    }
+
+    for label in labels { taken = max(taken, label.x + label.width) }
+  }
+}
+
+test "months that are very cold, or at one temperature, can each be read and clicked" {
+  set_time_limit(120s)
+  tab = open_tab("/")
+  tab.resize(each(1440, 390), 900)
+  set_temperatures(tab, [(:january, "-12.0"), (:december, "-1.0"), (:february, "-1.0")])
+  expect text_of(tab, ".periods small") == "14.6° | 8.2° | −1.0° | −12.0° | −1.0° | 5.4° | 12.0°"
+  expect text_of(tab, ".month .degrees") == "−12.0° | −1.0° | −1.0° | 5.4° | 8.2° | 12.0° | 14.6°"
+  check_months(tab, [:january, :december, :february, :march, :november, :april, :october])
+}
+
+test "all seven months can be at either limit" {
+  set_time_limit(120s)
+  tab = open_tab("/")
+  tab.resize(390, 900)
+  celsius = each("-30", "-9.9", "17")
+  set_temperatures(tab, Month.all.map(month => (month, Text(celsius))))
+  check_months(tab, Month.all)
+}
+
+test "a month's figures are drawn where its own temperature puts it" {
+  tab = open_readings(only_in([:january, :march], tidy_winter()))
+  set_temperatures(tab, [(:march, "-21.4")])
+
+  // The axis now runs from −21.4° to 14.6°, and January is halfway along it.
+  expect tab.attribute(css(january), "transform") == "translate(171.6 0)"
+  points = (tab.attribute(css("polyline.lit"), "points") else "").split(' ').list()
+  expect points.map(it => Text(it.cut(',').0)) == ["58.2", "171.6"]
 }
