@@ -1,6 +1,7 @@
 // An axis with round ticks, which covers some values.
 import ../rules/lens { Lens, Span }
 import ../rules/survey { Report }
+import ./wording
 
 pub data Axis { span: Span, ticks: List<F64> }
 
@@ -23,6 +24,12 @@ fn round_step(rough: F64) -> F64 {
 // The pixel for a value, on an axis that's drawn between these two.
 pub fn Axis.place(self, value: F64, from: Int, to: Int) -> F64 {
   (F64(from) + F64(to - from) * @span.fraction(value)).round_to(1)
+}
+
+// At a low price, ticks are under ₩1,000 apart, and would be rounded to the same or a wrong label.
+pub fn Axis.label(self, lens: Lens, tick: F64) -> Text {
+  is_fine = @ticks is [first, second, ..] and second - first < 1000.0
+  if is_fine { wording.exact_measure(lens, tick) } else { wording.short_measure(lens, tick) }
 }
 
 // Billed and expected share an axis, so that only the dots move when one replaces the other.

@@ -154,3 +154,16 @@ test "every field is in sight, with room for the longest figure" {
     and tab.bounding_box(css(".figures table")).width < panel.width
   expect not tab.overflows_horizontally(css("[aria-label='Standing charge in January']"))
 }
+
+test "at a low price, the charts' ticks still say where they are" {
+  tab = open_tab("/")
+  enter(tab, january_price, "1")
+  for (standing, ticks) in [("100000", "₩101.0k | ₩101.5k"), ("0", "₩1.0k | ₩1.5k")] {
+    enter(tab, "Standing charge in January", standing)
+    expect text_of(tab, "#floor-chart .tick") == ticks
+    expect Set.of(tab.texts(css("#wing-chart .tick")))
+      == Set.of(tab.texts(css("#floor-chart .tick")))
+  }
+
+  expect text_of(tab, "#color-scale span").starts_with("₩880 | ")
+}

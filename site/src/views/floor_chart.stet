@@ -33,7 +33,7 @@ pub view FloorChart() {
     for tick in @axis.ticks key tick.to_int_clamped() {
       x = @axis.place(tick, left, right)
       <path class="grid" d="M{x} {top_of(floor_count)}V{ground}"/>
-      <text class="tick" x={x} y={ground + 17}>{wording.short_measure(dashboard.lens, tick)}</text>
+      <text class="tick" x={x} y={ground + 17}>{@axis.label(dashboard.lens, tick)}</text>
     }
     if @floors != (Floors {}) {
       <rect

@@ -76,7 +76,7 @@ pub view WeatherChart() {
         y = @axis.place(tick, bottom, top)
         <path class="grid" d="M42 {y}H300"/>
         <text class="tick" x="38" y={y + 4.0} text-anchor="end">
-          {wording.short_measure(dashboard.lens, tick)}
+          {@axis.label(dashboard.lens, tick)}
         </text>
       }
       <polygon class="band" points={band_points(@axis, @lit)}/>

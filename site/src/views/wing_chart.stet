@@ -30,7 +30,7 @@ pub view WingChart() {
       y = @axis.place(tick, bottom, top)
       <path class="grid" d="M{margin} {y}H{layout.width - margin}"/>
       <text class="tick" x={margin - 3} y={y + 4.0} text-anchor="end">
-        {wording.short_measure(dashboard.lens, tick)}
+        {@axis.label(dashboard.lens, tick)}
       </text>
     }
     for wing in Wing.all { <WingPanel wing={wing} axis={@axis}/> }

@@ -30,8 +30,15 @@ pub fn measure(lens: Lens, value: F64) -> Text {
 }
 
 pub fn short_measure(lens: Lens, value: F64) -> Text {
-  if lens == :unexplained or value == 0.0 { return measure(lens, value) }
+  if lens == :unexplained or value < 1000.0 { return measure(lens, value) }
   "{won((value / 1000.0).round().to_int_clamped())}k"
+}
+
+// It's cut short only if that loses nothing.
+pub fn exact_measure(lens: Lens, value: F64) -> Text {
+  whole = value.round().to_int_clamped()
+  if lens == :unexplained or whole < 1000 or whole % 100 != 0 { return measure(lens, value) }
+  "{won(whole / 1000)}.{whole % 1000 / 100}k"
 }
 
 pub fn during(period: Period, months: [Month]) -> Text {
