@@ -55,6 +55,7 @@
 .charts { grid-area: charts; }
 .details { grid-area: details; }
 .bills { grid-area: bills; min-width: 0; --background: var(--card); }
+.homes :is(th, td):last-child { padding-inline-end: 0.75rem; }
 .charts, .details { display: grid; gap: 0.75rem; }
 .details { grid-template-columns: repeat(auto-fit, minmax(min(28rem, 100%), 1fr)); }
 .method { grid-column: 1 / -1; }

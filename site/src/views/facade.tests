@@ -149,3 +149,12 @@ test "a home's tooltip doesn't get in the way of clicking the home under it" {
   tab.pointer_up()
   expect text_of(tab, "#home-title") == "Home 1006"
 }
+
+test "every fifth floor is labeled, level with its homes" {
+  tab = test_tabs.open_tab("/")
+  expect text_of(tab, "#facade .floor") == "1F | 5F | 10F | 15F | 20F"
+  (label, home) =
+    (tab.bounding_box(css("#facade .floor", text: "20F")), tab.bounding_box(window(2003)))
+  expect home.y < label.y + label.height / 2.0 < home.y + home.height
+  expect label.x + label.width < home.x
+}

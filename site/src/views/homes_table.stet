@@ -66,7 +66,7 @@ pub view HomesTable() {
           "home" => <button class="link" on.click={explain(row.home)}>"{row.home}"</button>
           "expected" => "{wording.won(row.expected)}"
           "billed" => "{wording.won(row.billed)}"
-          "excess" => "{row.excess.map(wording.percent) else "–"}"
+          "excess" => <span class="percent">"{row.excess.map(wording.percent) else "–"}"</span>
           else => "{@table.cell_text(row, field)}"
         }
       }

@@ -45,3 +45,11 @@ test "the greatest excess comes first, and a selection is listed even from a lat
   tab.click("Brush +12% and up")
   expect tab.count(css(".homes tbody button")) == 4
 }
+
+test "the last column is clear of the table's edge" {
+  tab = open_tidy()
+  tab.resize(1440, 900)
+  table = tab.bounding_box(css(".homes table"))
+  excess = tab.bounding_box(css(".homes tbody tr:first-child .percent"))
+  expect table.x + table.width - (excess.x + excess.width) >= 8.0
+}

@@ -23,4 +23,5 @@ button:hover { border-color: currentColor; }
 button.failed { border: 1px dashed var(--unknown); background: #11141d; color: var(--unknown); }
 button.unheated { border: 1px solid var(--ice); background: #0c2c4d; color: var(--ice); }
 .stairwell { background: var(--accent); color: var(--muted-foreground); }
+.side > .open { padding-inline: 0.6rem; }
 .open { background: repeating-linear-gradient(135deg, #202c4d 0 2px, transparent 2px 6px); color: #cfd9f3; }

@@ -26,7 +26,7 @@ pub view Surroundings(home: Home) {
           :home(neighbor) => <Neighbor home={neighbor}/>
           :stairwell => <span class="stairwell">"Stairwell"</span>
           :ground => <span class="open">"Ground"</span>
-          :open_air => <span class="open">{open_air_label(side)}</span>
+          :open_air => <span class="open"><span>{open_air_label(side)}</span></span>
         }
       </div>
     }

@@ -1,4 +1,4 @@
-import test_tabs
+import test_tabs { css, open_tab }
 import ../rules/helpers { troubled_winter }
 import ./tabs { open_readings, text_of, window }
 
@@ -38,4 +38,12 @@ test "each month counts its own unheated neighbors, and has a line for just thos
     expect text_of(tab, "#counts span") == "2 outside walls | {count}"
     expect text_of(tab, ".waterfall .neighbor dt") == lines
   }
+}
+
+test "the words for an outside wall are clear of the edges of their box" {
+  tab = open_tab("/")
+  tab.resize(each(1440, 390), 900)
+  tab.click(window(1201))
+  (box, words) = (tab.bounding_box(css(".left .open")), tab.bounding_box(css(".left .open span")))
+  expect words.x - box.x >= 6.0 and box.x + box.width - (words.x + words.width) >= 6.0
 }
