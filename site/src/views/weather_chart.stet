@@ -42,17 +42,21 @@ fn spreads_of(homes: Set<Home>) -> List<Spread> {
   })
 }
 
-fn point(axis: Axis, month: Month, value: F64) -> Text {
-  "{across(month)},{axis.place(value, bottom, top)}"
+// One month alone would have no line or band, so it's drawn across its column.
+fn points(axis: Axis, spreads: [Spread], value_of: fn(Spread) -> F64) -> List<Text> {
+  offsets: List<F64> = if spreads.size == 1 { [-10.0, 10.0] } else { [0.0] }
+  spreads.flat_map(spread => {
+    y = axis.place(value_of(spread), bottom, top)
+    offsets.map(offset => "{(across(spread.month) + offset).round_to(1)},{y}")
+  })
 }
 
 fn median_points(axis: Axis, spreads: [Spread]) -> Text {
-  spreads.map(spread => point(axis, spread.month, spread.median)).join(" ")
+  points(axis, spreads, it => it.median).join(" ")
 }
 
 fn band_points(axis: Axis, spreads: [Spread]) -> Text {
-  highs = spreads.map(spread => point(axis, spread.month, spread.high))
-  (highs + spreads.reversed().map(spread => point(axis, spread.month, spread.low))).join(" ")
+  (points(axis, spreads, it => it.high) + points(axis, spreads, it => it.low).reversed()).join(" ")
 }
 
 live whole_tower = spreads_of(Set.of(tower.homes))

@@ -102,3 +102,13 @@ test "a month's figures are drawn where its own temperature puts it" {
   points = (tab.attribute(css("polyline.lit"), "points") else "").split(' ').list()
   expect points.map(it => Text(it.cut(',').0)) == ["58.2", "171.6"]
 }
+
+test "a winter of one month still shows its median and its band" {
+  tab = open_readings(only_in([:january], tidy_winter()))
+  tab.click("Brush +12% and up")
+  expect tab.attribute(css("polyline.lit"), "points") == "48.2,8 68.2,8"
+  expect tab.attribute(css("polyline.tower"), "points") == "48.2,128 68.2,128"
+
+  // January alone has too few vacancies for a rate, so the homes above them are lit at 14% and 15%.
+  expect tab.attribute(css("polygon.band"), "points") == "48.2,8 68.2,8 68.2,58.4 48.2,58.4"
+}
