@@ -72,7 +72,11 @@ pub fn Figures.text_of(self, figure: Figure) -> Text {
 pub fn Figures.changed(self, month: Month, figure: Figure, text: Str) -> Figures? {
   claim if result is some(next) {
     (figure == :celsius or next.weather.celsius == @weather.celsius)
-      and (if figure == :days { next.weather.days <= month.most_days } else { next.weather.days == @weather.days })
+      and (if figure == :days {
+        next.weather.days <= month.most_days
+      } else {
+        next.weather.days == @weather.days
+      })
       and (figure == :standing or next.tariff.standing == @tariff.standing)
       and (figure == :price or next.tariff.price == @tariff.price)
   }

@@ -160,7 +160,10 @@ pub type Refusal = not_allowed | no_heated_home
 
 // The same records, with one figure changed to what the manager typed.
 pub fn Readings.with_figure(self, month: Month, figure: Figure, text: Str) -> Readings {
-  claim if succeeds { result.figures(month) == @figures(month).changed(month, figure, text) }
+  claim if succeeds {
+    result.figures(month) == @figures(month).changed(month, figure, text)
+  }
+
   claim if succeeds { not result.heated_homes(month).is_empty() }
 
   // No reading changes, and nor does any other month.

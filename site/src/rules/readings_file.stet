@@ -24,8 +24,9 @@ pub fn write(records: Readings) -> Text {
       reading = records.get(home, month)
       kwh = reading.kwh.map(used => "{used}") else ""
       vacant = if reading.is_vacant { "yes" } else { "no" }
-      cells: List<Text> = ["{home.number()}", month.label, kwh, vacant]
-      out.write_row(cells + figure_cells)
+      var cells: List<Text> = ["{home.number()}", month.label, kwh, vacant]
+      cells.extend(figure_cells)
+      out.write_row(cells)
     }
   }
 

@@ -12,8 +12,8 @@ Row is fields.Fields
 table heading(figure: Figure) -> Str {
   :celsius  => "Outside, °C"
   :days     => "Days of heating"
-  :standing => "Standing charge, ₩"
-  :price    => "Price of a kWh, ₩"
+  :standing => "Standing charge,\u{a0}₩"
+  :price    => "Price of a kWh,\u{a0}₩"
 }
 
 pub view FiguresPanel() {

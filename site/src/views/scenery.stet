@@ -30,8 +30,11 @@ pub view Shell() {
   }
   <rect class="concrete" x={left_of(7) - 3} y={top_of(2)} width="6" height={2 * home_height}/>
   <path class="street" d="M0 {ground + 1}H{layout.width}"/>
+
   // The first two lines stop short of floor 20, so its label is beside the third.
   for (floor, line) in [(1, 1), (5, 1), (10, 1), (15, 1), (20, 3)] key floor {
-    <text class="floor" x={left_of(tower.Line(line)) - 16} y={layout.middle_of(floor) + 4}>"{floor}F"</text>
+    <text class="floor" x={left_of(tower.Line(line)) - 16} y={layout.middle_of(floor) + 4}>
+      "{floor}F"
+    </text>
   }
 }

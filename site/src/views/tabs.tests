@@ -17,7 +17,9 @@ pub fn open_readings(records: Readings) -> BrowserTab { open_csv(readings_file.w
 pub fn csv_of(columns: Str, months: [Month], cells: fn(Home, Month) -> Text) -> Text {
   var text = "home,month,{columns}\n"
   for month in months {
-    for home in tower.homes { text.add("{home.number()},{month.label},{cells(home, month)}\n") }
+    for home in tower.homes {
+      text.add("{home.number()},{month.label},{cells(home, month)}\n")
+    }
   }
 
   text
