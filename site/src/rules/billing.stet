@@ -39,6 +39,8 @@ fn added_kwh(estimate: Estimate, exposure: Exposure, month: Month, factor: Facto
 }
 
 fn exposed_kwh(estimate: Estimate, exposure: Exposure, month: Month) -> Int {
+  claim result == Factor.all.sum(factor => added_kwh(estimate, exposure, month, factor))
+
   Factor.all.sum(factor => added_kwh(estimate, exposure, month, factor))
 }
 
@@ -85,6 +87,8 @@ fn expected_heat(
     heat.add(:exposed(factor), tariff.price * added_kwh(estimate, exposure, month, factor))
   }
 
+  prove Factor.all[..Factor.all.size].sum(done => added_kwh(estimate, exposure, month, done))
+    == exposed_kwh(estimate, exposure, month)
   prove heat.billed == tariff.price * (sheltered + exposed_kwh(estimate, exposure, month))
   heat
 }

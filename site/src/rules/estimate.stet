@@ -38,12 +38,16 @@ fn term_of(factor: Factor) -> Int { Month.all.size + Int(factor) }
 data Observation { home: Home, exposure: Exposure, month: Month, kwh: Kwh }
 
 // A month that isn't on record has none, so that its weather can't rule out a rate.
+spec fn counted_degree_days(readings: Readings, month: Month) -> F64 {
+  if readings.is_on_record(month) { readings.weather(month).degree_days() } else { 0.0 }
+}
+
 fn degree_days_of(readings: Readings) -> ByMonth {
+  claim identical(result, Month.all.map(month => counted_degree_days(readings, month)))
+
   on_record = readings.months_on_record()
-  Month.all.map(month => if on_record.has(month) {
-    readings.weather(month).degree_days()
-  } else {
-    0.0
+  Month.all.map(month => {
+    if on_record.has(month) { readings.weather(month).degree_days() } else { 0.0 }
   })
 }
 
@@ -192,6 +196,9 @@ pub proof fn a_failed_meter_moves_no_estimate(a: Readings, b: Readings) {
   prove every month: Month { observed(a, month) == observed(b, month) } by {
     same_observations(a, b, month)
   }
+
+  prove every month: Month { a.is_on_record(month) == b.is_on_record(month) }
+  prove identical(degree_days_of(a), degree_days_of(b))
 }
 
 proof fn same_observations(a: Readings, b: Readings, month: Month) {

@@ -122,6 +122,8 @@ pub spec fn Readings.heated_homes(self, month: Month) -> [Home] {
 pub spec fn Readings.metered(self, home: Home, month: Month) -> Kwh { @get(home, month).kwh else 0 }
 
 pub spec fn Readings.is_on_record(self, month: Month) -> Bool {
+  opaque
+
   any home in tower.homes { @metered(home, month) > 0 }
 }
 

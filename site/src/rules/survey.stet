@@ -38,7 +38,7 @@ pub fn Survey.months_in(self, period: Period) -> List<Month> {
 
   claim result.all_distinct(month => month)
 
-  @months_on_record.filter(month => period.has(month))
+  Month.all.filter(month => period.has(month) and @months_on_record.has(month))
 }
 
 pub fn Survey.status(self, home: Home, month: Month) -> Status { @readings.status(home, month) }
