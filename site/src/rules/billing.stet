@@ -27,6 +27,14 @@ pub fn average_use(readings: Readings, month: Month) -> Kwh {
   stats.divide_rounded(uses.sum(((_, kwh)) => Int(kwh)), uses.size)
 }
 
+pub proof fn an_average_goes_by_its_own_month(a: Readings, b: Readings, month: Month) {
+  require a.has_same_heat(b, month)
+  claim average_use(a, month) == average_use(b, month)
+
+  filter_same(tower.homes, home => a.was_heated(home, month), home => b.was_heated(home, month))
+  prove a.heated_uses(month) == b.heated_uses(month)
+}
+
 pub fn billed_kwh(status: Status, average: Kwh) -> Kwh {
   match status {
     :heated(kwh) | :unheated(kwh) => kwh

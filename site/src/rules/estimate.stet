@@ -201,6 +201,27 @@ pub proof fn a_failed_meter_moves_no_estimate(a: Readings, b: Readings) {
   prove identical(degree_days_of(a), degree_days_of(b))
 }
 
+// Nor can a tariff, or anything about a month that isn't on record.
+pub proof fn only_recorded_heat_moves_an_estimate(a: Readings, b: Readings) {
+  require every month: Month {
+    a.has_same_heat(b, month) or (not a.is_on_record(month) and not b.is_on_record(month))
+  }
+
+  claim if Estimate(a) returns first and Estimate(b) returns second { identical(first, second) }
+
+  prove every month: Month { observed(a, month) == observed(b, month) } by {
+    if a.has_same_heat(b, month) {
+      same_observations(a, b, month)
+    } else {
+      filter_none(tower.homes, home => a.was_heated(home, month))
+      filter_none(tower.homes, home => b.was_heated(home, month))
+    }
+  }
+
+  prove every month: Month { a.is_on_record(month) == b.is_on_record(month) }
+  prove identical(degree_days_of(a), degree_days_of(b))
+}
+
 proof fn same_observations(a: Readings, b: Readings, month: Month) {
   require a.weather(month) == b.weather(month)
   require every home: Home {

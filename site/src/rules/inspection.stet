@@ -96,6 +96,61 @@ pub proof fn a_failed_meter_is_no_evidence(survey: Survey, period: Period, brush
   }
 }
 
+// Neither a tariff nor a month that isn't on record changes which runs are found.
+pub proof fn only_recorded_heat_makes_a_run(
+  a: Survey,
+  b: Survey,
+  period: Period,
+  brush: Selection,
+) {
+  require a.has_same_heat(b)
+
+  claim if a.reports(period) returns first and b.reports(period) returns second {
+    if findings(first, brush) returns these and findings(second, brush) returns those {
+      every finding in these {
+        any other in those { other.run == finding.run }
+      }
+    }
+  }
+
+  if a.reports(period) returns first and b.reports(period) returns second {
+    prove every at in 0..first.size {
+      first[at].home == second[at].home and first[at].excess == second[at].excess
+    } by {
+      survey.only_recorded_heat_is_judged(a, b, first[at].home, period)
+    }
+
+    runs_go_by_excess(first, second, brush)
+  }
+}
+
+proof fn runs_go_by_excess(first: [Report], second: [Report], brush: Selection) {
+  require first.size == second.size
+  require every at in 0..first.size {
+    first[at].home == second[at].home and first[at].excess == second[at].excess
+  }
+
+  claim if findings(first, brush) returns these and findings(second, brush) returns those {
+    every finding in these {
+      any other in those { other.run == finding.run }
+    }
+  }
+
+  prove every at in 0..first.size { brush.has(first[at]) == brush.has(second[at]) }
+
+  if marks_of(first, brush) returns a and marks_of(second, brush) returns b {
+    prove every home: Home {
+      a.suspects.has(home) == b.suspects.has(home) and a.unjudged.has(home) == b.unjudged.has(home)
+    }
+
+    prove every run: Run {
+      runs.is_run(a, run.line, run.bottom, run.top) == runs.is_run(b, run.line, run.bottom, run.top)
+    } by {
+      runs.same_marks_make_the_same_runs(a, b, run)
+    }
+  }
+}
+
 spec fn counts_floor(finding: Finding, floor: Int) -> Bool {
   tower.home_at(finding.run.line, floor) is some(home) and finding.homes.has(home)
 }

@@ -5,6 +5,7 @@ import ./exposure { Factor }
 import ./figures { Figures, Tariff, Tenths, Weather }
 import ./helpers { numbered }
 import ./peers
+import ./readings_file
 import ./readings { Reading, Readings }
 import ./season { Month, Period }
 import ./statement { Cause }
@@ -181,5 +182,23 @@ test "every home's explanation agrees with a plain model, in a month and over th
       expect peers.saved_by_neighbors(survey, home, months) == models.sum(it => it.saved(number))
       expect peers.cost_to_neighbors(survey, home, months) == models.sum(it => it.blamed(number))
     }
+  }
+}
+
+test "a saved file leaves out the months that aren't on record, and opens to the same reports" (
+  seed: u16,
+  month: Month,
+  missing: Set<Month>,
+) {
+  set_time_limit(120s)
+  on_record = Month.all.filter(it => it == month or not missing.has(it))
+  var records = rough_winter(seed, on_record), rng = random.new(seed)
+  for other in Month.all.filter(it => not on_record.has(it)) {
+    records.set_figures(other, some_figures(edit rng, other))
+  }
+
+  (before, after) = (Survey(records), Survey(readings_file.read(readings_file.write(records))))
+  for period in [Period.month(month), Period.winter] {
+    expect after.reports(period) == before.reports(period)
   }
 }

@@ -127,6 +127,12 @@ pub spec fn Readings.is_on_record(self, month: Month) -> Bool {
   any home in tower.homes { @metered(home, month) > 0 }
 }
 
+// Both have the same readings and weather for the month. Their tariffs may differ.
+pub spec fn Readings.has_same_heat(self, other: Readings, month: Month) -> Bool {
+  @weather(month) == other.weather(month)
+    and every home: Home { @get(home, month) == other.get(home, month) }
+}
+
 // The months that have a reading above zero, from October on.
 pub fn Readings.months_on_record(self) -> List<Month> {
   claim result == Month.all.filter(month => @is_on_record(month))

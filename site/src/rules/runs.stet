@@ -102,6 +102,26 @@ pub fn find_runs(marks: Marks) -> List<Run> {
   marks.suspects.keys().filter_map(home => run_from(marks, home.line, home.floor))
 }
 
+// A run goes by which homes are marked, and not by the order that they're listed in.
+pub proof fn same_marks_make_the_same_runs(a: Marks, b: Marks, run: Run) {
+  require every home: Home {
+    a.suspects.has(home) == b.suspects.has(home) and a.unjudged.has(home) == b.unjudged.has(home)
+  }
+
+  claim is_run(a, run.line, run.bottom, run.top) == is_run(b, run.line, run.bottom, run.top)
+
+  prove every floor: Int {
+    is_among(a.suspects, run.line, floor) == is_among(b.suspects, run.line, floor)
+      and is_among(a.unjudged, run.line, floor) == is_among(b.unjudged, run.line, floor)
+  }
+
+  prove every bottom: Int {
+    every top: Int {
+      is_stretch(a, run.line, bottom, top) == is_stretch(b, run.line, bottom, top)
+    }
+  }
+}
+
 // No home is in two different runs.
 pub proof fn runs_never_overlap(marks: Marks, a: Run, b: Run, home: Home) {
   require is_run(marks, a.line, a.bottom, a.top) and is_run(marks, b.line, b.bottom, b.top)

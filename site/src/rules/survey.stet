@@ -16,10 +16,16 @@ pub type Survey {
 } where averages.size == Month.all.size
   // What's worked out in advance is never out of step with the records.
   claim @months_on_record == Month.all.filter(month => @readings.is_on_record(month))
-  claim identical(@estimate, Estimate(@readings))
+  claim is_fitted(@estimate, @readings)
   claim every month: Month {
     @averages[Int(month)] == billing.average_use(@readings, month)
   }
+
+spec fn is_fitted(estimate: Estimate, readings: Readings) -> Bool {
+  opaque
+
+  Estimate(readings) returns _ and identical(estimate, Estimate(readings))
+}
 
 pub fn Survey.new(readings: Readings) -> Survey {
   claim identical(result.readings, readings)
@@ -125,6 +131,17 @@ spec fn Survey.counted_need(self, home: Home, month: Month) -> Int {
   billing.expected_kwh(@estimate, exposure_of(@readings, home, month), month)
 }
 
+// A half is rounded away from zero. This has nothing in it that's counted in won.
+pub spec fn Survey.true_excess(self, home: Home, months: [Month]) -> Int? {
+  opaque
+
+  if months.all(month => not @readings.was_heated(home, month)) { return none }
+  use = months.sum(month => @counted_use(home, month))
+  need = months.sum(month => @counted_need(home, month))
+  size = ((100 * (use - need)).abs() * 2 + need) / max(need * 2, 1)
+  if use < need { -size } else { size }
+}
+
 // How far a home's use is above what's expected, as a whole percentage. Only the months in which
 // it was heated and metered count, so it's none if there were no such months.
 pub fn Survey.excess(self, home: Home, months: [Month]) -> Int? {
@@ -136,6 +153,8 @@ pub fn Survey.excess(self, home: Home, months: [Month]) -> Int? {
   claim if result is some(percent) {
     need > 0 and (percent * need - 100 * (use - need)).abs() * 2 <= need
   }
+
+  claim result == @true_excess(home, months)
 
   if not months.any(month => @status(home, month) is :heated(_)) { return none }
   var used = 0, expected = 0
@@ -185,6 +204,7 @@ pub fn Survey.report(self, home: Home, period: Period) -> Report {
   claim result.home == home
   claim identical(result.statement, @explain(home, @months_in(period)))
   claim result.excess == @excess(home, @months_in(period))
+  claim result.excess == @true_excess(home, @months_in(period))
   claim result.is_complete()
     == every month in @months_in(period) { @readings.was_heated(home, month) }
   claim (result.excess is none)
@@ -206,6 +226,10 @@ pub fn Survey.report(self, home: Home, period: Period) -> Report {
 
 pub fn Survey.reports(self, period: Period) -> List<Report> {
   claim result.map(report => report.home) == tower.homes
+  claim every report in result {
+    report.excess == @true_excess(report.home, @months_in(period))
+  }
+
   claim every report in result { identical(report, @report(report.home, period)) }
   claim every report in result {
     report.excess is none
@@ -247,4 +271,84 @@ pub proof fn no_cold_line_without_a_vacancy(survey: Survey, home: Home, period: 
       survey.months_in(period).sum(month => survey.charge(home, month, factor)) == 0
     }
   }
+}
+
+// Whatever the other months hold, and whichever of them are on record, a month's bill is the same.
+pub proof fn no_month_changes_the_bill_of_another(a: Survey, b: Survey, home: Home, month: Month) {
+  require a.readings.has_same_heat(b.readings, month)
+  require a.readings.tariff(month) == b.readings.tariff(month)
+
+  claim a.readings.is_on_record(month) == b.readings.is_on_record(month)
+  claim if a.explain(home, [month]) returns first and b.explain(home, [month]) returns second {
+    first.billed == second.billed
+  }
+
+  billing.an_average_goes_by_its_own_month(a.readings, b.readings, month)
+}
+
+// A month that isn't on record has no bill, no failed meter and no vacancy.
+pub proof fn a_missing_month_is_empty(survey: Survey, home: Home, month: Month) {
+  require not survey.readings.is_on_record(month)
+
+  claim if survey.report(home, :month(month)) returns report {
+    report.statement.billed == 0 and report.failed_months == 0 and report.unheated_months == 0
+  }
+}
+
+// Two sets of records differ only in their tariffs, and in months that neither has on record.
+pub spec fn Survey.has_same_heat(self, other: Survey) -> Bool {
+  every month: Month {
+    @readings.has_same_heat(other.readings, month)
+      or (not @readings.is_on_record(month) and not other.readings.is_on_record(month))
+  }
+}
+
+// Neither a tariff nor a month that isn't on record changes the estimate, a period's months, who's
+// unheated or an excess.
+pub proof fn only_recorded_heat_is_judged(a: Survey, b: Survey, home: Home, period: Period) {
+  require a.has_same_heat(b)
+
+  spec months = a.months_in(period)
+  claim identical(a.estimate, b.estimate) and b.months_in(period) == months
+  claim every month in months { a.status(home, month) == b.status(home, month) }
+  claim a.true_excess(home, months) == b.true_excess(home, months)
+
+  estimate.only_recorded_heat_moves_an_estimate(a.readings, b.readings)
+  same_months(a, b, period)
+  same_excess(a, b, home, months)
+}
+
+proof fn same_months(a: Survey, b: Survey, period: Period) {
+  require a.has_same_heat(b)
+  claim a.months_in(period) == b.months_in(period)
+
+  prove every month: Month {
+    a.readings.is_on_record(month) == b.readings.is_on_record(month)
+  }
+
+  filter_same(
+    Month.all,
+    month => a.readings.is_on_record(month),
+    month => b.readings.is_on_record(month),
+  )
+  prove a.months_on_record == b.months_on_record
+}
+
+proof fn same_excess(a: Survey, b: Survey, home: Home, months: [Month]) {
+  require identical(a.estimate, b.estimate)
+  require every month in months { a.readings.has_same_heat(b.readings, month) }
+  claim a.true_excess(home, months) == b.true_excess(home, months)
+
+  prove every month in months {
+    exposure_of(a.readings, home, month) == exposure_of(b.readings, home, month)
+  } by {
+    exposure.only_touching_homes_matter(a.readings, b.readings, home, month)
+  }
+
+  prove every month in months {
+    a.readings.was_heated(home, month) == b.readings.was_heated(home, month)
+  }
+
+  sum_same(months, month => a.counted_use(home, month), month => b.counted_use(home, month))
+  sum_same(months, month => a.counted_need(home, month), month => b.counted_need(home, month))
 }
