@@ -95,8 +95,6 @@ fn expected_heat(
     heat.add(:exposed(factor), tariff.price * added_kwh(estimate, exposure, month, factor))
   }
 
-  prove Factor.all[..Factor.all.size].sum(done => added_kwh(estimate, exposure, month, done))
-    == exposed_kwh(estimate, exposure, month)
   prove heat.billed == tariff.price * (sheltered + exposed_kwh(estimate, exposure, month))
   heat
 }

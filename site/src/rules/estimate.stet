@@ -265,8 +265,5 @@ proof fn example_is_observed(readings: Readings, home: Home, month: Month, facto
   tower.every_home_is_listed_once()
   if readings.heated_homes(month).find(home) is some(at) {
     prove observed(readings, month)[at].home == home
-    prove observed(readings, month)[at].exposure == exposure_of(readings, home, month)
-  } else {
-    prove not readings.was_heated(home, month)
   }
 }

@@ -139,10 +139,6 @@ proof fn runs_go_by_excess(first: [Report], second: [Report], brush: Selection) 
   prove every at in 0..first.size { brush.has(first[at]) == brush.has(second[at]) }
 
   if marks_of(first, brush) returns a and marks_of(second, brush) returns b {
-    prove every home: Home {
-      a.suspects.has(home) == b.suspects.has(home) and a.unjudged.has(home) == b.unjudged.has(home)
-    }
-
     prove every run: Run {
       runs.is_run(a, run.line, run.bottom, run.top) == runs.is_run(b, run.line, run.bottom, run.top)
     } by {

@@ -137,7 +137,13 @@ pub spec fn Readings.has_same_heat(self, other: Readings, month: Month) -> Bool 
 pub fn Readings.months_on_record(self) -> List<Month> {
   claim result == Month.all.filter(month => @is_on_record(month))
 
-  Month.all.filter(month => tower.homes.any(home => @status(home, month) is not :failed_meter))
+  Month.all.filter(month => @has_a_reading(month))
+}
+
+fn Readings.has_a_reading(self, month: Month) -> Bool {
+  claim result == @is_on_record(month)
+
+  tower.homes.any(home => @status(home, month) is not :failed_meter)
 }
 
 pub fn Readings.status(self, home: Home, month: Month) -> Status {

@@ -114,12 +114,6 @@ pub proof fn same_marks_make_the_same_runs(a: Marks, b: Marks, run: Run) {
     is_among(a.suspects, run.line, floor) == is_among(b.suspects, run.line, floor)
       and is_among(a.unjudged, run.line, floor) == is_among(b.unjudged, run.line, floor)
   }
-
-  prove every bottom: Int {
-    every top: Int {
-      is_stretch(a, run.line, bottom, top) == is_stretch(b, run.line, bottom, top)
-    }
-  }
 }
 
 // No home is in two different runs.

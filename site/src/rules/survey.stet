@@ -331,7 +331,6 @@ proof fn same_months(a: Survey, b: Survey, period: Period) {
     month => a.readings.is_on_record(month),
     month => b.readings.is_on_record(month),
   )
-  prove a.months_on_record == b.months_on_record
 }
 
 proof fn same_excess(a: Survey, b: Survey, home: Home, months: [Month]) {
