@@ -24,6 +24,8 @@ It's written in Stet, whose pages are experimental, and has only been tried in C
 - **Without a south wing, the unexplained line holds only part of what a wing adds.** Facing west
   and facing east are then unknown, and most of their cost is in the heat for a sheltered home,
   though an explanation says that it's in the unexplained line.
+- **A column named `celsius`, `days`, `standing` or `price` is taken for that figure.** An older file
+  that used one of those names for something else needs it renamed. Other columns are still ignored.
 
 ## Using it
 
@@ -77,13 +79,14 @@ are allowed. A file is refused if it has none, or has one with no heated home.
 - A figure may be written as the page shows it, as in −3.4 or 4,400.
 - "Save CSV" writes just the months on record, with their figures on every row. Opening a file
   replaces every figure, and "Make up another" restores the usual ones.
+- The temperature chart moves months aside where they'd overlap, so read each one's own label.
 - A made-up winter's readings come from the usual weather. So what it "really hides" follows a
   change of tariff, and not a change of weather.
 
 ## Its rules, and what's proved
 
-`stet prove` checks these for any records, and for a month or the whole winter. They're about the
-code in site/src/rules, and say nothing about a call that panics.
+`stet prove` checks these for any records, weather and tariffs, and for a month or the whole winter.
+They're about the code in site/src/rules, and say nothing about a call that panics.
 
 - **Only homes that share a wall, a floor or a ceiling are neighbors.** It's proved that those are
   exactly the neighbors, against the tower measured in meters, and that none is counted twice. So a
@@ -106,15 +109,29 @@ code in site/src/rules, and say nothing about a call that panics.
   - is no evidence for a run in that month. Each home that a winter's run counts was heated and
     metered at some time.
 - **A vacant home with its heating on isn't unheated.** It's proved that one that used over 0.5 kWh
-  for each degree day is heated, and that one whose working meter shows up to 0.45 is unheated. The
-  exact limits between those, which are given above, are only tested.
+  for each of the month's own degree days is heated, that one whose working meter shows up to 0.45
+  is unheated, and that the limit is the usual one in proportion, rounded down. The usual limits and
+  the usual weather themselves are only tested.
+- **Nothing about one month changes what's billed in another.** It's proved that a month's bill, even
+  for a failed meter, goes by just that month's readings, weather and tariff. Its explanation can
+  change with another month, since the rates are fitted to all of them.
+- **A month that isn't on record changes nothing.** It's proved that a period has just its months
+  with a reading above zero, and that any other has no bill, failed meter or unheated home. Nor can
+  its rows or figures move an estimate, an excess or a run. That it's left out of the charts and of a
+  saved file is only tested.
+- **A tariff changes only amounts of won.** It's proved that it never changes an estimate in kWh,
+  who's unheated, an excess or which runs are found. Runs are listed by cost, so their order can
+  change.
+- **A change on the page touches one figure.** It's proved that one that's taken leaves the month a
+  heated home, and leaves every reading and every other figure as it was. Reading the number that
+  was typed, and taking every one that's allowed, are only tested.
 - **Each explanation adds up exactly to the billed amount.** It's proved that the lines add up to
-  the tariff's bill for what the meter showed, or for the average if it failed, and that the gap
-  between two bills is right cause by cause. The expected bill is what's left without the
-  unexplained, averaged and rounding lines. Rounding is under ₩10 a month, so it can't hide a
-  mistake. A month's expected bill is never below the standing charge, and a sheltered home's heat
-  is never negative. The tariff itself is only tested, and so is how the rest is split among the
-  standing charge, a sheltered home's heat and what's unexplained.
+  each month's bill, at its own tariff and rounded down to ₩10, for what the meter showed, or for
+  the average if it failed. The gap between two bills is proved right cause by cause. The expected
+  bill is what's left without the unexplained, averaged and rounding lines. Rounding is under ₩10 a
+  month, so it can't hide a mistake. Each month has its whole standing charge, its expected bill is
+  never below that, and a sheltered home's heat is never negative. The usual tariff is only tested,
+  and so is how the rest is split between a sheltered home's heat and what's unexplained.
 - **A rate needs three homes.** It's proved that a rate is "Unknown" unless three or more different
   homes had that exposure in a month in which they were heated and metered, that the count of those
   homes is right, and that an unknown rate adds nothing to an explanation. The exposures that an
@@ -145,8 +162,8 @@ These are only tested:
   explained less well.
 - **What neighbors saved a home, and what its vacancy cost them.** These, and every line of every
   home's explanation, are compared with a plain model in random winters that are thick with empty
-  homes and failed meters.
-- **Reading and writing CSV files.**
+  homes and failed meters, and have random months, weather and tariffs.
+- **Reading and writing CSV files,** and that a saved file opens to the same bills and explanations.
 - **All that the page draws and words,** and that it asks the rules about the home and the period
   that were chosen. Its tests read back the figures, lists, marks and charts for winters that can be
   worked out by hand, and add up every home's explanation as it's shown.
@@ -193,4 +210,6 @@ site/src/views draws it. The gate is `stet prove --thorough` and `stet test --th
 It uses Stet's look, data_table, range_slider, tooltips, toasts, uploads and icons. The explanation
 and the rates are bar charts in a fixed order, so they aren't data tables. The month and color
 buttons aren't widgets/tabs, since they change every panel and don't switch one. There's no
-combobox, since the table's search finds a home.
+combobox, since the table's search finds a home. "Weather and tariff" is a data table with a field in
+each cell. It isn't data_table's grid, which hides each field until its cell is opened, and whose
+pasted blocks of cells would have to be refused a figure at a time.
