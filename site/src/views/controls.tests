@@ -21,7 +21,7 @@ fn unread_rows() -> Text {
   Month.all[3..]
     .flat_map(month => tower.homes.map(home => {
       kwh = if home.floor % 2 == 0 { "0" } else { "" }
-      "{home.number()},{month.label},{kwh},{if home.number() == 1006 { "yes" } else { "no" }}\n"
+      "{home.number()},{month.label},{kwh},{if home.number() == 1006 { "yes" } else { "no" }},,,,\n"
     }))
     .join("")
 }
