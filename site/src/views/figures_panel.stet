@@ -13,7 +13,7 @@ table heading(figure: Figure) -> Str {
   :celsius  => "Outside, °C"
   :days     => "Days of heating"
   :standing => "Standing charge,\u{a0}₩"
-  :price    => "Price of a kWh,\u{a0}₩"
+  :price    => "Price, ₩/kWh"
 }
 
 pub view FiguresPanel() {
