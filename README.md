@@ -59,7 +59,7 @@ are allowed. A file is refused if it has none, or has one with no heated home.
 | `celsius` | Mean outside temperature | −30.0 to 17.0, in tenths | See below |
 | `days` | Days of heating | Whole, from 1 to the month's length (29 for February) | See below |
 | `standing` | Standing charge | Whole won, 0 to 100,000 | 4,400 |
-| `price` | Price of a kWh | Whole won, 1 to 1,000 | 97 |
+| `price` | Price of a kWh | 1 to 1,000 won, with up to two decimals | 97 |
 
 | Usual | Oct | Nov | Dec | Jan | Feb | Mar | Apr |
 |-|-|-|-|-|-|-|-|
@@ -82,6 +82,21 @@ are allowed. A file is refused if it has none, or has one with no heated home.
 - The temperature chart moves months aside where they'd overlap, so read each one's own label.
 - A made-up winter's readings come from the usual weather. So what it "really hides" follows a
   change of tariff, and not a change of weather.
+
+### A price with decimals
+
+- Zeros at the end don't matter. A finer price is refused, and never rounded. So is "96,58".
+- A whole price is shown and saved as 97, and any other with two decimals, as 96.50.
+- A bill is the standing charge plus the kWh at the exact price, rounded down to ₩10.
+- Each line for heat is its kWh at the month's price, to the nearest won, with a half going away
+  from zero. So is each rate, and what a made-up winter "really hides". Two unheated homes next door
+  are one line, and are rounded once. What neighbors saved or cost adds up the rates as they're shown.
+- **"Fractions of a won"** is a line that's only there when it's needed. Lines that are each rounded
+  can add up to just under the bill, or to ₩10 or more above it. This line then has the fewest won
+  that mend that, so that the explanation adds up, and "Rounded down to ₩10" takes off ₩0 to ₩9.
+- **One exception to the nearest won.** If a home is expected to use next to nothing, rounding its
+  lines could put its expected bill below the standing charge, or below what it would be with fewer
+  unheated neighbors. Just then, its line for a sheltered home's heat is raised by the won it lacks.
 
 ## Its rules, and what's proved
 
