@@ -10,9 +10,11 @@ import ./tower { Home }
 
 // A bill is rounded down to ten won, as is usual in Korea.
 pub fn bill_for(tariff: Tariff, kwh: Kwh) -> Int {
-  claim result % 10 == 0 and 0 <= tariff.standing + tariff.price * kwh - result < 10
+  // This is in hundredths of a won, so that no fraction is lost or gained before it's rounded down.
+  spec exact = 100 * tariff.standing + tariff.price.units * kwh
+  claim result % 10 == 0 and 100 * result <= exact < 100 * (result + 10)
 
-  (tariff.standing + tariff.price * kwh) / 10 * 10
+  (tariff.standing + tariff.price.units * kwh / 100) / 10 * 10
 }
 
 // A home whose meter failed is billed for this: the mean use of the month's heated homes.
@@ -71,35 +73,29 @@ fn expected_heat(
   month: Month,
   tariff: Tariff,
 ) -> Statement {
-  claim result.billed == tariff.price * expected_kwh(estimate, exposure, month)
   claim result.amount(:sheltered) > 0
   claim result.amount(:unexplained) == 0 and result.amount(:rounding) == 0
   claim result.amount(:frost_guard) == 0 and result.amount(:assumed) == 0
-  claim result.amount(:standing_charge) == 0
+  claim result.amount(:standing_charge) == 0 and result.amount(:fractions) == 0
   claim every factor: Factor {
-    result.amount(:exposed(factor)) == tariff.price * added_kwh(estimate, exposure, month, factor)
+    result.amount(:exposed(factor)) == tariff.cost_of(added_kwh(estimate, exposure, month, factor))
   }
 
-  sheltered = sheltered_kwh(estimate, exposure, month)
   var heat = Statement()
-  heat.add(:sheltered, tariff.price * sheltered)
+  heat.add(:sheltered, tariff.cost_of(sheltered_kwh(estimate, exposure, month)))
   for at, factor in Factor.all {
-    invariant heat.billed
-      == tariff.price
-        * (sheltered + Factor.all[..at].sum(done => added_kwh(estimate, exposure, month, done)))
     invariant every other: Factor {
-      won = tariff.price * added_kwh(estimate, exposure, month, other)
+      won = tariff.cost_of(added_kwh(estimate, exposure, month, other))
       heat.amount(:exposed(other)) == if Int(other) < at { won } else { 0 }
     }
 
-    heat.add(:exposed(factor), tariff.price * added_kwh(estimate, exposure, month, factor))
+    heat.add(:exposed(factor), tariff.cost_of(added_kwh(estimate, exposure, month, factor)))
   }
 
-  prove heat.billed == tariff.price * (sheltered + exposed_kwh(estimate, exposure, month))
   heat
 }
 
-// Each line is priced by itself, and none is just whatever's left over.
+// Each line for heat is priced by itself, and none is just whatever's left over.
 pub fn explain(
   status: Status,
   exposure: Exposure,
@@ -121,7 +117,10 @@ pub fn explain(
     expected_kwh(estimate, exposure, month)
   }
 
-  claim result.expected() == tariff.standing + tariff.price * need
+  // Fractions of a won never come to more than a few, and at a whole price there are none.
+  spec drift = 100 * (result.expected() - tariff.standing) - tariff.price.units * need
+  claim drift.abs() < 500 and result.amount(:fractions).abs() <= 5
+  claim if tariff.price.units % 100 == 0 { drift == 0 and result.amount(:fractions) == 0 }
 
   claim every factor: Factor {
     exposure.count(factor) > 0 or result.amount(:exposed(factor)) == 0
@@ -129,27 +128,35 @@ pub fn explain(
 
   claim every factor: Factor {
     added = exposure.count(factor) * estimate.added_by(factor, month)
-    result.amount(:exposed(factor)) == if status is :unheated(_) { 0 } else { tariff.price * added }
+    result.amount(:exposed(factor))
+      == if status is :unheated(_) { 0 } else { tariff.cost_of(added) }
   }
 
   // Nobody is told of an excess that no meter measured, or that their failed meter means no
   // heating.
   claim status is :heated(_) or result.amount(:unexplained) == 0
-  claim result.amount(:frost_guard) == if status is :unheated(kwh) { tariff.price * kwh } else { 0 }
+  claim result.amount(:frost_guard)
+    == if status is :unheated(kwh) { tariff.cost_of(kwh) } else { 0 }
   claim status is :failed_meter or result.amount(:assumed) == 0
 
   kwh = billed_kwh(status, average)
   var statement = Statement()
   if status is :unheated(_) {
-    statement.add(:frost_guard, tariff.price * kwh)
+    statement.add(:frost_guard, tariff.cost_of(kwh))
   } else {
     statement = expected_heat(estimate, exposure, month, tariff)
-    beyond_expected = tariff.price * (kwh - expected_kwh(estimate, exposure, month))
+    beyond_expected = tariff.cost_of(kwh - expected_kwh(estimate, exposure, month))
     statement.add(if status is :heated(_) { :unexplained } else { :assumed }, beyond_expected)
   }
 
   statement.add(:standing_charge, tariff.standing)
-  statement.add(:rounding, -((tariff.standing + tariff.price * kwh) % 10))
+
+  // Rounding down takes off from ₩0 to ₩9. But lines that were each rounded to the won can come to
+  // a little less than the bill, or to ₩10 more, and what's beyond that range has its own line.
+  to_bill = bill_for(tariff, kwh) - statement.billed
+  rounded_down = to_bill.clamp(-9, 0)
+  statement.add(:fractions, to_bill - rounded_down)
+  statement.add(:rounding, rounded_down)
   statement
 }
 

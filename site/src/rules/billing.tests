@@ -1,18 +1,23 @@
 import ./exposure { exposure_of }
-import ./figures { usual_tariff }
+import ./figures { Price, usual_tariff }
 import ./helpers { empty_home, even_readings, numbered, tidy_winter }
 import ./readings { Reading }
 import ./statement { Cause }
 
-fn january_items(number: Int, status: Status) -> List<(Cause, Int)> {
+fn january_items(number: Int, status: Status, price: Price = 97) -> List<(Cause, Int)> {
   tidy = tidy_winter()
   exposed = exposure_of(tidy, numbered(number), :january)
-  items = explain(status, exposed, :january, Estimate(tidy), 1111, usual_tariff).items()
+  tariff = Tariff { ..usual_tariff, price }
+  items = explain(status, exposed, :january, Estimate(tidy), 1111, tariff).items()
   items.map(item => (item.cause, item.won))
 }
 
 expect bill_for(usual_tariff, 0) == 4400 and bill_for(usual_tariff, 1001) == 101_490
 expect bill_for(Tariff { standing: 5000, price: 112 }, 1301) == 150_710
+
+// These are ₩124,800 exactly, and ₩5,519.96.
+expect bill_for(Tariff { standing: 4400, price: 96.32 }, 1250) == 124_800
+expect bill_for(Tariff { standing: 4400, price: 93.33 }, 12) == 5510
 
 test "a heated home's bill is its exposure, and then what that doesn't explain" {
   expect january_items(1701, :heated(1601)) == [
@@ -33,6 +38,34 @@ test "an unheated home pays only for its frost guard" {
 test "a home with a failed meter pays the average, and has no unexplained excess" {
   expect january_items(1207, :failed_meter)
     == [(:standing_charge, 4400), (:sheltered, 97_000), (:assumed, 10_767), (:rounding, -7)]
+}
+
+test "each line for heat is rounded to the nearest won, and a half goes away from zero" {
+  expect january_items(1701, :heated(1565), price: 96.58) == [
+    (:standing_charge, 4400),
+    (:sheltered, 96_580),
+    (:exposed(:corner), 19_316),
+    (:exposed(:roof), 28_974),
+    (:exposed(:faces_west), 3863),
+    (:unexplained, 2415),
+    (:rounding, -8),
+  ]
+  expect january_items(1701, :heated(1515), price: 96.58).has((:unexplained, -2415))
+  expect january_items(1207, :failed_meter, price: 96.58).has((:assumed, 10_720))
+}
+
+test "fractions of a won have a line if the others wouldn't round down to the bill" {
+  // 12 kWh is ₩1,119.96, so the lines come to ₩5,520, and the bill is ₩5,510.
+  expect january_items(1006, :unheated(12), price: 93.33)
+    == [(:standing_charge, 4400), (:frost_guard, 1120), (:fractions, -1), (:rounding, -9)]
+
+  // Three lines lose ₩0.20, ₩0.40 and ₩0.40, and so come to ₩1 less than the bill of ₩149,270.
+  expect january_items(1503, :heated(1500), price: 96.58)[2..] == [
+    (:exposed(:faces_west), 3863),
+    (:exposed(:cold_beside), 7726),
+    (:unexplained, 36_700),
+    (:fractions, 1),
+  ]
 }
 
 test "the average leaves out unheated homes and failed meters" {

@@ -1,5 +1,6 @@
 // The figures that each month has of its own.
 import ./season { Month }
+import ./stats
 
 pub type Tenths = Decimal(1)
 pub type Celsius = Tenths where -30.0 <= it <= 17.0
@@ -28,12 +29,26 @@ pub fn Weather.degree_days(self) -> F64 { (F64(balance_point) - F64(@celsius)) *
 pub fn Weather.degree_day_tenths(self) -> Int { (balance_point - @celsius).units * @days }
 
 pub type StandingCharge = Int where 0 <= it <= 100_000
-pub type Price = Int where 1 <= it <= 1000
+pub type Hundredths = Decimal(2)
+pub type Price = Hundredths where 1 <= it <= 1000
 
 // These are in won, for the month and for a kWh.
 pub data Tariff { standing: StandingCharge, price: Price }
 
 pub const usual_tariff = Tariff { standing: 4400, price: 97 }
+
+// What some heat costs, to the nearest won. A half goes away from zero.
+pub fn Tariff.cost_of(self, kwh: Int) -> Int {
+  spec error = 100 * result - @price.units * kwh
+  claim if kwh < 0 { -50 <= error < 50 } else { -50 < error <= 50 }
+
+  stats.divide_rounded(@price.units * kwh, 100)
+}
+
+// It's none if the price has a fraction of a won.
+pub fn Tariff.whole_price(self) -> Int? {
+  if @price.units % 100 == 0 { @price.units / 100 } else { none }
+}
 
 pub data Figures { weather: Weather, tariff: Tariff }
 
@@ -55,7 +70,7 @@ pub fn Figure.allowed(self, month: Month) -> Text {
     :celsius => "from −30.0 to 17.0, in tenths"
     :days => "a whole number from 1 to {month.most_days}"
     :standing => "whole won from 0 to 100,000"
-    :price => "whole won from 1 to 1,000"
+    :price => "from 1 to 1,000 won, with up to two decimals after a point, as in 96.58"
   }
 }
 
@@ -64,7 +79,7 @@ pub fn Figures.text_of(self, figure: Figure) -> Text {
     :celsius => @weather.celsius.text()
     :days => "{@weather.days}"
     :standing => "{@tariff.standing}"
-    :price => "{@tariff.price}"
+    :price => @tariff.whole_price().map(won => "{won}") else @tariff.price.text()
   }
 }
 
@@ -90,7 +105,7 @@ pub fn Figures.changed(self, month: Month, figure: Figure, text: Str) -> Figures
       next.weather.days = days
     }
     :standing => next.tariff.standing = try StandingCharge.of(try read_won(text))
-    :price => next.tariff.price = try Price.of(try read_won(text))
+    :price => next.tariff.price = try Price.of(try read_price(text))
   }
 
   next
@@ -100,6 +115,14 @@ pub fn Figures.changed(self, month: Month, figure: Figure, text: Str) -> Figures
 fn read_won(text: Str) -> Int? {
   won = try text.replace(",", "").to_int()
   if text.has(',') and text != won.with_commas() { none } else { won }
+}
+
+// Only digits may follow the point, since `Hundredths.read` alone would take an exponent too.
+fn read_price(text: Str) -> Hundredths? {
+  (whole, after_point) = text.cut('.')
+  decimals = after_point else "0"
+  if decimals.is_empty() or not decimals.bytes.all(byte => byte.is_digit()) { return none }
+  Hundredths.read("{try read_won(whole)}.{decimals}")
 }
 
 expect usual_weather(:january).degree_days().is_near(663.4, 0.001)

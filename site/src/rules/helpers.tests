@@ -65,14 +65,20 @@ pub fn with_weather(
 pub const refused_figures: List<(Figure, Text)> = [
   (:celsius, "17.1"), (:celsius, "1.25"), (:celsius, "-30.1"), (:days, "0"), (:days, "30"),
   (:days, "2.5"), (:standing, "-1"), (:standing, "100001"), (:price, "0"), (:price, "1001"),
-  (:price, "97,5"), (:price, "abc"),
+  (:price, "97,5"), (:price, "abc"), (:price, "96.585"), (:price, "0.99"), (:price, "1000.01"),
+  (:price, "-96.58"), (:price, "96,58"), (:price, "96.5,8"), (:price, "96.5.8"), (:price, "97."),
+  (:price, "1e2"), (:price, "9.658e1"), (:price, "96.58000000000000000000001"),
+  (:price, "9000000000000000000"), (:standing, "4400.5"),
 ]
 
 // Each comes with how it's then written.
 pub const accepted_figures: List<(Figure, Text, Text)> = [
   (:celsius, "17.0", "17.0"), (:celsius, "-30", "-30.0"), (:celsius, "−0.6", "-0.6"),
   (:days, "29", "29"), (:days, " 1 ", "1"), (:standing, "0", "0"), (:standing, "100,000", "100000"),
-  (:price, "1", "1"), (:price, "1000", "1000"),
+  (:price, "1", "1"), (:price, "1.01", "1.01"), (:price, "999.99", "999.99"),
+  (:price, "1000.00", "1000"), (:price, "96.580", "96.58"), (:price, "96.5", "96.50"),
+  (:price, "97.0", "97"), (:price, "97.00", "97"), (:price, "1,000", "1000"),
+  (:price, "1,000.00", "1000"), (:price, "1000", "1000"),
 ]
 
 // In the tidy winter, homes use exactly these amounts in January, and in proportion in other

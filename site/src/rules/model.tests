@@ -2,7 +2,7 @@
 // records, and borrows only the fitted rates. Don't have it call the code that it checks.
 import random { Rng }
 import ./exposure { Factor }
-import ./figures { Figures, Tariff, Tenths, Weather }
+import ./figures { Figures, Hundredths, Tariff, Tenths, Weather }
 import ./helpers { numbered }
 import ./peers
 import ./readings_file
@@ -71,11 +71,32 @@ fn Model.is_warm(self, number: Int) -> Bool {
 
 fn Model.standing(self) -> Int { @survey.readings.tariff(@month).standing }
 
-fn Model.price(self) -> Int { @survey.readings.tariff(@month).price }
+fn Model.hundredths(self, kwh: Int) -> Int { @survey.readings.tariff(@month).price.units * kwh }
 
-fn Model.cost_of(self, factor: Factor) -> Int {
-  @price() * @survey.estimate.added_by(factor, @month)
+fn Model.won(self, kwh: Int) -> Int {
+  if kwh < 0 { return -@won(-kwh) }
+  @hundredths(kwh) / 100 + Int(@hundredths(kwh) % 100 >= 50)
 }
+
+fn Model.added(self, factor: Factor) -> Int { @survey.estimate.added_by(factor, @month) }
+
+fn Model.cost_of(self, factor: Factor) -> Int { @won(@added(factor)) }
+
+// A heated home is expected to use at least 1 kWh, both alone and with its exposure.
+fn Model.sheltered(self, factors: [Factor]) -> Int {
+  max(@survey.estimate.sheltered(@month), 1 - min(factors.sum(factor => @added(factor)), 0))
+}
+
+fn Model.expected_lines(self, factors: [Factor]) -> List<(Cause, Int)> {
+  var lines: List<(Cause, Int)> = [(:sheltered, @won(@sheltered(factors)))]
+  for factor in Set.of(factors) {
+    lines.push((:exposed(factor), @won(factors.count(it => it == factor) * @added(factor))))
+  }
+
+  lines
+}
+
+fn total(lines: [(Cause, Int)]) -> Int { lines.sum(((_, won)) => won) }
 
 fn Model.lines(self, number: Int) -> List<(Cause, Int)> {
   var lines: List<(Cause, Int)> = [(:standing_charge, @standing())]
@@ -86,7 +107,7 @@ fn Model.lines(self, number: Int) -> List<(Cause, Int)> {
   }
 
   if @is_cold(number) {
-    lines.push((:frost_guard, @price() * kwh))
+    lines.push((:frost_guard, @won(kwh)))
   } else {
     var factors = List<Factor>()
     if number % 100 <= 4 { factors.push(:faces_west) }
@@ -96,16 +117,16 @@ fn Model.lines(self, number: Int) -> List<(Cause, Int)> {
       if @is_cold(place.number) { factors.push(place.if_cold) }
     }
 
-    // A heated home is expected to use at least 1 kWh, both alone and with its exposure.
-    exposed = factors.sum(factor => @cost_of(factor))
-    sheltered = max(@price() * @survey.estimate.sheltered(@month), @price() - min(exposed, 0))
-    lines.push((:sheltered, sheltered))
-    for factor in factors { lines.push((:exposed(factor), @cost_of(factor))) }
-    rest = @price() * kwh - sheltered - exposed
+    lines.append(@expected_lines(factors))
+    rest = @won(kwh - @sheltered(factors) - factors.sum(factor => @added(factor)))
     lines.push((if @is_warm(number) { :unexplained } else { :assumed }, rest))
   }
 
-  lines.push((:rounding, -((@standing() + @price() * kwh) % 10)))
+  // The lines are moved a won at a time, until they round down to the true bill.
+  bill = (100 * @standing() + @hundredths(kwh)) / 1000 * 10
+  while total(lines) < bill { lines.push((:fractions, 1)) }
+  while total(lines) >= bill + 10 { lines.push((:fractions, -1)) }
+  lines.push((:rounding, -(total(lines) % 10)))
   lines
 }
 
@@ -124,12 +145,19 @@ fn Model.blamed(self, number: Int) -> Int {
 }
 
 fn some_figures(edit rng: Rng, month: Month) -> Figures {
+  // Prices are whole, or any at all, or so low that a fraction of a won counts for much.
+  hundredths = match rng.below(3) {
+    0 => 100 * rng.between(1, 1000)
+    1 => rng.between(100, 100_000)
+    else => rng.between(100, 200)
+  }
+
   Figures {
     weather: Weather {
       celsius: Tenths.units(rng.between(-300, 170)),
       days: rng.between(1, month.most_days),
     },
-    tariff: Tariff { standing: rng.between(0, 100_000), price: rng.between(1, 1000) },
+    tariff: Tariff { standing: rng.between(0, 100_000), price: Hundredths.units(hundredths) },
   }
 }
 

@@ -92,6 +92,13 @@ test "a figure that differs from an earlier one for its month is refused by its 
     == "On line 3, price differs from the 97 that an earlier line gives for January."
 }
 
+test "zeros at the end don't make a price differ, but a hundredth of a won does" {
+  rows = "{full_header}101,January,900,no,,,,96.5\n102,January,900,no,,,,"
+  expect read("{rows}96.50\n").tariff(:january).price == 96.5
+  expect refusal("{rows}96.51\n")
+    == "On line 3, price differs from the 96.50 that an earlier line gives for January."
+}
+
 test "a figure that isn't allowed is refused by its line, even if its month isn't on record" {
   (figure, text) = each(helpers.refused_figures)
   rows = "101,March,900,no,\n101,February,{each("900", "")},no,\"{text}\"\n"

@@ -8,10 +8,13 @@ pub type Cause =
   | frost_guard  // The little heat that an unheated home still uses.
   | unexplained  // Metered heat above or below what's expected.
   | assumed      // With no reading, the step from what's expected to the tower's average.
+  | fractions    // What it takes for lines in whole won to round down to the true bill.
   | rounding
 
 // These causes make up the expected bill, and the others take it from there to the real one.
-pub fn Cause.is_expected(self) -> Bool { self is not :unexplained | :assumed | :rounding }
+pub fn Cause.is_expected(self) -> Bool {
+  self is not :unexplained | :assumed | :fractions | :rounding
+}
 
 fn Cause.rank(self) -> Int {
   match self {
@@ -21,7 +24,8 @@ fn Cause.rank(self) -> Int {
     :frost_guard => 100
     :unexplained => 101
     :assumed => 102
-    :rounding => 103
+    :fractions => 103
+    :rounding => 104
   }
 }
 
@@ -64,7 +68,12 @@ pub fn Statement.items(self) -> List<Item> {
 }
 
 pub fn Statement.expected(self) -> Int {
-  claim result == @billed - @amount(:unexplained) - @amount(:assumed) - @amount(:rounding)
+  claim result
+    == @billed
+      - @amount(:unexplained)
+      - @amount(:assumed)
+      - @amount(:fractions)
+      - @amount(:rounding)
 
   proof sum_of_expected(self, @items())
   @items().filter(item => item.cause.is_expected()).sum(item => item.won)
@@ -81,6 +90,7 @@ proof fn sum_of_expected(statement: Statement, items: [Item]) {
     == items.sum(item => item.won)
       - statement.amount_among(items, :unexplained)
       - statement.amount_among(items, :assumed)
+      - statement.amount_among(items, :fractions)
       - statement.amount_among(items, :rounding)
 
   if items.size > 0 { sum_of_expected(statement, items[..items.size - 1]) }

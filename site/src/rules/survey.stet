@@ -62,7 +62,7 @@ pub fn Survey.billed_kwh(self, home: Home, month: Month) -> Kwh {
 
 // What having a factor once adds to a heated home's bill, at the month's own price.
 pub fn Survey.rate(self, factor: Factor, month: Month) -> Int {
-  Int(@readings.tariff(month).price) * @estimate.added_by(factor, month)
+  @readings.tariff(month).cost_of(@estimate.added_by(factor, month))
 }
 
 // What a factor adds to one month's bill. An unheated home has no heat to lose.
@@ -71,7 +71,7 @@ pub spec fn Survey.charge(self, home: Home, month: Month, factor: Factor) -> Int
 
   if @readings.stood_unheated(home, month) { return 0 }
   times = times_exposed(@readings, home, month, factor)
-  @readings.tariff(month).price * (times * @estimate.added_by(factor, month))
+  @readings.tariff(month).cost_of(times * @estimate.added_by(factor, month))
 }
 
 fn Survey.explain_month(self, home: Home, month: Month) -> Statement {

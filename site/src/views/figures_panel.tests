@@ -114,7 +114,7 @@ test "a value that isn't allowed is refused with the reason, and the old figure 
         "Days of heating in February wasn't changed. It has to be a whole number from 1 to 29."
       :standing =>
         "Standing charge in February wasn't changed. It has to be whole won from 0 to 100,000."
-      :price => "Price of a kWh in February wasn't changed. It has to be whole won from 1 to 1,000."
+      :price => "Price of a kWh in February wasn't changed. It has to be from 1 to 1,000 won, with up to two decimals after a point, as in 96.58."
     }
 
     expect tab.is_visible(reason)

@@ -49,5 +49,6 @@ fn tariffs_in_force() -> Text {
 }
 
 fn charges(tariff: Tariff) -> Text {
-  "{wording.won(tariff.standing)} a month and {wording.won(tariff.price)} a kWh"
+  price = tariff.whole_price().map(wording.won) else "₩{tariff.price}"
+  "{wording.won(tariff.standing)} a month and {price} a kWh"
 }

@@ -12,7 +12,7 @@ fn estimated_won(factor: Factor) -> Int {
 
 fn true_won(factor: Factor) -> Int {
   dashboard.months.sum(month => {
-    Int(dashboard.survey.readings.tariff(month).price) * made_up.true_kwh(factor, month)
+    dashboard.survey.readings.tariff(month).cost_of(made_up.true_kwh(factor, month))
   })
 }
 

@@ -61,6 +61,7 @@ pub fn cause_label(cause: Cause) -> Str {
     :frost_guard => "Frost guard while unheated"
     :unexplained => "Unexplained"
     :assumed => "No reading, so set to the average"
+    :fractions => "Fractions of a won"
     :rounding => "Rounded down to ₩10"
   }
 }
