@@ -66,7 +66,7 @@
 .figures th * { white-space: normal; }
 .figures th { vertical-align: bottom; line-height: 1.25; }
 .figures :is(th, td):first-child { width: 3.6rem; padding-inline-start: 0.6rem; }
-.figures th:nth-child(4) { width: 25%; }
+.figures th:nth-child(n + 4) { width: 22.5%; }
 .figures :is(th, td):last-child { padding-inline-end: 0.6rem; }
 
 /* The explanation stays in view while the rest scrolls. */

@@ -16,6 +16,13 @@ table heading(figure: Figure) -> Str {
   :price    => "Price, ₩/kWh"
 }
 
+// A phone's keypad for numbers may have no minus sign.
+table keypad(figure: Figure) -> Literal {
+  :celsius           => "text"
+  :days or :standing => "numeric"
+  :price             => "decimal"
+}
+
 pub view FiguresPanel() {
   live columns = [column("month", "Month", sortable: false)] + Figure.all.map(
     it => column(it.name, heading(it), sortable: false, numeric: true, has_data: false)
@@ -45,10 +52,9 @@ pub view FiguresPanel() {
 }
 
 view FigureField(month: Month, figure: Figure) {
-  // A phone's keypad for numbers may have no minus sign.
   <input
     aria-label={label_of(month, figure)}
-    inputmode={if figure == :celsius { "text" } else { "numeric" }}
+    inputmode={keypad(figure)}
     autocomplete="off"
     value={dashboard.survey.readings.figures(month).text_of(figure)}
     on.change={change(month, figure, value.trim())}

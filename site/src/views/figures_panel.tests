@@ -1,9 +1,10 @@
 import test_tabs { BrowserTab, css, open_tab }
 import ../rules/helpers { accepted_figures, level_winter, only_in, refused_figures }
 import ./tabs {
-  add_up_statement, csv_of, enter, open_csv, open_readings, open_text, open_tidy, text_of, window,
+  add_up_statement, csv_of, enter, open_csv, open_readings, open_text, open_tidy, statement_lines,
+  text_of, window,
 }
-import ../rules/tower
+import ../rules/tower { Home }
 
 with test_tabs
 
@@ -76,6 +77,10 @@ test "what a made-up winter really hides follows its price, and not its weather"
   enter(tab, january_price, "100")
   enter(tab, "Days of heating in January", "20")
   expect tab.texts(css(".rates small"))[1] == "really +₩26,500"
+
+  // Its 265 kWh are then ₩25,572.50.
+  enter(tab, january_price, "96.5")
+  expect tab.texts(css(".rates small"))[1] == "really +₩25,573"
 }
 
 fn january_with_1006_at(kwh: Int) -> Text {
@@ -132,6 +137,7 @@ test "a value at its limit is taken, and the explanation still adds up" {
   }
 
   expect tab.count(css(".toast")) == 0 and add_up_statement(tab) == 1_100_000
+  expect text_of(tab, "#tariff").starts_with("It's ₩100,000 a month and ₩1,000 a kWh")
 }
 
 test "a change that would leave a month with no heated home is refused" {
@@ -148,11 +154,15 @@ test "every field is in sight, with room for the longest figure" {
   tab = open_tab("/")
   tab.resize(each(360, 800, 1440), 800)
   enter(tab, "Standing charge in January", "100000")
+  enter(tab, january_price, "999.99")
+  enter(tab, "Mean outside temperature in January", "-29.9")
   panel = tab.bounding_box(css(".figures"))
   last = tab.bounding_box(css("[aria-label='{january_price}']"))
   expect last.x + last.width < panel.x + panel.width
     and tab.bounding_box(css(".figures table")).width < panel.width
-  expect not tab.overflows_horizontally(css("[aria-label='Standing charge in January']"))
+  for figure in Figure.all {
+    expect not tab.overflows_horizontally(css("[aria-label='{label_of(:january, figure)}']"))
+  }
 }
 
 test "at a low price, the charts' ticks still say where they are" {
@@ -166,4 +176,120 @@ test "at a low price, the charts' ticks still say where they are" {
   }
 
   expect text_of(tab, "#color-scale span").starts_with("₩880 | ")
+}
+
+test "on a phone, the price's keypad has a decimal point" {
+  tab = open_tab("/")
+  expect Figure.all.map(it => tab.attribute(label_of(:january, it), "inputmode") else "")
+    == ["text", "numeric", "numeric", "decimal"]
+}
+
+test "a price with decimals is billed exactly, and explained in whole won" {
+  tab = open_csv(csv_of("kwh,vacant,price", [:january], (home, _) => {
+    if home.number() == 1206 { "1050,no,96.58" } else { "1000,no,96.58" }
+  }))
+
+  tab.click(window(1106))
+  expect statement_lines(tab).has("Heat for a sheltered home +₩96,580")
+  expect add_up_statement(tab) == 100_980
+  tab.click(window(1206))
+  expect statement_lines(tab)[2..] == [
+    "Expected bill ₩100,980",
+    "Unexplained +₩4,829",
+    "Rounded down to ₩10 −₩9",
+    "Billed ₩105,800",
+  ]
+  expect text_of(tab, "#verdict").ends_with("5% more than its exposure explains.")
+  expect text_of(tab, "#tariff").starts_with("It's ₩4,400 a month and ₩96.58 a kWh, rounded down")
+}
+
+test "a bill that comes to a multiple of ₩10 exactly isn't rounded down" {
+  tab = open_csv(csv_of("kwh,vacant", [:january], (home, _) => {
+    if home.number() == 1206 { "1250,no" } else { "1000,no" }
+  }))
+
+  verdict = "It used 1,250 kWh in January, 25% more than its exposure explains."
+  tab.click(window(1206))
+  expect add_up_statement(tab) == 125_650 and text_of(tab, "#verdict") == verdict
+  enter(tab, january_price, "96.32")
+  expect statement_lines(tab)[3..] == ["Unexplained +₩24,080", "Billed ₩124,800"]
+  expect text_of(tab, "#verdict") == verdict
+}
+
+fn kwh_with_corner(home: Home, kwh: Int) -> Int {
+  if home.beyond(:left) is :open_air or home.beyond(:right) is :open_air { kwh } else { 1000 }
+}
+
+test "the winter adds up months that have different prices with decimals" {
+  tab = open_csv(csv_of("kwh,vacant,celsius,days,price", [:december, :january], (home, month) => {
+    "{kwh_with_corner(home, 1200)},no,-2.0,30,{if month == :december { "96.58" } else { "112.5" }}"
+  }))
+
+  tab.click(window(1101))
+  for (period, corner, bill) in [
+    ("December", "+₩19,316", 120_290), ("January", "+₩22,500", 139_400),
+    ("All winter", "+₩41,816", 259_690),
+  ] {
+    tab.click(period)
+    expect tab.texts(css(".rates b"))[0] == corner and add_up_statement(tab) == bill
+  }
+
+  expect tab.value(january_price) == "112.50"
+  expect text_of(tab, "#tariff").contains("In Jan it's ₩4,400 a month and ₩112.50 a kWh.")
+}
+
+test "a failed meter and a frost guard are billed at the exact price" {
+  tab = open_csv(csv_of("kwh,vacant,price", [:january], (home, _) => match home.number() {
+    503 => ",no,96.58"
+    1006 => "80,yes,96.58"
+    else => "1000,no,96.58"
+  }))
+
+  tab.click(window(503))
+  expect add_up_statement(tab) == 100_980
+  tab.click(window(1006))
+  expect statement_lines(tab).has("Frost guard while unheated +₩7,726")
+  expect add_up_statement(tab) == 12_120
+
+  // Its frost guard is now ₩7,729.60, which is shown as ₩7,730 but doesn't raise the bill.
+  enter(tab, january_price, "96.62")
+  expect statement_lines(tab)[2..] == [
+    "Expected bill ₩12,130",
+    "Fractions of a won −₩1",
+    "Rounded down to ₩10 −₩9",
+    "Billed ₩12,120",
+  ]
+}
+
+test "a rate is rounded to the nearest won, as its line is" {
+  tab = open_csv(
+    csv_of("kwh,vacant,price", [:january], (home, _) => "{kwh_with_corner(home, 1210)},no,96.58")
+  )
+  tab.click(window(1101))
+  expect tab.texts(css(".rates b"))[0] == "+₩20,282"
+  expect statement_lines(tab)[2..] == [
+    "Corner wall +₩20,282",
+    "Expected bill ₩121,262",
+    "Rounded down to ₩10 −₩2",
+    "Billed ₩121,260",
+  ]
+}
+
+test "a whole price is saved without decimals and any other with two, and both come back" {
+  months = [Month.december, Month.january]
+  tab = open_csv(csv_of("kwh,vacant,price", months, (_, month) => {
+    if month == :december { "1000,no,97.00" } else { "1000,no,96.5" }
+  }))
+
+  tab.click("Save CSV")
+  saved = tab.downloads()[0].text()
+  expect saved.lines().count(row => row.contains("December") and row.ends_with(",97")) == 228
+  expect saved.lines().count(row => row.contains("January") and row.ends_with(",96.50")) == 228
+  tab.click("Make up another")
+  expect months.map(month => tab.value(label_of(month, :price))) == ["97", "97"]
+  open_text(tab, "saved.csv", saved)
+  expect months.map(month => tab.value(label_of(month, :price))) == ["97", "96.50"]
+  expect tab.name_of(window(1106)) == "1106: ₩100,900"
+  tab.click("December")
+  expect tab.name_of(window(1106)) == "1106: ₩101,400"
 }
