@@ -67,12 +67,40 @@ pub fn expected_kwh(estimate: Estimate, exposure: Exposure, month: Month) -> Int
   sheltered_kwh(estimate, exposure, month) + exposed_kwh(estimate, exposure, month)
 }
 
+// What the lines of a home's expected heat come to, if each is rounded to the nearest won.
+fn rounded_won(estimate: Estimate, exposure: Exposure, month: Month, tariff: Tariff) -> Int {
+  tariff.cost_of(sheltered_kwh(estimate, exposure, month))
+    + Factor.all.sum(factor => tariff.cost_of(added_kwh(estimate, exposure, month, factor)))
+}
+
+// If a home is expected to use next to nothing, an unheated neighbor only moves kWh from one line
+// to another, and rounding those can lose a won. But that neighbor mustn't lower the expected bill,
+// and heat mustn't cost less than nothing. So this is more than `rounded_won` in just those cases.
+fn expected_won(estimate: Estimate, exposure: Exposure, month: Month, tariff: Tariff) -> Int {
+  claim result >= 0
+  claim every warmer: Exposure {
+    if warmer.is_as_warm_as(exposure) { result >= rounded_won(estimate, warmer, month, tariff) }
+  }
+
+  claim result == 0 or any warmer: Exposure {
+    warmer.is_as_warm_as(exposure) and result == rounded_won(estimate, warmer, month, tariff)
+  }
+
+  var won = 0
+  for warmer in exposure.with_neighbors_heated() {
+    won = max(won, rounded_won(estimate, warmer, month, tariff))
+  }
+
+  won
+}
+
 fn expected_heat(
   estimate: Estimate,
   exposure: Exposure,
   month: Month,
   tariff: Tariff,
 ) -> Statement {
+  claim result.billed == expected_won(estimate, exposure, month, tariff)
   claim result.amount(:sheltered) > 0
   claim result.amount(:unexplained) == 0 and result.amount(:rounding) == 0
   claim result.amount(:frost_guard) == 0 and result.amount(:assumed) == 0
@@ -92,6 +120,7 @@ fn expected_heat(
     heat.add(:exposed(factor), tariff.cost_of(added_kwh(estimate, exposure, month, factor)))
   }
 
+  heat.add(:sheltered, expected_won(estimate, exposure, month, tariff) - heat.billed)
   heat
 }
 

@@ -1,6 +1,6 @@
 import ./exposure { exposure_of }
 import ./figures { Price, usual_tariff }
-import ./helpers { empty_home, even_readings, numbered, tidy_winter }
+import ./helpers { empty_home, even_readings, numbered, tidy_added, tidy_winter }
 import ./readings { Reading }
 import ./statement { Cause }
 
@@ -74,4 +74,39 @@ test "the average leaves out unheated homes and failed meters" {
   records.set(numbered(102), :march, Reading { kwh: 0 })
   records.set(numbered(103), :march, Reading { kwh: 900 + 226 * 3 })
   expect average_use(records, :march) == 903 and average_use(Readings(), :march) == 0
+}
+
+// Exposed homes use less than sheltered ones here, and October is hardly heated. So a home with a
+// corner, a roof or a west face is expected to use just 1 kWh then.
+fn upside_down_estimate() -> Estimate {
+  var records = tidy_winter()
+  for home in tower.homes {
+    for month in Month.all {
+      :heated(kwh) = records.status(home, month) else continue
+      exposed = exposure_of(records, home, month)
+      tidy_kwh = [Factor.corner, :roof, :faces_west].sum(it => exposed.count(it) * tidy_added(it))
+      share = F64(tidy_kwh) * records.weather(month).degree_days() / 663.4
+      used = if month == :october { 1 } else { kwh - (2.0 * share).round().to_int_clamped() }
+      records.set(home, month, Reading { kwh: Kwh(used) })
+    }
+  }
+
+  Estimate(records)
+}
+
+test "a sheltered home's heat is raised just when rounding would let a cold neighbor save a won" {
+  (estimate, tariff) = (upside_down_estimate(), Tariff { standing: 4400, price: 96.58 })
+  corner = Exposure { wing: :west, left: :corner, right: none, above: none, below: none }
+
+  // These have 39, 21 and 15 kWh for a sheltered home. The second is ₩2,028.18, but at ₩2,028 its
+  // expected bill would be ₩4,496.
+  for (exposed, sheltered) in [
+    (corner, 3767),
+    (Exposure { ..corner, above: :cold_above }, 2029),
+    (Exposure { ..corner, below: :cold_below }, 1449),
+  ] {
+    statement = explain(:heated(1), exposed, :october, estimate, 1, tariff)
+    expect statement.expected() == 4497 and statement.amount(:sheltered) == sheltered
+    expect statement.billed == 4490
+  }
 }

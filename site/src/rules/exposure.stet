@@ -42,6 +42,36 @@ pub fn Exposure.is_like(self, other: Exposure) -> Bool {
   })
 }
 
+spec fn is_same_or_heated(side: Factor?, was: Factor?) -> Bool {
+  side == was or (side is none and was is some(factor) and factor.is_neighbor())
+}
+
+// It's the other's exposure, except that any of its unheated neighbors may be heated.
+pub spec fn Exposure.is_as_warm_as(self, other: Exposure) -> Bool {
+  @wing == other.wing
+    and is_same_or_heated(@left, other.left)
+    and is_same_or_heated(@right, other.right)
+    and is_same_or_heated(@above, other.above)
+    and is_same_or_heated(@below, other.below)
+}
+
+fn same_or_heated(side: Factor?) -> List<Factor?> {
+  if side is some(factor) and factor.is_neighbor() { [side, none] } else { [side] }
+}
+
+// This exposure, and each that it would be if some of its unheated neighbors were heated.
+pub fn Exposure.with_neighbors_heated(self) -> List<Exposure> {
+  claim every other: Exposure { result.has(other) == other.is_as_warm_as(self) }
+
+  same_or_heated(@left).flat_map(left => {
+    same_or_heated(@right).flat_map(right => {
+      same_or_heated(@above).flat_map(above => {
+        same_or_heated(@below).map(below => Exposure { wing: @wing, left, right, above, below })
+      })
+    })
+  })
+}
+
 table open_factor(side: Side) -> Factor {
   :left or :right => :corner
   :above          => :roof

@@ -98,6 +98,18 @@ fn Model.expected_lines(self, factors: [Factor]) -> List<(Cause, Int)> {
 
 fn total(lines: [(Cause, Int)]) -> Int { lines.sum(((_, won)) => won) }
 
+// The expected heat costs no less than nothing, and no less than with any cold neighbor heated.
+fn Model.least_expected(self, factors: [Factor]) -> Int {
+  var least = max(total(@expected_lines(factors)), 0)
+  for at, factor in factors {
+    if factor is :cold_beside | :cold_above | :cold_below {
+      least = max(least, @least_expected(factors[..at] + factors[at + 1..]))
+    }
+  }
+
+  least
+}
+
 fn Model.lines(self, number: Int) -> List<(Cause, Int)> {
   var lines: List<(Cause, Int)> = [(:standing_charge, @standing())]
   var kwh = @kwh(number)
@@ -118,6 +130,7 @@ fn Model.lines(self, number: Int) -> List<(Cause, Int)> {
     }
 
     lines.append(@expected_lines(factors))
+    lines.push((:sheltered, @least_expected(factors) - total(@expected_lines(factors))))
     rest = @won(kwh - @sheltered(factors) - factors.sum(factor => @added(factor)))
     lines.push((if @is_warm(number) { :unexplained } else { :assumed }, rest))
   }
