@@ -4,7 +4,7 @@ import ./exposure { Exposure, Factor, exposure_of }
 import ./figures { Tariff }
 import ./readings { Kwh, Readings, Status }
 import ./season { Month }
-import ./statement { Statement }
+import ./statement { Cause, Statement }
 import ./stats
 import ./tower { Home }
 
@@ -54,37 +54,172 @@ fn exposed_kwh(estimate: Estimate, exposure: Exposure, month: Month) -> Int {
   Factor.all.sum(factor => added_kwh(estimate, exposure, month, factor))
 }
 
+// Claims about won use these two, which can't overflow, for a home's expected and sheltered kWh.
+spec fn needed_kwh(estimate: Estimate, exposure: Exposure, month: Month) -> Int {
+  opaque
+
+  exposed = Factor.all.sum(factor => added_kwh(estimate, exposure, month, factor))
+  max(max(estimate.sheltered(month), 1) + exposed, 1)
+}
+
+spec fn sheltered_need(estimate: Estimate, exposure: Exposure, month: Month) -> Int {
+  needed_kwh(estimate, exposure, month)
+    - Factor.all.sum(factor => added_kwh(estimate, exposure, month, factor))
+}
+
 // Readings that fit the estimate badly can take it below zero. But a heated home uses at least
 // 1 kWh, so this is raised until it's that much, both alone and with the home's exposure.
 fn sheltered_kwh(estimate: Estimate, exposure: Exposure, month: Month) -> Int {
+  claim result == sheltered_need(estimate, exposure, month)
+
   least = max(1, 1 - exposed_kwh(estimate, exposure, month))
   max(estimate.sheltered(month), least)
 }
 
 pub fn expected_kwh(estimate: Estimate, exposure: Exposure, month: Month) -> Int {
   claim result >= 1
+  claim result == needed_kwh(estimate, exposure, month)
 
   sheltered_kwh(estimate, exposure, month) + exposed_kwh(estimate, exposure, month)
 }
 
+// Some won are within `most` hundredths of the exact price of some kWh, and at a whole price, are
+// it.
+spec fn is_near(won: Int, tariff: Tariff, kwh: Int, most: Int) -> Bool {
+  error = 100 * won - tariff.price.units * kwh
+  error.abs() <= if tariff.price.units % 100 == 0 { 0 } else { most }
+}
+
+spec fn nearest_added(
+  estimate: Estimate,
+  exposure: Exposure,
+  month: Month,
+  tariff: Tariff,
+  factor: Factor,
+) -> Int {
+  tariff.nearest_won(added_kwh(estimate, exposure, month, factor))
+}
+
 // What the lines of a home's expected heat come to, if each is rounded to the nearest won.
+spec fn nearest_total(estimate: Estimate, exposure: Exposure, month: Month, tariff: Tariff) -> Int {
+  opaque
+
+  tariff.nearest_won(sheltered_need(estimate, exposure, month))
+    + Factor.all.sum(factor => nearest_added(estimate, exposure, month, tariff, factor))
+}
+
 fn rounded_won(estimate: Estimate, exposure: Exposure, month: Month, tariff: Tariff) -> Int {
+  claim result == nearest_total(estimate, exposure, month, tariff)
+
   tariff.cost_of(sheltered_kwh(estimate, exposure, month))
     + Factor.all.sum(factor => tariff.cost_of(added_kwh(estimate, exposure, month, factor)))
+}
+
+proof fn rounding_stays_near(
+  estimate: Estimate,
+  exposure: Exposure,
+  month: Month,
+  tariff: Tariff,
+  factors: [Factor],
+) {
+  claim is_near(
+    factors.sum(factor => nearest_added(estimate, exposure, month, tariff, factor)),
+    tariff,
+    factors.sum(factor => added_kwh(estimate, exposure, month, factor)),
+    50 * factors.size,
+  )
+
+  if factors.size > 0 {
+    rounding_stays_near(estimate, exposure, month, tariff, factors[..factors.size - 1])
+  }
+}
+
+// There are at most nine lines, and each is within half a won.
+proof fn total_stays_near(estimate: Estimate, exposure: Exposure, month: Month, tariff: Tariff) {
+  claim is_near(
+    nearest_total(estimate, exposure, month, tariff),
+    tariff,
+    needed_kwh(estimate, exposure, month),
+    450,
+  )
+
+  rounding_stays_near(estimate, exposure, month, tariff, Factor.all)
+}
+
+proof fn a_warmer_home_needs_no_more(
+  estimate: Estimate,
+  warm: Exposure,
+  cold: Exposure,
+  month: Month,
+) {
+  require warm.is_as_warm_as(cold)
+  claim needed_kwh(estimate, warm, month) <= needed_kwh(estimate, cold, month)
+
+  prove every factor: Factor {
+    added_kwh(estimate, cold, month, factor) >= added_kwh(estimate, warm, month, factor)
+  }
+
+  sum_le(
+    Factor.all,
+    factor => added_kwh(estimate, warm, month, factor),
+    factor => added_kwh(estimate, cold, month, factor),
+  )
+}
+
+// It's the least that's neither below nothing, nor below `nearest_total` for this exposure or for
+// the same with fewer unheated neighbors.
+spec fn is_expected_won(
+  won: Int,
+  estimate: Estimate,
+  exposure: Exposure,
+  month: Month,
+  tariff: Tariff,
+) -> Bool {
+  opaque
+
+  is_enough = every warmer: Exposure {
+    if warmer.is_as_warm_as(exposure) { won >= nearest_total(estimate, warmer, month, tariff) }
+  }
+
+  is_needed = any warmer: Exposure {
+    warmer.is_as_warm_as(exposure) and won == nearest_total(estimate, warmer, month, tariff)
+  }
+
+  won >= 0 and is_enough and (won == 0 or is_needed)
+}
+
+proof fn expected_stays_near(
+  won: Int,
+  estimate: Estimate,
+  exposure: Exposure,
+  month: Month,
+  tariff: Tariff,
+) {
+  require is_expected_won(won, estimate, exposure, month, tariff)
+  claim won >= 0 and won >= nearest_total(estimate, exposure, month, tariff)
+  claim is_near(won, tariff, needed_kwh(estimate, exposure, month), 450)
+
+  need = needed_kwh(estimate, exposure, month)
+  slack = if tariff.price.units % 100 == 0 { 0 } else { 450 }
+  total_stays_near(estimate, exposure, month, tariff)
+  prove exposure.is_as_warm_as(exposure)
+  prove tariff.price.units * need >= 0
+  prove every warmer: Exposure {
+    if warmer.is_as_warm_as(exposure) {
+      100 * nearest_total(estimate, warmer, month, tariff) <= tariff.price.units * need + slack
+    }
+  } by {
+    total_stays_near(estimate, warmer, month, tariff)
+    a_warmer_home_needs_no_more(estimate, warmer, exposure, month)
+    scaling_keeps_order(needed_kwh(estimate, warmer, month), need, tariff.price.units)
+  }
 }
 
 // If a home is expected to use next to nothing, an unheated neighbor only moves kWh from one line
 // to another, and rounding those can lose a won. But that neighbor mustn't lower the expected bill,
 // and heat mustn't cost less than nothing. So this is more than `rounded_won` in just those cases.
 fn expected_won(estimate: Estimate, exposure: Exposure, month: Month, tariff: Tariff) -> Int {
-  claim result >= 0
-  claim every warmer: Exposure {
-    if warmer.is_as_warm_as(exposure) { result >= rounded_won(estimate, warmer, month, tariff) }
-  }
-
-  claim result == 0 or any warmer: Exposure {
-    warmer.is_as_warm_as(exposure) and result == rounded_won(estimate, warmer, month, tariff)
-  }
+  claim is_expected_won(result, estimate, exposure, month, tariff)
 
   var won = 0
   for warmer in exposure.with_neighbors_heated() {
@@ -100,27 +235,40 @@ fn expected_heat(
   month: Month,
   tariff: Tariff,
 ) -> Statement {
-  claim result.billed == expected_won(estimate, exposure, month, tariff)
+  claim is_expected_won(result.billed, estimate, exposure, month, tariff) and result.billed >= 0
+  claim is_near(result.billed, tariff, expected_kwh(estimate, exposure, month), 450)
+  claim result.amount(:sheltered) - tariff.nearest_won(sheltered_need(estimate, exposure, month))
+    == result.billed - nearest_total(estimate, exposure, month, tariff)
   claim result.amount(:sheltered) > 0
   claim result.amount(:unexplained) == 0 and result.amount(:rounding) == 0
   claim result.amount(:frost_guard) == 0 and result.amount(:assumed) == 0
   claim result.amount(:standing_charge) == 0 and result.amount(:fractions) == 0
   claim every factor: Factor {
-    result.amount(:exposed(factor)) == tariff.cost_of(added_kwh(estimate, exposure, month, factor))
+    result.amount(:exposed(factor)) == nearest_added(estimate, exposure, month, tariff, factor)
   }
 
+  sheltered = tariff.cost_of(sheltered_kwh(estimate, exposure, month))
   var heat = Statement()
-  heat.add(:sheltered, tariff.cost_of(sheltered_kwh(estimate, exposure, month)))
+  heat.add(:sheltered, sheltered)
   for at, factor in Factor.all {
+    invariant heat.billed
+      == sheltered
+        + Factor.all[..at].sum(done => nearest_added(estimate, exposure, month, tariff, done))
+    invariant heat.amount(:sheltered) == sheltered
+    invariant every cause: Cause { cause is :sheltered | :exposed(_) or heat.amount(cause) == 0 }
     invariant every other: Factor {
-      won = tariff.cost_of(added_kwh(estimate, exposure, month, other))
+      won = nearest_added(estimate, exposure, month, tariff, other)
       heat.amount(:exposed(other)) == if Int(other) < at { won } else { 0 }
     }
 
     heat.add(:exposed(factor), tariff.cost_of(added_kwh(estimate, exposure, month, factor)))
   }
 
-  heat.add(:sheltered, expected_won(estimate, exposure, month, tariff) - heat.billed)
+  prove heat.billed == nearest_total(estimate, exposure, month, tariff)
+  prove sheltered > 0
+  expected = expected_won(estimate, exposure, month, tariff)
+  proof expected_stays_near(expected, estimate, exposure, month, tariff)
+  heat.add(:sheltered, expected - heat.billed)
   heat
 }
 
@@ -146,10 +294,25 @@ pub fn explain(
     expected_kwh(estimate, exposure, month)
   }
 
-  // Fractions of a won never come to more than a few, and at a whole price there are none.
-  spec drift = 100 * (result.expected() - tariff.standing) - tariff.price.units * need
-  claim drift.abs() < 500 and result.amount(:fractions).abs() <= 5
-  claim if tariff.price.units % 100 == 0 { drift == 0 and result.amount(:fractions) == 0 }
+  claim is_near(result.expected() - tariff.standing, tariff, need, 450)
+  claim status is :unheated(_)
+    or is_expected_won(result.expected() - tariff.standing, estimate, exposure, month, tariff)
+  claim result.amount(:sheltered)
+    == if status is :unheated(_) {
+      0
+    } else {
+      raise = result.expected() - tariff.standing - nearest_total(estimate, exposure, month, tariff)
+      tariff.nearest_won(sheltered_need(estimate, exposure, month)) + raise
+    }
+
+  claim result.amount(:unexplained) + result.amount(:assumed)
+    == tariff.nearest_won(billed_kwh(status, average) - need)
+
+  // Fractions of a won are only what rounding down can't take. They never come to more than a few,
+  // and at a whole price there are none.
+  spec fractions = result.amount(:fractions)
+  claim fractions == 0 or result.amount(:rounding) == if fractions > 0 { 0 } else { -9 }
+  claim fractions.abs() <= if tariff.price.units % 100 == 0 { 0 } else { 5 }
 
   claim every factor: Factor {
     exposure.count(factor) > 0 or result.amount(:exposed(factor)) == 0
@@ -158,14 +321,14 @@ pub fn explain(
   claim every factor: Factor {
     added = exposure.count(factor) * estimate.added_by(factor, month)
     result.amount(:exposed(factor))
-      == if status is :unheated(_) { 0 } else { tariff.cost_of(added) }
+      == if status is :unheated(_) { 0 } else { tariff.nearest_won(added) }
   }
 
   // Nobody is told of an excess that no meter measured, or that their failed meter means no
   // heating.
   claim status is :heated(_) or result.amount(:unexplained) == 0
   claim result.amount(:frost_guard)
-    == if status is :unheated(kwh) { tariff.cost_of(kwh) } else { 0 }
+    == if status is :unheated(kwh) { tariff.nearest_won(kwh) } else { 0 }
   claim status is :failed_meter or result.amount(:assumed) == 0
 
   kwh = billed_kwh(status, average)
@@ -210,15 +373,8 @@ pub proof fn an_unheated_neighbor_lowers_no_bill(
       .expected()
 
   (cold, warm) = (exposure_of(colder, home, month), exposure_of(warmer, home, month))
-  prove every factor: Factor {
-    added_kwh(estimate, cold, month, factor) >= added_kwh(estimate, warm, month, factor)
+  prove warm.is_as_warm_as(cold)
+  prove every other: Exposure {
+    if other.is_as_warm_as(warm) { other.is_as_warm_as(cold) }
   }
-
-  sum_le(
-    Factor.all,
-    factor => added_kwh(estimate, warm, month, factor),
-    factor => added_kwh(estimate, cold, month, factor),
-  )
-  prove exposed_kwh(estimate, cold, month) >= exposed_kwh(estimate, warm, month)
-  prove expected_kwh(estimate, cold, month) >= expected_kwh(estimate, warm, month)
 }

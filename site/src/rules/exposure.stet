@@ -56,6 +56,8 @@ pub spec fn Exposure.is_as_warm_as(self, other: Exposure) -> Bool {
 }
 
 fn same_or_heated(side: Factor?) -> List<Factor?> {
+  claim every other: Factor? { result.has(other) == is_same_or_heated(other, side) }
+
   if side is some(factor) and factor.is_neighbor() { [side, none] } else { [side] }
 }
 
@@ -63,13 +65,18 @@ fn same_or_heated(side: Factor?) -> List<Factor?> {
 pub fn Exposure.with_neighbors_heated(self) -> List<Exposure> {
   claim every other: Exposure { result.has(other) == other.is_as_warm_as(self) }
 
-  same_or_heated(@left).flat_map(left => {
-    same_or_heated(@right).flat_map(right => {
-      same_or_heated(@above).flat_map(above => {
-        same_or_heated(@below).map(below => Exposure { wing: @wing, left, right, above, below })
-      })
-    })
-  })
+  var all = List<Exposure>()
+  for left in same_or_heated(@left) {
+    for right in same_or_heated(@right) {
+      for above in same_or_heated(@above) {
+        for below in same_or_heated(@below) {
+          all.push(Exposure { wing: @wing, left, right, above, below })
+        }
+      }
+    }
+  }
+
+  all
 }
 
 table open_factor(side: Side) -> Factor {

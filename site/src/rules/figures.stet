@@ -38,9 +38,17 @@ pub data Tariff { standing: StandingCharge, price: Price }
 pub const usual_tariff = Tariff { standing: 4400, price: 97 }
 
 // What some heat costs, to the nearest won. A half goes away from zero.
+pub spec fn Tariff.nearest_won(self, kwh: Int) -> Int {
+  opaque
+
+  claim -50 <= 100 * result - @price.units * kwh <= 50
+  claim if @price.units % 100 == 0 { 100 * result == @price.units * kwh }
+
+  if kwh < 0 { -((50 - @price.units * kwh) / 100) } else { (@price.units * kwh + 50) / 100 }
+}
+
 pub fn Tariff.cost_of(self, kwh: Int) -> Int {
-  spec error = 100 * result - @price.units * kwh
-  claim if kwh < 0 { -50 <= error < 50 } else { -50 < error <= 50 }
+  claim result == @nearest_won(kwh)
 
   stats.divide_rounded(@price.units * kwh, 100)
 }

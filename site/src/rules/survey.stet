@@ -62,6 +62,8 @@ pub fn Survey.billed_kwh(self, home: Home, month: Month) -> Kwh {
 
 // What having a factor once adds to a heated home's bill, at the month's own price.
 pub fn Survey.rate(self, factor: Factor, month: Month) -> Int {
+  claim result == @readings.tariff(month).nearest_won(@estimate.added_by(factor, month))
+
   @readings.tariff(month).cost_of(@estimate.added_by(factor, month))
 }
 
@@ -71,7 +73,7 @@ pub spec fn Survey.charge(self, home: Home, month: Month, factor: Factor) -> Int
 
   if @readings.stood_unheated(home, month) { return 0 }
   times = times_exposed(@readings, home, month, factor)
-  @readings.tariff(month).cost_of(times * @estimate.added_by(factor, month))
+  @readings.tariff(month).nearest_won(times * @estimate.added_by(factor, month))
 }
 
 fn Survey.explain_month(self, home: Home, month: Month) -> Statement {
@@ -82,6 +84,7 @@ fn Survey.explain_month(self, home: Home, month: Month) -> Statement {
 
   claim result.amount(:standing_charge) == @readings.tariff(month).standing
   claim -9 <= result.amount(:rounding) <= 0 <= result.amount(:frost_guard)
+  claim -5 <= result.amount(:fractions) <= 5
   claim (result.amount(:frost_guard) > 0) == @readings.stood_unheated(home, month)
   claim result.amount(:unexplained) == 0 or @readings.was_heated(home, month)
   claim result.amount(:assumed) == 0 or @readings.meter_failed(home, month)
@@ -96,6 +99,7 @@ pub fn Survey.explain(self, home: Home, months: [Month]) -> Statement {
   claim result.amount(:standing_charge)
     == months.sum(month => Int(@readings.tariff(month).standing))
   claim -9 * months.size <= result.amount(:rounding) <= 0
+  claim -5 * months.size <= result.amount(:fractions) <= 5 * months.size
 
   // Each month is charged for its own exposure, so a vacancy adds nothing in any other.
   claim every factor: Factor {
@@ -112,6 +116,7 @@ pub fn Survey.explain(self, home: Home, months: [Month]) -> Statement {
   var total = Statement()
   for at, month in months {
     invariant -9 * at <= total.amount(:rounding) <= 0 <= total.amount(:frost_guard)
+    invariant -5 * at <= total.amount(:fractions) <= 5 * at
     invariant (total.amount(:frost_guard) == 0)
       == every done in months[..at] { not @readings.stood_unheated(home, done) }
 
