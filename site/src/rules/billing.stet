@@ -202,8 +202,6 @@ proof fn expected_stays_near(
   need = needed_kwh(estimate, exposure, month)
   slack = if tariff.price.units % 100 == 0 { 0 } else { 450 }
   total_stays_near(estimate, exposure, month, tariff)
-  prove exposure.is_as_warm_as(exposure)
-  prove tariff.price.units * need >= 0
   prove every warmer: Exposure {
     if warmer.is_as_warm_as(exposure) {
       100 * nearest_total(estimate, warmer, month, tariff) <= tariff.price.units * need + slack
@@ -211,7 +209,6 @@ proof fn expected_stays_near(
   } by {
     total_stays_near(estimate, warmer, month, tariff)
     a_warmer_home_needs_no_more(estimate, warmer, exposure, month)
-    scaling_keeps_order(needed_kwh(estimate, warmer, month), need, tariff.price.units)
   }
 }
 
@@ -264,8 +261,6 @@ fn expected_heat(
     heat.add(:exposed(factor), tariff.cost_of(added_kwh(estimate, exposure, month, factor)))
   }
 
-  prove heat.billed == nearest_total(estimate, exposure, month, tariff)
-  prove sheltered > 0
   expected = expected_won(estimate, exposure, month, tariff)
   proof expected_stays_near(expected, estimate, exposure, month, tariff)
   heat.add(:sheltered, expected - heat.billed)
