@@ -83,8 +83,7 @@ pub fn expected_kwh(estimate: Estimate, exposure: Exposure, month: Month) -> Int
   sheltered_kwh(estimate, exposure, month) + exposed_kwh(estimate, exposure, month)
 }
 
-// Some won are within `most` hundredths of the exact price of some kWh, and at a whole price, are
-// it.
+// `won` is within `most` hundredths of what the kWh cost exactly. At a whole price, it's exact.
 spec fn is_near(won: Int, tariff: Tariff, kwh: Int, most: Int) -> Bool {
   error = 100 * won - tariff.price.units * kwh
   error.abs() <= if tariff.price.units % 100 == 0 { 0 } else { most }
