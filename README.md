@@ -93,10 +93,12 @@ are allowed. A file is refused if it has none, or has one with no heated home.
   are one line, and are rounded once. What neighbors saved or cost adds up the rates as they're shown.
 - **"Fractions of a won"** is a line that's only there when it's needed. Lines that are each rounded
   can add up to just under the bill, or to ₩10 or more above it. This line then has the fewest won
-  that mend that, so that the explanation adds up, and "Rounded down to ₩10" takes off ₩0 to ₩9.
+  that mend that, so that the explanation adds up, and "Rounded down to ₩10" takes off ₩0 to ₩9 a
+  month. "All winter" adds up this line as it does the others.
 - **One exception to the nearest won.** If a home is expected to use next to nothing, rounding its
   lines could put its expected bill below the standing charge, or below what it would be with fewer
-  unheated neighbors. Just then, its line for a sheltered home's heat is raised by the won it lacks.
+  unheated neighbors. Just then, its line for a sheltered home's heat is raised by the few won that
+  it lacks.
 
 ## Its rules, and what's proved
 
@@ -108,10 +110,10 @@ They're about the code in site/src/rules, and say nothing about a call that pani
   home on a diagonal or across a stairwell never counts. Telling a corner wall from one on a
   stairwell is only tested, and so is which way each home faces.
 - **A vacancy applies only to its own months.** It's proved that each exposure's line in an
-  explanation is the sum, over the period's months, of that month's rate for each time that it
-  applied in that month. A month in which the home itself was unheated adds nothing. The excess
-  sets each heated month against that month's own exposure, and is proved to be the nearest
-  percentage above or below an expected use that's above zero.
+  explanation is the sum, over the period's months, of its kWh for each time that it applied in that
+  month, at that month's price and to the nearest won. A month in which the home itself was unheated
+  adds nothing. The excess sets each heated month against that month's own exposure, and is proved
+  to be the nearest percentage above or below an expected use that's above zero.
 - **A meter that shows nothing is never taken for an unheated home.** One that stops partway through
   a month can be, as the first limit above says. It's proved that a missing or zero reading is a
   failed meter even in a vacant home, and that such a home:
@@ -143,10 +145,15 @@ They're about the code in site/src/rules, and say nothing about a call that pani
 - **Each explanation adds up exactly to the billed amount.** It's proved that the lines add up to
   each month's bill, at its own tariff and rounded down to ₩10, for what the meter showed, or for
   the average if it failed. The gap between two bills is proved right cause by cause. The expected
-  bill is what's left without the unexplained, averaged and rounding lines. Rounding is under ₩10 a
-  month, so it can't hide a mistake. Each month has its whole standing charge, its expected bill is
-  never below that, and a sheltered home's heat is never negative. The usual tariff is only tested,
-  and so is how the rest is split between a sheltered home's heat and what's unexplained.
+  bill is what's left without the unexplained, averaged, fractions and rounding lines. Rounding down
+  is under ₩10 a month, and fractions of a won are at most ₩5, so they can't hide a mistake. Each
+  month has its whole standing charge, its expected bill is never below that, and a sheltered home's
+  heat is never negative. The usual tariff is only tested.
+- **No fraction of a won moves a bill.** It's proved that a bill is rounded down from the exact
+  amount, and that each rate and each line for heat in a month is its kWh to the nearest won. The one
+  exception, for a sheltered home's heat, is proved to add no more than it has to. At a whole price,
+  every such line is exact, and there's none for fractions. Reading, showing and saving a price are
+  only tested.
 - **A rate needs three homes.** It's proved that a rate is "Unknown" unless three or more different
   homes had that exposure in a month in which they were heated and metered, that the count of those
   homes is right, and that an unknown rate adds nothing to an explanation. The exposures that an
