@@ -94,6 +94,18 @@ pub proof fn a_failed_meter_is_no_evidence(survey: Survey, period: Period, brush
         and any floor in run.bottom + 1..run.top { counts_floor(finding, floor) }
     }
   }
+
+  // Each floor that has a suspect is counted, which gives the third home.
+  if survey.reports(period) returns reports and findings(reports, brush) returns found {
+    suspects = marks_of(reports, brush).suspects
+    prove every finding in found {
+      every floor in finding.run.bottom..=finding.run.top {
+        if tower.home_at(finding.run.line, floor) is some(home) and suspects.has(home) {
+          counts_floor(finding, floor)
+        }
+      }
+    }
+  }
 }
 
 // Neither a tariff nor a month that isn't on record changes which runs are found.
