@@ -102,36 +102,46 @@ are allowed. A file is refused if it has none, or has one with no heated home.
 
 ## Its rules, and what's proved
 
-`stet prove` checks these for any records, weather and tariffs, and for a month or the whole winter.
-They're about the code in site/src/rules, and say nothing about a call that panics.
+`stet prove` checks these for any readings, weather and tariffs. They're about the code in
+site/src/rules, and say nothing about a call that panics. Two gaps apply to several of them:
+
+- No proof says that an estimated rate is close to the truth. Expected bills, excesses and runs all
+  rest on those rates.
+- The expected bill, and the lines for a sheltered home, the frost guard, what's unexplained and the
+  step to the average, are proved as they're first worked out. Copying them into a home's
+  explanation, and adding each up over the winter, is only tested. The bill, the standing charge and
+  the exposures' lines are proved in the finished explanation, for a month or the whole winter.
+
+The rules:
 
 - **Only homes that share a wall, a floor or a ceiling are neighbors.** It's proved that those are
   exactly the neighbors, against the tower measured in meters, and that none is counted twice. So a
   home on a diagonal or across a stairwell never counts. Telling a corner wall from one on a
   stairwell is only tested, and so is which way each home faces.
 - **A vacancy applies only to its own months.** It's proved that each exposure's line in an
-  explanation is the sum, over the period's months, of its kWh for each time that it applied in that
-  month, at that month's price and to the nearest won. A month in which the home itself was unheated
-  adds nothing. The excess sets each heated month against that month's own exposure, and is proved
-  to be the nearest percentage above or below an expected use that's above zero.
+  explanation counts just the months in which the home had that exposure and wasn't itself unheated,
+  each at its own price. It's proved too that the excess compares what was used with what was
+  expected, in just the heated and metered months, to the nearest percent.
 - **A meter that shows nothing is never taken for an unheated home.** One that stops partway through
   a month can be, as the first limit above says. It's proved that a missing or zero reading is a
   failed meter even in a vacant home, and that such a home:
-  - is nobody's cold neighbor in that month. The count of unheated neighbors is of just those that
-    were unheated in some month of the period, each once.
+  - is nobody's cold neighbor in that month. A neighbor is counted as unheated, once, just if it
+    was so in some month of the period.
   - isn't given an unheated window. That takes being unheated in every month of the period.
   - has no frost guard's line, no excess and no blame for its neighbors' bills for that month.
   - is left out of the month's average, which is the heated homes' mean to the nearest kWh.
   - is left out of the estimates, which are fitted to just the heated homes' readings.
   - is no evidence for a run in that month. Each home that a winter's run counts was heated and
     metered at some time.
-- **A vacant home with its heating on isn't unheated.** It's proved that one that used over 0.5 kWh
-  for each of the month's own degree days is heated, that one whose working meter shows up to 0.45
-  is unheated, and that the limit is the usual one in proportion, rounded down. The usual limits and
-  the usual weather themselves are only tested.
+- **A vacant home with its heating on isn't unheated.** It's proved that a vacant home is heated if
+  it used over 0.5 kWh for each of the month's degree days, and unheated if a working meter shows up
+  to 0.45. The exact limit is proved to be the usual one, scaled to the month's degree days and
+  rounded down. The usual limits and the usual weather themselves are only tested.
 - **Nothing about one month changes what's billed in another.** It's proved that a month's bill, even
-  for a failed meter, goes by just that month's readings, weather and tariff. Its explanation can
-  change with another month, since the rates are fitted to all of them.
+  for a failed meter, goes by just that month's readings, weather and tariff. But its expected
+  bills, excesses and runs can change greatly with another month, since the rates are fitted to all
+  of them. With few months on record, an October that's heated much more or less than its weather
+  suggests can give January false rates and false runs.
 - **A month that isn't on record changes nothing.** It's proved that a period has just its months
   with a reading above zero, and that any other has no bill, failed meter or unheated home. Nor can
   its rows or figures move an estimate, an excess or a run. That it's left out of the charts and of a
@@ -139,49 +149,51 @@ They're about the code in site/src/rules, and say nothing about a call that pani
 - **A tariff changes only amounts of won.** It's proved that it never changes an estimate in kWh,
   who's unheated, an excess or which runs are found. Runs are listed by cost, so their order can
   change.
-- **A change on the page touches one figure.** It's proved that one that's taken leaves the month a
-  heated home, and leaves every reading and every other figure as it was. Reading the number that
-  was typed, and taking every one that's allowed, are only tested.
+- **A change on the page touches one figure.** It's proved that after an accepted change, the month
+  still has a heated home, and every reading and every other figure is as it was. Reading the number
+  that was typed, and accepting every one that's allowed, are only tested.
 - **Each explanation adds up exactly to the billed amount.** It's proved that the lines add up to
   each month's bill, at its own tariff and rounded down to ₩10, for what the meter showed, or for
   the average if it failed. The gap between two bills is proved right cause by cause. The expected
-  bill is what's left without the unexplained, averaged, fractions and rounding lines. Rounding down
-  is under ₩10 a month, and fractions of a won are at most ₩5, so they can't hide a mistake. Each
-  month has its whole standing charge, its expected bill is never below that, and a sheltered home's
-  heat is never negative. The usual tariff is only tested.
+  bill is the bill without what's unexplained, the step to the average and the two lines for
+  rounding. In a month, rounding down takes off under ₩10, and fractions of a won are at most ₩5.
+  Each month has its whole standing charge, its expected bill is never below that, and a sheltered
+  home's heat is never negative. The usual tariff is only tested.
 - **No fraction of a won moves a bill.** It's proved that a bill is rounded down from the exact
-  amount, and that each rate and each line for heat in a month is its kWh to the nearest won. The one
-  exception, for a sheltered home's heat, is proved to add no more than it has to. At a whole price,
-  every such line is exact, and there's none for fractions. Reading, showing and saving a price are
-  only tested.
+  amount, and that a month's rates and lines for heat are their kWh at its price, to the nearest
+  won. The one exception, for a sheltered home's heat, is proved to add no more than it has to. At a
+  whole price, every such line is exact, and there's none for fractions. Reading, showing and saving
+  a price are only tested.
 - **A rate needs three homes.** It's proved that a rate is "Unknown" unless three or more different
   homes had that exposure in a month in which they were heated and metered, that the count of those
   homes is right, and that an unknown rate adds nothing to an explanation. The exposures that an
   explanation names as unknown are proved to be just those that the home had in a heated and metered
   month of the period. That a rate is known when it could be is only tested.
 - **An unheated neighbor never lowers an expected bill.** It's proved that its rate is never below
-  ₩0, and that at any one set of rates, leaving more homes unheated around a home can't lower its
-  expected bill for the month.
+  ₩0, and that while the estimates stay the same, more unheated neighbors can't lower a month's
+  expected bill. But a new vacancy in the file changes the estimates too, and that can lower it.
 - **A home is compared with just those that are exposed like it.** It's proved that they're all the
-  other homes that were heated and metered, and had the same corners, roof, cold floor and unheated
-  neighbors, in every month of the period. So if this one was heated too, each paid the same for
-  those as it did. Their typical bill is only tested.
-- **An empty home doesn't make its floor look cheap.** It's proved that a bill with an unheated or
-  unread month in it can't move a median bill. Working out the median is only tested.
+  other homes that, in every month of the period, were heated and metered, and matched it in
+  corners, roof, cold floor and the number of unheated neighbors beside, above and below. So if this
+  one was heated too, each paid the same for those as it did. They may face another way, and pay
+  more or less for that. Their typical bill is only tested.
+- **An unheated home doesn't make its floor look cheap.** It's proved that a bill with an unheated or
+  unread month in it can't move a median bill. An empty home with its heating on still counts.
+  Working out the median is only tested.
 - **Every run is listed once and whole.** It's proved that the list has just the runs that are
   described below, each once and as long as it can be, with the costliest first, and that no home is
   in two. A run is proved to count just its brushed homes that used more than expected, and to name
-  the rest as passed over. It's proved too which homes with an excess a brush lights, if it covers
-  one or more whole bars. Working out a run's cost, its median and its monthly figures from the
-  homes that it counts is only tested.
+  the rest as passed over. It's proved too that a brush lights a home with an excess just when that
+  home is within it. A brush across every bar counts as none, and lists no runs. Working out a run's
+  cost, its median and its monthly figures is only tested.
 
 These are only tested:
 
-- **The estimates,** which are estimates. They're exact for a winter with no noise in it, and if
-  only some of its homes have readings, each is within 10 kWh or "Unknown". Over fifty made-up
-  winters, each is on average within 25 kWh of January's true figure, which is from 53 to 265 kWh.
-  The made-up readings follow the same kind of model that's fitted to them, so a real tower would be
-  explained less well.
+- **The estimates.** They're exact for a test winter whose use follows its degree days with no
+  noise, and if only some of its homes have readings, each is within 10 kWh or "Unknown". Over fifty
+  made-up winters, each is on average within 25 kWh of January's true figure, which is from 53 to
+  265 kWh. The made-up readings follow the same kind of model that's fitted to them, so a real tower
+  would be explained less well.
 - **What neighbors saved a home, and what its vacancy cost them.** These, and every line of every
   home's explanation, are compared with a plain model in random winters that are thick with empty
   homes and failed meters, and have random months, weather and tariffs.
