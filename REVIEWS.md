@@ -63,3 +63,61 @@ These follow from limits or rules that README.md states, but each could hurt som
    where facing east had cost ₩8,439.
 8. **A file's own figures can be dropped unasked.** A column headed `price (won)` is ignored, so 120
    is billed as 97. "Make up another" discards typed figures that weren't saved, with no way back.
+
+## 2027-01-09, a second review, at 149e487
+
+Three bugs in what the page draws and how it takes a click, and none in an amount. The first question
+for the owner matters most. I didn't try the first review's findings again.
+
+I tried the released page in Chromium, where that review hadn't looked:
+
+- Widths from 760 to 1,920 px, a phone on its side, printing, tooltips, and brushing by touch.
+- 220 sparse or extreme files, with readings from 1 to 99,999. All opened, with no panic or NaN.
+- 150 files built from known rates, with vacancies, missing rows and up to five wild readings. Each
+  known rate was within 5 kWh if there was no noise. Then a fault up the whole of each line.
+- 100 made-up winters. In January, "Brush +12% and up" found 208 of their 300 faults exactly and 87
+  with other ends, missed 5, and listed 2 false runs.
+- Huge numbers, ragged rows, a million blank rows, and a file that was edited and opened again.
+
+### Bugs
+
+1. **On a tablet 768 px wide, the tower's panel is scrambled.** Open the page at 768 × 1024, as on
+   many iPads held upright. It's the same at 761 px, and right at 760 and 769.
+   - Right: the chart of floors is level with the facade, and the chart of wings is under it and can
+     be read. They're two of the linked charts that SPEC.md asks for.
+   - Seen: the chart of wings is 83 × 20 px, and can't be read. The chart of floors is under the
+     facade, and 850 px tall. In its place is a button 250 px tall, whose words "Explain the bill of
+     1311" lie across homes 1311 and 1312, and are cut off at the panel's edge.
+2. **The first click after typing a price can be lost.** At 1440 × 900, scroll so that January's
+   price and the first row of "Bills in January" both show. Type 120 as that price and, without
+   pressing Enter, click 1112 in that row.
+   - Right: the price changes, and 1112 is explained. README.md offers leaving a field as a way to
+     change its figure.
+   - Seen: the price changes, the table jumps 22 px, and 1311 is still the home that's explained.
+3. **An axis with one tick can give it the wrong amount.** In the opening winter, pick October, and
+   set its price to 6. The bills then run from ₩5,100 to ₩5,900.
+   - Right: the one grid line in the charts of floors and wings is at ₩5,500, and says "₩5.5k", as
+     it does at a price of 7.
+   - Seen: it says "₩6k", which is more than any bill, though homes are drawn beyond it. It's rare at
+     the usual price, but a January of 996s with 1106 at 1,005 labels ₩101,500 as "₩102k".
+
+### For the owner to decide
+
+1. **Should a fault up the whole of an end line be explained away as "Corner wall"?** That's the kind
+   of fault that the page is meant to find, and it gives no warning. README.md's limit speaks of faulty
+   homes with half of an exposure's readings or more, but with ordinary noise, 38% is enough. In each
+   case, save the winter, raise that line's readings by 25% wherever `vacant` is no, open the file,
+   and press "Brush +12% and up" in January.
+   - Line 01 in the opening winter: **no run is listed on line 01.** "Corner wall" goes from ₩20,370
+     to ₩34,823, where the truth hasn't changed. 1001's bill rises by ₩27,640, and it's told that it
+     used 1% less than its exposure explains. Under "All winter", line 12's own run goes too.
+   - Line 12 in winter no. 4, which has no other fault in a corner home: that's 109 of the 284 corner
+     readings. Only floors 7 to 9 of the 16 are listed, and the rate goes from ₩18,430 to ₩27,742.
+   - In a January with no noise, the same fault is found whole on each of the 12 lines.
+2. **Should the page be fit to print,** for a resident or an inspector? Nothing promises that it is.
+   Printed to PDF with Chromium's defaults, a list of six runs stops partway through the fourth. The
+   chosen month has no label in the temperature chart, and the wings' names and medians are almost
+   white on white.
+3. **Should "Find a home" look beyond the brush?** After "Brush +12% and up", a search for 1311 says
+   "No results", while 1311 is explained beside it. "Clear filters" leaves the brush on, and the table
+   doesn't say that there is one.
