@@ -1,9 +1,14 @@
-import test_tabs { css, open_tab }
-import ../rules/helpers { blank, even_readings, high, level_winter, numbered, tidy_winter, vacant }
+import test_tabs { BrowserTab, css, open_tab }
+import ../rules/helpers {
+  blank, even_readings, high, level_winter, numbered, only_in, tidy_winter, vacant, with_weather,
+}
 import ../rules/readings { Reading, Readings }
 import ../rules/season { Month }
 import ../rules/tower
-import ./tabs { open_readings, open_tidy, statement_lines, text_of, window }
+import ./tabs {
+  add_up_statement, csv_of, open_csv, open_readings, open_tidy, read_won, statement_lines, text_of,
+  window,
+}
 
 with test_tabs
 
@@ -118,4 +123,40 @@ test "the planted faults are the runs that were found, and are hidden again for 
   expect tab.texts(css(".rates small"))[1] == "really +₩25,705"
   tab.click("Make up another")
   expect tab.count(css(".faults")) == 0 and not tab.is_checked(truth_switch)
+}
+
+fn corner_rate(tab: BrowserTab) -> Int { read_won(tab.texts(css(".rates b"))[0]) }
+
+// Brushes +12% and up, and names the line of each run, as in "03".
+fn lines_with_runs(tab: BrowserTab) -> List<Text> {
+  tab.click("Brush +12% and up")
+  tab.texts(css(".place")).map(place => Text(place[5..7])).sorted()
+}
+
+// In January a corner wall adds 200 kWh. In October, hardly anyone heats.
+fn idle_october(months: [Month], days: Int, spread: Int) -> BrowserTab {
+  open_csv(csv_of("kwh,vacant,days", months, (home, month) => {
+    if month == :october { return "{20 + home.floor % spread},no,{days}" }
+    is_corner = home.beyond(:left) is :open_air or home.beyond(:right) is :open_air
+    if is_corner { "1200,no," } else { "1000,no," }
+  }))
+}
+
+test "an October in which hardly anyone heated doesn't spoil January" {
+  tab = idle_october([:october, :january], each(31, 4), each(5, 1))
+  expect 18_400 <= corner_rate(tab) <= 20_400
+  expect lines_with_runs(tab) == []
+  tab.click(window(1101))
+  expect add_up_statement(tab) == 120_800
+}
+
+test "that January alone has its exact rate" {
+  expect corner_rate(idle_october([:january], 31, 5)) == 19_400
+}
+
+test "an October that's heated far more than its weather suggests doesn't spoil January" {
+  records = only_in([:october, :january], made_up.winter(1).readings)
+  tab = open_readings(with_weather(records, :october, 16.0, 10))
+  expect 18_000 <= corner_rate(tab) <= 22_000
+  expect lines_with_runs(tab) == ["03", "05", "12"]
 }
