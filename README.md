@@ -19,8 +19,12 @@ It's written in Stet, whose pages are experimental, and has only been tried in C
 - **What an exposure adds goes by degree days.** In a month that's heated much less than its weather
   suggests, sheltered homes seem to use too much, and can be listed as runs. If the heating came on
   late, give that month its true days of heating.
-- **Three homes aren't always enough for a true rate.** If the faulty ones among them have half of
-  the readings or more, their fault can still be put down to the exposure.
+- **A mild month only gives way to a colder one.** If every month on record is mild, the rates are
+  as rough as those months are. So is the rate of an exposure that homes had only in mild months.
+- **Three homes aren't always enough for a true rate.** If the faulty ones among them have a third
+  or so of the readings, some of their fault is put down to the exposure, and from half, all of it
+  can be. Readings from a mild month count for little in that, so one home in January can outweigh
+  several in October.
 - **Without a south wing, the unexplained line holds only part of what a wing adds.** Facing west
   and facing east are then unknown, and most of their cost is in the heat for a sheltered home,
   though an explanation says that it's in the unexplained line.
@@ -139,9 +143,8 @@ The rules:
   rounded down. The usual limits and the usual weather themselves are only tested.
 - **Nothing about one month changes what's billed in another.** It's proved that a month's bill, even
   for a failed meter, goes by just that month's readings, weather and tariff. But its expected
-  bills, excesses and runs can change greatly with another month, since the rates are fitted to all
-  of them. With few months on record, an October that's heated much more or less than its weather
-  suggests can give January false rates and false runs.
+  bills, excesses and runs can change with another month, since the rates are fitted to all of
+  them. That a mild month changes them little is only tested.
 - **A month that isn't on record changes nothing.** It's proved that a period has just its months
   with a reading above zero, and that any other has no bill, failed meter or unheated home. Nor can
   its rows or figures move an estimate, an excess or a run. That it's left out of the charts and of a
@@ -194,6 +197,8 @@ These are only tested:
   made-up winters, each is on average within 25 kWh of January's true figure, which is from 53 to
   265 kWh. The made-up readings follow the same kind of model that's fitted to them, so a real tower
   would be explained less well.
+- **Mild months.** Up to three of them, however they were heated, move none of the rates of ten
+  made-up Januaries by more than 15 kWh.
 - **What neighbors saved a home, and what its vacancy cost them.** These, and every line of every
   home's explanation, are compared with a plain model in random winters that are thick with empty
   homes and failed meters, and have random months, weather and tariffs.
@@ -213,6 +218,9 @@ These are only tested:
 - One robust regression is fitted to the whole winter, and scaled by each month's degree days. So
   December's readings help to estimate what a cold neighbor costs in March, though December's
   vacancies never count there.
+- **A mild month has little say in the rates.** Each month is weighed by its degree days times its
+  heated homes' median use. It counts in full if that's at least a third of the greatest month's,
+  and otherwise in proportion, down to a thousandth. A usual October counts about 8%.
 - A heated home is expected to use at least 1 kWh a month. If the estimate comes to less, its line
   for a sheltered home's heat is raised.
 - An exposure's rate is "Unknown" if any of these holds. It then adds nothing to any explanation, or

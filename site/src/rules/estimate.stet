@@ -7,6 +7,7 @@ import ./exposure { Exposure, Factor, exposure_of, times_exposed }
 import ./readings { Kwh, Readings }
 import ./regression { Sample }
 import ./season { Month }
+import ./stats
 import ./tower { Home }
 
 // An estimate may be negative, if the homes with some factor used less than the others.
@@ -18,6 +19,12 @@ type ByMonth = List<F64> where it.size == Month.all.size
 
 // With fewer homes than this behind it, a rate would only be their habits and faults.
 pub const fewest_homes = 3
+
+// A month counts in full if it has this share of the weightiest month's degree days times use.
+const full_share = 1.0 / 3.0
+
+// Even the mildest has to outweigh the regression's pull toward 0, for a rate that only it shows.
+const least_weight = 0.001
 
 // What stands behind a factor's rate: the monthly readings that had it, and the homes they're from.
 data Evidence { readings: Int, homes: Int, is_enough: Bool }
@@ -110,7 +117,8 @@ fn fit_to(observations: [Observation], degree_days: ByMonth) -> Estimate {
     if result.knows(factor) { result.homes_with(factor) >= 3 }
   }
 
-  samples = observations.map(it => sample_of(it, degree_days[Int(it.month)]))
+  weights = weigh_months(observations, degree_days)
+  samples = observations.map(it => sample_of(it, degree_days, weights))
   unknowns = regression.fit(samples, term_count, baselines: Month.all.size)
   is_settled = regression.find_settled(samples, term_count)
   evidence = Factor.all.map(factor => {
@@ -145,10 +153,26 @@ fn is_false_saving(factor: Factor, rate: F64, degree_days: ByMonth) -> Bool {
   factor.is_neighbor() and degree_days.any(in_month => kwh_over(in_month, rate) < 0)
 }
 
-fn sample_of(observation: Observation, degree_days: F64) -> Sample {
+// A month counts by its degree days times its median use, so it has little say in the rates if it
+// was mild, or if hardly anyone heated. Its use for each degree day then tells little about a wall.
+fn weigh_months(observations: [Observation], degree_days: ByMonth) -> ByMonth {
+  amounts = Month.all.map(month => {
+    uses = observations.filter(it => it.month == month).map(it => F64(it.kwh))
+    degree_days[Int(month)] * (stats.median(uses) else 0.0)
+  })
+
+  most = stats.quantile(amounts, 100) else panic("there are seven months")
+  amounts.map(amount => (amount / (full_share * most)).clamp(least_weight, 1.0))
+}
+
+fn sample_of(observation: Observation, degree_days: ByMonth, weights: ByMonth) -> Sample {
   Observation { exposure, month, kwh, .. } = observation
   factors = Factor.all.flat_map(factor => List.filled(exposure.count(factor), term_of(factor)))
-  Sample { terms: [Int(month)] + factors, value: F64(kwh) / degree_days }
+  Sample {
+    terms: [Int(month)] + factors,
+    value: F64(kwh) / degree_days[Int(month)],
+    weight: weights[Int(month)],
+  }
 }
 
 fn kwh_over(degree_days: F64, rate: F64) -> EstimatedKwh {

@@ -206,3 +206,14 @@ test "however mild months were heated, January's rates are about what they'd be 
     }
   }
 }
+
+test "an exposure that homes had only in the mildest of months still has its rate" {
+  var records = with_weather(even_readings(1000), :october, 17.0, 10)
+  for home in tower.homes { records.set(home, :october, Reading { kwh: 15 }) }
+  for number in [1002, 1006, 1010] {
+    records.set(numbered(number), :october, Reading { kwh: 1, is_vacant: true })
+    records.set(numbered(number + 100), :october, Reading { kwh: 18 })
+  }
+
+  expect Estimate(records).added_by(:cold_below, :october) == 3
+}

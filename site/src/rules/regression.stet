@@ -15,14 +15,15 @@ const ridge = 1e-6
 const baseline_ridge = 1e-12
 
 // The sample says that the unknowns at `terms` add up to `value`. One may be listed more than once.
-pub data Sample { terms: List<Int>, value: F64 }
+// Its weight is how much it counts if it fits well, and is at most 1.
+pub data Sample { terms: List<Int>, value: F64, weight: F64 = 1.0 }
 
 // The first `baselines` unknowns are given whatever the samples could as well put down to others.
 pub fn fit(samples: [Sample], unknowns: Size, baselines: Size = 0) -> List<F64> {
-  var weights = List.filled(samples.size, 1.0)
+  var weights = samples.map(sample => sample.weight)
   for _ in 1..rounds {
     solution = least_squares(samples, weights, unknowns, baselines)
-    weights = weigh(samples.map(sample => sample.error(solution)))
+    weights = weigh(samples, solution)
   }
 
   least_squares(samples, weights, unknowns, baselines)
@@ -43,10 +44,12 @@ fn Sample.error(self, solution: [F64]) -> F64 {
   (@value - @terms.sum(term => solution[term])).abs()
 }
 
-// These are Cauchy's weights.
-fn weigh(errors: [F64]) -> List<F64> {
-  scale = half_weight_error * max(stats.median(errors) else 0.0, 0.001)
-  errors.map(error => 1.0 / (1.0 + (error / scale).powi(2)))
+// These are Cauchy's weights. A sample that counts for little has little say in the median error,
+// or a crowd of them that happened to agree would make all the others look wild.
+fn weigh(samples: [Sample], solution: [F64]) -> List<F64> {
+  errors = samples.map(sample => (sample.error(solution), sample.weight))
+  scale = half_weight_error * max(stats.weighted_median(errors) else 0.0, 0.001)
+  errors.map(((error, weight)) => weight / (1.0 + (error / scale).powi(2)))
 }
 
 // Builds the normal equations, with each one's right side in its last column, and solves them.

@@ -30,18 +30,18 @@ test "a cold neighbor adds nothing in a month when its meter failed, or the home
     .map(month => survey.explain(numbered(1110), [month]))
     .map(statement => statement.amount(:exposed(:cold_below)) / 97)
 
-  // The rate is fitted to whole kWh, and comes to 150.09 in January. The other months go by their
-  // degree days, but in April the meter below failed.
-  expect below == [24, 67, 130, 150, 103, 88, 0]
+  // The rate is fitted to whole kWh, and comes to just under 150 in January. The other months go by
+  // their degree days, but in April the meter below failed.
+  expect below == [24, 66, 130, 150, 102, 88, 0]
   winter = survey.report(numbered(1110), :winter).statement
-  expect winter.amount(:exposed(:cold_below)) == 97 * 562
+  expect winter.amount(:exposed(:cold_below)) == 97 * 560
   expect winter.amount(:exposed(:cold_beside)) == 97 * 35
   expect winter.amount(:exposed(:cold_above)) == 0
 
   var records = troubled_winter()
   records.set(numbered(1110), :january, helpers.empty_home)
   expect Survey(records).explain(numbered(1110), Month.all).amount(:exposed(:cold_below))
-    == 97 * 412
+    == 97 * 410
 }
 
 test "a month with no heat or no reading doesn't count toward the winter's excess" {
