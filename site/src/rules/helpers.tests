@@ -155,3 +155,22 @@ pub fn top_floor_away() -> Readings {
   for number in [2205, 2206, 2207] { records.set(numbered(number), :january, empty_home) }
   records
 }
+
+// Multiplies a line's readings, to the nearest kWh, wherever its homes aren't listed as vacant.
+pub fn with_line_scaled(
+  take records: Readings,
+  line: Int,
+  percent: Int,
+  months: [Month] = Month.all,
+) -> Readings {
+  for home in tower.homes.filter(home => home.line == line) {
+    for month in months {
+      reading = records.get(home, month)
+      if not reading.is_vacant and reading.kwh is some(kwh) {
+        records.set(home, month, Reading { kwh: (kwh * percent + 50) / 100 })
+      }
+    }
+  }
+
+  records
+}

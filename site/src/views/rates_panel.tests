@@ -1,6 +1,7 @@
 import test_tabs { BrowserTab, css, open_tab }
 import ../rules/helpers {
-  blank, even_readings, high, level_winter, numbered, only_in, tidy_winter, vacant, with_weather,
+  blank, even_readings, high, level_winter, numbered, only_in, tidy_winter, vacant,
+  with_line_scaled, with_weather,
 }
 import ../rules/readings { Reading, Readings }
 import ../rules/season { Month }
@@ -159,4 +160,34 @@ test "an October that's heated far more than its weather suggests doesn't spoil 
   tab = open_readings(with_weather(records, :october, 16.0, 10))
   expect 18_000 <= corner_rate(tab) <= 22_000
   expect lines_with_runs(tab) == ["03", "05", "12"]
+}
+
+// How many of a line's homes are in its listed runs, and aren't passed over.
+fn homes_in_runs(tab: BrowserTab, line: Int) -> Int {
+  var count = 0
+  for place in tab.texts(css(".place")) {
+    ["Line", number, "floors", bottom, "to", top] = place.words().list() else panic("that's no run")
+    if number != "{line.zero_pad(2)}," { continue }
+    for floor in (bottom.to_int() else 0)..=(top.to_int() else 0) {
+      count += tab.count(css("#home-{floor * 100 + line}:not(.unlit)"))
+    }
+  }
+
+  count
+}
+
+test "a fault up the whole of line 01 is listed, and isn't put down to its corner wall" {
+  tab = open_readings(with_line_scaled(made_up.winter(1).readings, 1, 125))
+  expect 17_000 <= corner_rate(tab) <= 26_000
+  expect Set.of(lines_with_runs(tab)).keys() == ["01", "03", "05", "12"]
+  expect homes_in_runs(tab, 1) >= 12
+  tab.click(window(1001))
+  expect add_up_statement(tab) == 142_520
+}
+
+test "a fault up the whole of line 12 is listed too" {
+  tab = open_readings(with_line_scaled(made_up.winter(4).readings, 12, 125))
+  expect 16_000 <= corner_rate(tab) <= 23_000
+  tab.click("Brush +12% and up")
+  expect homes_in_runs(tab, 12) >= 12
 }

@@ -142,6 +142,7 @@ test "a home that's passed over is said to be unheated, unread or both, in the c
 
 test "in the opening January, the inspector is sent to the whole of line 12's fault" {
   tab = open_tab("/")
+  expect tab.name_of(tabs.window(1311)) == "1311: ₩125,550"
   tab.click("Brush +12% and up")
   expect text_of(tab, ".place")
     == "Line 12, floors 9 to 15 | Line 05, floors 15 to 20 | Line 03, floors 11 to 16"
