@@ -1,4 +1,5 @@
 import random
+import ./exposure { Factor }
 import ./helpers { blank, empty_home, numbered, tidy_winter }
 import ./made_up
 import ./readings { Reading, Readings }
@@ -118,4 +119,31 @@ test "every run is listed once and whole, whichever homes can't be judged" (
 
     expect listed.size == count
   }
+}
+
+test "a fault up the whole of any line is listed, and raises no rate, whenever it began" {
+  line = each(1..=12)
+  (on_record, faulty) = each(
+    (Month.all[..], Month.all[..]),
+    (Month.all[..], Month.all[3..]),
+    (Month.all[3..4], Month.all[3..4]),
+  )
+
+  var heated = 0, counted = 0, rises = List.filled(Factor.all.size, 0)
+  for seed in 1..=8 {
+    sound = helpers.only_in(on_record, made_up.winter(seed).readings)
+    (before, after) =
+      (Survey(sound), Survey(helpers.with_line_scaled(sound, line, 125, months: faulty)))
+    listed = findings(after.reports(:month(:january)), Selection { band: selection.suspicious })
+    heated += sound.heated_uses(:january).count(((home, _)) => home.line == line)
+    counted += listed.filter(it => it.run.line == line).sum(it => it.homes.size)
+    for at, factor in Factor.all {
+      rises[at] += after.estimate.added_by(factor, :january)
+        - before.estimate.added_by(factor, :january)
+    }
+  }
+
+  // A thrifty household can hide its own share of a fault, and cut off a home or two beside it.
+  expect counted * 100 >= heated * 80
+  expect rises.all(rise => rise / 8 <= 20)
 }
