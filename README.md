@@ -19,6 +19,10 @@ It's written in Stet, whose pages are experimental, and has only been tried in C
 - **What an exposure adds goes by degree days.** In a month that's heated much less than its weather
   suggests, sheltered homes seem to use too much, and can be listed as runs. If the heating came on
   late, give that month its true days of heating.
+- **A whole line's fault only shows against its peers.** If both end lines are faulty alike, or one
+  is and much of the other, that's still put down to "Corner wall", and so with most of a wing and
+  the way it faces. Some of a fault under about 20% can be too. A line that uses too little isn't
+  set apart, and lowers the rate that it shares.
 - **A mild month only gives way to a colder one.** If every month on record is mild, the rates are
   as rough as those months are. So is the rate of an exposure that homes had only in mild months.
 - **Three homes aren't always enough for a true rate.** If the faulty ones among them have a third
@@ -199,6 +203,8 @@ These are only tested:
   would be explained less well.
 - **Mild months.** Up to three of them, however they were heated, move none of the rates of ten
   made-up Januaries by more than 15 kWh.
+- **Faults up a whole line.** With any line raised by 25% in eight made-up winters, January's runs
+  count at least four in five of its heated homes in all, and no rate rises by over 20 kWh on average.
 - **What neighbors saved a home, and what its vacancy cost them.** These, and every line of every
   home's explanation, are compared with a plain model in random winters that are thick with empty
   homes and failed meters, and have random months, weather and tariffs.
@@ -221,6 +227,12 @@ These are only tested:
 - **A mild month has little say in the rates.** Each month is weighed by its degree days times its
   heated homes' median use. It counts in full if that's at least a third of the greatest month's,
   and otherwise in proportion, down to a thousandth. A usual October counts about 8%.
+- **A fault up a whole line raises no rate.** After a first fit, each line is compared with its peers
+  in each month. Those are the other corner homes for lines 01 and 12, and the rest of its wing for
+  any other. It's taken as faulty if its median home has more left unexplained than theirs, by a
+  tenth of their median use. That takes three heated homes on each side, and has to hold against
+  just the peers off the end lines too, if there are any. The rates are then fitted again, allowing
+  for those faults, which stay in their homes' unexplained lines.
 - A heated home is expected to use at least 1 kWh a month. If the estimate comes to less, its line
   for a sheltered home's heat is raised.
 - An exposure's rate is "Unknown" if any of these holds. It then adds nothing to any explanation, or

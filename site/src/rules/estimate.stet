@@ -4,6 +4,7 @@
 // for each of its factors, times the month's degree days. The rates are shared by the whole winter,
 // since one month has too few empty homes to learn from.
 import ./exposure { Exposure, Factor, exposure_of, times_exposed }
+import ./line_faults { Fitted }
 import ./readings { Kwh, Readings }
 import ./regression { Sample }
 import ./season { Month }
@@ -119,8 +120,7 @@ fn fit_to(observations: [Observation], degree_days: ByMonth) -> Estimate {
 
   weights = weigh_months(observations, degree_days)
   samples = observations.map(it => sample_of(it, degree_days, weights))
-  unknowns = regression.fit(samples, term_count, baselines: Month.all.size)
-  is_settled = regression.find_settled(samples, term_count)
+  (unknowns, is_settled) = fit_around_faults(observations, samples)
   evidence = Factor.all.map(factor => {
     (term, homes) = (term_of(factor), count_homes(observations, factor))
     Evidence {
@@ -133,6 +133,37 @@ fn fit_to(observations: [Observation], degree_days: ByMonth) -> Estimate {
   })
 
   Estimate { unknowns, evidence, degree_days }
+}
+
+// Returns the unknowns, and whether each is settled. There's a sample for each observation.
+//
+// A fault up a whole line is too many homes for the regression to see as wild. So each one that's
+// found gets an unknown of its own in a second fit, which no explanation uses.
+fn fit_around_faults(
+  observations: [Observation],
+  take samples: List<Sample>,
+) -> (List<F64>, List<Bool>) {
+  var unknowns = regression.fit(samples, term_count, baselines: Month.all.size)
+  faults = line_faults.find(List.filled_by(samples.size, at => Fitted {
+    home: observations[at].home,
+    month: observations[at].month,
+    is_corner: observations[at].exposure.count(:corner) > 0,
+    use: samples[at].value,
+    excess: samples[at].residual(unknowns),
+  }))
+
+  for at, it in observations {
+    if faults.find((it.home.line, it.month)) is some(fault) {
+      samples[at].terms.push(term_count + fault)
+    }
+  }
+
+  size = term_count + faults.size
+  if not faults.is_empty() {
+    unknowns = regression.fit(samples, size, baselines: Month.all.size)
+  }
+
+  (unknowns[..term_count], regression.find_settled(samples, size))
 }
 
 spec fn is_among(observations: [Observation], home: Home, factor: Factor) -> Bool {

@@ -40,14 +40,13 @@ pub fn find_settled(samples: [Sample], unknowns: Size) -> List<Bool> {
   })
 }
 
-fn Sample.error(self, solution: [F64]) -> F64 {
-  (@value - @terms.sum(term => solution[term])).abs()
-}
+// How far its value is above what the solution gives.
+pub fn Sample.residual(self, solution: [F64]) -> F64 { @value - @terms.sum(term => solution[term]) }
 
 // These are Cauchy's weights. A sample that counts for little has little say in the median error,
 // or a crowd of them that happened to agree would make all the others look wild.
 fn weigh(samples: [Sample], solution: [F64]) -> List<F64> {
-  errors = samples.map(sample => (sample.error(solution), sample.weight))
+  errors = samples.map(sample => (sample.residual(solution).abs(), sample.weight))
   scale = half_weight_error * max(stats.weighted_median(errors) else 0.0, 0.001)
   errors.map(((error, weight)) => weight / (1.0 + (error / scale).powi(2)))
 }

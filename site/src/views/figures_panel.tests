@@ -44,7 +44,7 @@ test "a new price changes only its own month's won, and comes back with the save
   expect text_of(tab, "#verdict").ends_with("January, 6% more than its exposure explains.")
   expect tab.texts(css(".place")) == places and places.size == 3
   expect text_of(tab, ".runs li:first-child .place").starts_with("Line 12")
-  expect text_of(tab, ".runs li:first-child small") == "₩229,300 extra"
+  expect text_of(tab, ".runs li:first-child small") == "₩236,800 extra"
   expect window_labels(tab) == excesses
   expect text_of(tab, "#tariff").contains("In Jan it's ₩4,400 a month and ₩100 a kWh.")
   tab.click(css(".scene button", text: "Billed"))

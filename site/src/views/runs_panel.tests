@@ -146,7 +146,7 @@ test "in the opening January, the inspector is sent to the whole of line 12's fa
   tab.click("Brush +12% and up")
   expect text_of(tab, ".place")
     == "Line 12, floors 9 to 15 | Line 05, floors 15 to 20 | Line 03, floors 11 to 16"
-  expect tab.texts(css(".runs small"))[0] == "₩222,421 extra"
+  expect tab.texts(css(".runs small"))[0] == "₩229,696 extra"
   expect text_of(tab, ".runs li:first-child .passed-over") == "Passes over 1312 (unheated)"
 }
 
