@@ -114,3 +114,18 @@ test "the highest readings at the highest price with decimals are billed to the 
   // A month's heat is ₩99,998,000.01.
   expect add_up_statement(tab) == 7 * 100_098_000
 }
+
+test "a file opens though two of its other columns share a name" {
+  tab = open_csv("home,month,kwh,vacant,note,{each("note", "Note")}\n101,January,1000,no,a,b\n")
+  expect text_of(tab, "#source") == "winter.csv" and tab.name_of(window(101)) == "101: ₩101,400"
+}
+
+test "a file that names one of the page's columns twice is refused by that name" {
+  tab = open_tidy()
+  for (columns, cells, twice) in [("price,Price", "90,91", "price"), ("kwh", "900", "kwh")] {
+    open_text(tab, "{twice}.csv", "home,month,kwh,vacant,{columns}\n101,January,1000,no,{cells}\n")
+    expect tab.is_visible("{twice}.csv wasn't opened. On line 1, {twice} is named twice.")
+    expect text_of(tab, "#source") == "winter.csv"
+    expect tab.name_of(window(1106)) == "1106: ₩115,950"
+  }
+}
