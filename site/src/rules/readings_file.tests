@@ -1,3 +1,4 @@
+import random
 import ./figures { Figures }
 import ./helpers { numbered }
 import ./made_up
@@ -142,4 +143,43 @@ test "no text makes it panic" (text: Text) {
 
   _ = refusal(text)
   _ = refusal(header + text)
+}
+
+const read_columns: List<(Text, Text)> = [
+  ("home", "101"), ("month", "March"), ("kwh", "900"), ("vacant", "no"), ("celsius", "4.0"),
+  ("days", "20"), ("standing", "5000"), ("price", "90"),
+]
+
+// A file of one row, from each column's name and its cell.
+fn file_of(cells: [(Text, Text)]) -> Text {
+  "{cells.map(((name, _)) => name).join(",")}\n{cells.map(((_, text)) => text).join(",")}\n"
+}
+
+test "other columns change nothing, whatever they're called and wherever they are" (seed: u16) {
+  var rng = random.new(seed), cells = read_columns
+  names: List<Text> = ["note", "Note", " note ", "", "kwh2", "price (won)", "비고"]
+  for _ in 0..rng.between(1, 8) {
+    cells.push((names[rng.below(names.size)], "{rng.below(200)}"))
+  }
+
+  rng.shuffle(edit cells)
+  expect read(file_of(cells)) == read(file_of(read_columns))
+}
+
+test "a column that's read can't be named twice, however it's spelled and wherever it is" (
+  seed: u16,
+) {
+  var rng = random.new(seed)
+  for (name, text) in read_columns {
+    spellings: List<Text> = [name, name.upper_ascii(), " {name} ", "\"{name}\""]
+    var cells = read_columns + [(spellings[rng.below(spellings.size)], text)]
+    rng.shuffle(edit cells)
+    expect refusal(file_of(cells)) == "On line 1, {name} is named twice."
+  }
+}
+
+test "a row with too few or too many cells is refused by its line, even if they're blank" {
+  row = each("101,March,5,no", "101,March,5,no,a,b", ",,", " ")
+  expect refusal("home,month,kwh,vacant,note\n\n102,March,5,no,\"a\nb\"\n{row}\n")
+    == "Line 5 isn't a proper CSV row."
 }
