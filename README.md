@@ -49,7 +49,9 @@ It's written in Stet, whose pages are experimental, and has only been tried in C
 - **Weather and tariff** has each month's four figures. Change one and press Enter, or leave its
   field, and everything follows.
 - **Save CSV** and **Open CSV** let you change the readings. The columns are `home`, `month`, `kwh`
-  and `vacant`, and any of the four figures. The tower is fixed, and nothing is kept after a reload.
+  and `vacant`, and any of the four figures. A file that names one of those eight twice, in any case
+  of letters, is refused by that name. Other columns are ignored, and may share a name. The tower is
+  fixed, and nothing is kept after a reload.
 
 ## A winter's own months, weather and tariff
 

@@ -11,13 +11,14 @@ import ./season { Month }
 import ./tower { Home }
 
 const columns: List<Text> = ["home", "month", "kwh", "vacant"]
+const all_columns = columns + Figure.all.map(figure => Text(figure.name))
 
 // The reason is a sentence for whoever chose the file.
 pub data Unreadable { reason: Text }
 
 pub fn write(records: Readings) -> Text {
   var out = csv.Writer.for_programs(',')
-  out.write_row(columns + Figure.all.map(figure => Text(figure.name)))
+  out.write_row(all_columns)
   for month in records.months_on_record() {
     figure_cells = Figure.all.map(figure => records.figures(month).text_of(figure))
     for home in tower.homes {
@@ -34,9 +35,7 @@ pub fn write(records: Readings) -> Text {
 }
 
 pub fn read(text: Str) -> Readings {
-  records = read_rows(text) catch csv.ParseError(e) {
-    fail Unreadable { reason: "Line {e.line} isn't a proper CSV row." }
-  }
+  records = read_rows(text) catch csv.ParseError(e) { fail improper_row(e.line) }
 
   months = records.months_on_record()
   if months.is_empty() {
@@ -51,44 +50,58 @@ pub fn read(text: Str) -> Readings {
   records
 }
 
-fn read_rows(text: Str) -> Readings {
-  var rows = csv.named_reader(text, csv.guess_separator(text))
-  rows.rename_columns(name => name.trim().lower_ascii())
-  if not columns.all(column => rows.names.has(column)) {
+// `names` are from the first line, and there's a cell for each.
+data Row { line: Int, names: [Text], cells: [Text] }
+
+fn Row.get(self, column: Str) -> Str? { @cells[try @names.find_where(name => name == column)] }
+
+// `csv.named_reader` would refuse any name that's repeated, even that of a column that's ignored.
+fn read_names(edit rows: csv.Reader) -> List<Text> {
+  names: List<Text> = if rows.next() { rows.row.map(name => name.trim().lower_ascii()) } else { [] }
+  for column in all_columns {
+    if names.count(name => name == column) > 1 {
+      fail Unreadable { reason: "On line {rows.line}, {column} is named twice." }
+    }
+  }
+
+  if not columns.all(column => names.has(column)) {
     fail Unreadable { reason: "The first line has to name the columns {columns.join(", ")}." }
   }
 
+  names
+}
+
+fn read_rows(text: Str) -> Readings {
+  var rows = csv.reader(text, csv.guess_separator(text))
+  names = read_names(edit rows)
   var records = Readings(), given = Set<(Month, Figure)>()
   while rows.next() {
+    if rows.row.size != names.size { fail improper_row(rows.line) }
     if rows.row.all(text_in_cell => text_in_cell.is_blank()) { continue }
-    (home, month) = (read_home(rows), read_month(rows))
+    row = Row { line: rows.line, names, cells: rows.row }
+    (home, month) = (read_home(row), read_month(row))
     if records.has(home, month) {
-      fail on_line(rows, "{home.number()} is listed twice for {month.label}")
+      fail on_line(row, "{home.number()} is listed twice for {month.label}")
     }
 
-    records.set(home, month, Reading { kwh: read_kwh(rows), is_vacant: read_vacant(rows) })
-    read_figures(rows, month, edit records, edit given)
+    records.set(home, month, Reading { kwh: read_kwh(row), is_vacant: read_vacant(row) })
+    read_figures(row, month, edit records, edit given)
   }
 
   records
 }
 
 // `given` has the figures that earlier rows gave.
-fn read_figures(
-  rows: csv.Reader,
-  month: Month,
-  edit records: Readings,
-  edit given: Set<(Month, Figure)>,
-) {
+fn read_figures(row: Row, month: Month, edit records: Readings, edit given: Set<(Month, Figure)>) {
   for figure in Figure.all {
-    text = rows.get(figure.name)?.trim() else continue
+    text = row.get(figure.name)?.trim() else continue
     if text.is_empty() { continue }
     earlier = records.figures(month)
     next = earlier.changed(month, figure, text)
-      else fail on_line(rows, "{figure.name} has to be {figure.allowed(month)}")
+      else fail on_line(row, "{figure.name} has to be {figure.allowed(month)}")
     if given.has((month, figure)) and next != earlier {
       fail on_line(
-        rows,
+        row,
         "{figure.name} differs from the {earlier.text_of(figure)} that an earlier line gives for {month.label}",
       )
     }
@@ -98,38 +111,42 @@ fn read_figures(
   }
 }
 
-fn on_line(rows: csv.Reader, problem: Str) -> Unreadable {
-  Unreadable { reason: "On line {rows.line}, {problem}." }
+fn improper_row(line: Int) -> Unreadable {
+  Unreadable { reason: "Line {line} isn't a proper CSV row." }
 }
 
-fn cell(rows: csv.Reader, column: Str) -> Text {
-  (rows.get(column) else panic("the columns were checked")).trim().lower_ascii()
+fn on_line(row: Row, problem: Str) -> Unreadable {
+  Unreadable { reason: "On line {row.line}, {problem}." }
 }
 
-fn read_home(rows: csv.Reader) -> Home {
+fn cell(row: Row, column: Str) -> Text {
+  (row.get(column) else panic("the columns were checked")).trim().lower_ascii()
+}
+
+fn read_home(row: Row) -> Home {
   number =
-    cell(rows, "home").to_int() else fail on_line(rows, "the home has to be a number such as 1203")
-  tower.home_numbered(number) else fail on_line(rows, "this tower has no home {number}")
+    cell(row, "home").to_int() else fail on_line(row, "the home has to be a number such as 1203")
+  tower.home_numbered(number) else fail on_line(row, "this tower has no home {number}")
 }
 
-fn read_month(rows: csv.Reader) -> Month {
-  Month.from_name(cell(rows, "month"))
-    else fail on_line(rows, "the month has to be one of October to April")
+fn read_month(row: Row) -> Month {
+  Month.from_name(cell(row, "month"))
+    else fail on_line(row, "the month has to be one of October to April")
 }
 
-fn read_kwh(rows: csv.Reader) -> Kwh? {
-  text = cell(rows, "kwh")
+fn read_kwh(row: Row) -> Kwh? {
+  text = cell(row, "kwh")
   if text.is_empty() { return none }
-  problem = on_line(rows, "kwh has to be blank, or a whole number from 0 to 99999")
+  problem = on_line(row, "kwh has to be blank, or a whole number from 0 to 99999")
   number = text.to_int() else fail problem
   kwh = Kwh.of(number) else fail problem
   kwh
 }
 
-fn read_vacant(rows: csv.Reader) -> Bool {
-  match cell(rows, "vacant") {
+fn read_vacant(row: Row) -> Bool {
+  match cell(row, "vacant") {
     "yes" => true
     "no" | "" => false
-    else => fail on_line(rows, "vacant has to be yes or no")
+    else => fail on_line(row, "vacant has to be yes or no")
   }
 }
