@@ -1,4 +1,4 @@
-import test_tabs { css, open_tab }
+import test_tabs { BoundingBox, BrowserTab, css, open_tab }
 import ./rules/helpers { even_readings }
 import ./rules/made_up
 import ./rules/season { Month }
@@ -70,4 +70,34 @@ test "a slider's handle lights a home at just its own value, unless it's named f
   handle = css("[aria-label='{slider}'] input:{each("first", "last")}-of-type")
   tab.type(handle, value)
   expect (tab.count(css("#home-1006.unlit")) == 1) == tab.name_of(handle).ends_with(" below")
+}
+
+// The tower's panel has either its phone layout or its wide one, with nothing across the facade.
+fn expect_one_layout(tab: BrowserTab, width: Int) {
+  tab.resize(width, 1024)
+  [facade, floors, wings, slider] = ["#facade", "#floor-chart", "#wing-chart", ".floor-slider"].map(
+    part => tab.bounding_box(css(part))
+  ) else panic("there are four")
+  is_phone = width <= 760
+  expect tab.is_visible("Explain the bill of 1311") == is_phone
+  expect wings.width >= 250.0 and wings.width.is_near(facade.width, 1.0)
+  expect wings.x.is_near(facade.x, 1.0) and is_under(wings, facade) and is_under(slider, facade)
+  if is_phone {
+    jump = tab.bounding_box(css(".jump"))
+    expect is_under(jump, facade) and is_under(wings, jump) and is_under(floors, wings)
+    expect not tab.overflows_horizontally(css(".jump"))
+  } else {
+    expect floors.y.is_near(facade.y, 1.0) and floors.height.is_near(facade.height, 1.0)
+    expect floors.x >= facade.x + facade.width - 0.5
+  }
+}
+
+fn is_under(lower: BoundingBox, upper: BoundingBox) -> Bool {
+  lower.y >= upper.y + upper.height - 0.5
+}
+
+test "on an upright tablet, the tower's panel isn't a mix of two layouts" {
+  set_time_limit(120s)
+  tab = open_tab("/")
+  for width in 759..=770 { expect_one_layout(tab, width) }
 }
