@@ -101,3 +101,15 @@ test "on an upright tablet, the tower's panel isn't a mix of two layouts" {
   tab = open_tab("/")
   for width in 759..=770 { expect_one_layout(tab, width) }
 }
+
+test "the tower's panel has one layout at any width, with a mouse or a finger" {
+  set_time_limit(120s)
+  tab = test_tabs.open_blank_tab()
+  if each(false, true) { tab.add_touch_screen() }
+  tab.visit("/")
+
+  // Style sheets switch at a whole number of rems, or at a round number of pixels.
+  for width in 320..=1300 {
+    if width % 64 == 0 or width % 100 <= 1 { expect_one_layout(tab, width) }
+  }
+}
