@@ -90,6 +90,11 @@
 .elevation { display: grid; grid-template-columns: minmax(0, 612fr) minmax(0, 180fr); }
 .elevation .drawing { font-size: 12px; }
 
+/* The look's narrow-only ends at another width than the phone layout, which has this button's row. */
+@media not (max-width: 760px) {
+  .jump { display: none; }
+}
+
 /* These are shared by the facade and the charts. */
 .drawing { display: block; width: 100%; height: auto; font-size: 11px; fill: #97a3c2; user-select: none; }
 .chosen-mark { fill: none; stroke: white; stroke-width: 2; pointer-events: none; }

@@ -35,7 +35,7 @@ view Page() {
         <SelectionSummary/>
         <div class="elevation">
           <Facade/>
-          <button class="jump narrow-only" on.click={Window.focus("home-title")}>
+          <button class="jump" on.click={Window.focus("home-title")}>
             "Explain the bill of {dashboard.chosen.number()}"
           </button>
           <FloorChart/>

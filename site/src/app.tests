@@ -72,7 +72,8 @@ test "a slider's handle lights a home at just its own value, unless it's named f
   expect (tab.count(css("#home-1006.unlit")) == 1) == tab.name_of(handle).ends_with(" below")
 }
 
-// The tower's panel has either its phone layout or its wide one, with nothing across the facade.
+// The tower's panel and the table of homes both have their phone layout, or both their wide one.
+// Nothing lies across the facade.
 fn expect_one_layout(tab: BrowserTab, width: Int) {
   tab.resize(width, 1024)
   [facade, floors, wings, slider] = ["#facade", "#floor-chart", "#wing-chart", ".floor-slider"].map(
@@ -80,6 +81,8 @@ fn expect_one_layout(tab: BrowserTab, width: Int) {
   ) else panic("there are four")
   is_phone = width <= 760
   expect tab.is_visible("Explain the bill of 1311") == is_phone
+  cells = tab.bounding_boxes(css(".homes tbody tr:first-child td"))
+  expect is_under(cells[cells.size - 1], cells[0]) == is_phone
   expect wings.width >= 250.0 and wings.width.is_near(facade.width, 1.0)
   expect wings.x.is_near(facade.x, 1.0) and is_under(wings, facade) and is_under(slider, facade)
   if is_phone {

@@ -36,6 +36,18 @@ fn explain(number: Int) {
   dashboard.explain(tower.home_numbered(number) else panic("each row is a home"))
 }
 
+// Left to itself, the table would turn to cards a little before style.css has its phone layout.
+const phone_layout = "(max-width: 760px)"
+
+var is_phone = Window.matches_media(phone_layout)
+
+task follow_the_width {
+  loop {
+    await Window.wait_for(["resize"])
+    @is_phone = Window.matches_media(phone_layout)
+  }
+}
+
 pub view HomesTable() {
   var query = data_table.Query { page_size: 10 }
   live columns = [
@@ -60,7 +72,7 @@ pub view HomesTable() {
       <h2>"Bills {wording.during(dashboard.period, dashboard.months)}"</h2>
       <data_table.Search table={@table} label="Find a home"/>
     </header>
-    <data_table.Table table={@table} label="Homes" empty="No home is selected." class="homes">
+    <data_table.Table table={@table} label="Homes" empty="No home is selected." class="homes" cards={@is_phone}>
       view cell(row, field) {
         match field {
           "home" => <button class="link" on.click={explain(row.home)}>"{row.home}"</button>
