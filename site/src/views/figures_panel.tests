@@ -293,3 +293,26 @@ test "a whole price is saved without decimals and any other with two, and both c
   tab.click("December")
   expect tab.name_of(window(1106)) == "1106: ₩101,400"
 }
+
+// Opens the page with the longest figure of each kind in January, and with no field in focus.
+fn open_longest_figures(has_touch_screen: Bool) -> BrowserTab {
+  tab = test_tabs.open_blank_tab()
+  if has_touch_screen { tab.add_touch_screen() }
+  tab.visit("/")
+  tab.type(january_price, "999.99")
+  tab.type("Standing charge in January", "100000")
+  tab.type("Mean outside temperature in January", "-30.0")
+  tab.click(css(".figures h2"))
+  expect figures_of(tab, :january) == "-30.0 31 100000 999.99"
+  tab
+}
+
+test "on a narrow phone, the longest figures show whole" {
+  set_time_limit(120s)
+  tab = open_longest_figures(true)
+  for width in [360, 320] {
+    tab.resize(width, 700)
+    expect not tab.overflows_horizontally(css(".figures input"))
+    expect not tab.overflows_horizontally(css("html"))
+  }
+}
