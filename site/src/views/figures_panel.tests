@@ -316,3 +316,16 @@ test "on a narrow phone, the longest figures show whole" {
     expect not tab.overflows_horizontally(css("html"))
   }
 }
+
+test "at any width from 320 px, no figure or heading is cut off, with a mouse or a finger" {
+  set_time_limit(120s)
+  tab = open_longest_figures(each(false, true))
+
+  // The table is narrowest where a layout begins, so this tries just past each switch.
+  for width in [320, 340, 360, 375, 390, 412, 521, 761, 1201, 1290, 1440] {
+    tab.resize(width, 700)
+    expect not tab.overflows_horizontally(css("html, .figures :is(input, th, th *, td)"))
+    (panel, table) = (tab.bounding_box(css(".figures")), tab.bounding_box(css(".figures table")))
+    expect panel.x < table.x and table.x + table.width < panel.x + panel.width
+  }
+}
