@@ -126,6 +126,18 @@
   #wing-chart { grid-row: 3; }
 }
 
+/* On a narrow phone, each column's share fits its longest figure in a touch screen's larger type. */
+@media (max-width: 520px) {
+  .figures { padding-inline: 0.5rem; }
+  .figures :is(th, td):nth-child(n) { padding-inline: 0.125rem; }
+  .figures th { font-size: 0.75rem; }
+  .figures :is(th, td):first-child { width: 15%; padding-inline-start: 0.25rem; }
+  .figures th:nth-child(2) { width: 19.5%; }
+  .figures th:nth-child(3) { width: 15.5%; }
+  .figures th:nth-child(4) { width: 26%; }
+  .figures th:nth-child(5) { width: 24%; }
+}
+
 @media (prefers-reduced-motion: reduce) {
   *, ::after { transition: none !important; }
 }
