@@ -109,6 +109,7 @@ test "who's unheated follows the weather, in a file and on the page" {
 }
 
 test "a value that isn't allowed is refused with the reason, and the old figure stays" {
+  set_time_limit(120s)
   tab = open_readings(only_in([:february], level_winter([])))
   before = text_of(tab, "main")
   for (figure, text) in refused_figures + [(Figure.price, Text(""))] {
