@@ -15,7 +15,9 @@ It's written in Stet, whose pages are experimental, and has only been tried in C
   that used little. It's billed as read, and a vacant home can then pass for unheated. **If a meter
   is known to have stopped partway through a month, blank its reading for that month.**
 - **A reading of zero is a failed meter.** The home is billed for the average, even if it's lived in
-  and simply wasn't heated, as may happen in October.
+  and simply wasn't heated, as may happen in October. So is a vacant home with no reading.
+- **One row puts a whole month on record.** Every home without a reading is then billed for it as a
+  failed meter, as are the missing homes of a file that was cut off between rows.
 - **What an exposure adds goes by degree days.** In a month that's heated much less than its weather
   suggests, sheltered homes seem to use too much, and can be listed as runs. If the heating came on
   late, give that month its true days of heating.
@@ -29,11 +31,21 @@ It's written in Stet, whose pages are experimental, and has only been tried in C
   or so of the readings, some of their fault is put down to the exposure, and from half, all of it
   can be. Readings from a mild month count for little in that, so one home in January can outweigh
   several in October.
+- **A new vacancy can lower a neighbor's expected bill,** since the rates are fitted again.
 - **Without a south wing, the unexplained line holds only part of what a wing adds.** Facing west
   and facing east are then unknown, and most of their cost is in the heat for a sheltered home,
   though an explanation says that it's in the unexplained line.
 - **A column named `celsius`, `days`, `standing` or `price` is taken for that figure.** An older file
   that used one of those names for something else needs it renamed. Other columns are still ignored.
+- **Figures can be dropped unasked.** A column with a name such as `price (won)` is ignored, so the
+  usual price is billed, and "Make up another" discards typed figures that weren't saved.
+- **The first click after typing a figure can be lost,** if Enter wasn't pressed and the table of
+  homes moves as the figure takes effect.
+- **An axis with one tick can round its label,** as in ₩6k for ₩5,500.
+- **"Find a home" only searches the lit homes.** The table doesn't say that a brush is on, and "Clear
+  filters" leaves it on.
+- **The page isn't made for printing.** A long list of runs is cut off, and some of the charts' labels
+  are missing or too pale to read.
 
 ## Using it
 
@@ -213,7 +225,9 @@ These are only tested:
 - **Reading and writing CSV files,** and that a saved file opens to the same bills and explanations.
 - **All that the page draws and words,** and that it asks the rules about the home and the period
   that were chosen. Its tests read back the figures, lists, marks and charts for winters that can be
-  worked out by hand, and add up every home's explanation as it's shown.
+  worked out by hand, and add up every home's explanation as it's shown. In Chromium, they check
+  that the tower's panel has one layout, and that each month's figures show whole, at widths from
+  320 px up. The phone layout is for widths up to 760 px.
 
 ## What the brief left open
 
