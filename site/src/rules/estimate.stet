@@ -77,8 +77,9 @@ pub fn Estimate.new(readings: Readings) -> Estimate {
     }
   }
 
-  proof examples_are_observed(readings)
-  fit_to(Month.all.flat_map(month => observe(readings, month)), degree_days_of(readings))
+  observations = Month.all.flat_map(month => observe(readings, month))
+  proof examples_are_observed(readings, observations)
+  fit_to(observations, degree_days_of(readings))
 }
 
 spec fn is_example(readings: Readings, home: Home, factor: Factor) -> Bool {
@@ -294,8 +295,8 @@ proof fn same_observations(a: Readings, b: Readings, month: Month) {
   prove every home: Home { exposure_of(a, home, month) == exposure_of(b, home, month) }
 }
 
-proof fn examples_are_observed(readings: Readings) {
-  spec observations = Month.all.flat_map(month => observed(readings, month))
+proof fn examples_are_observed(readings: Readings, observations: [Observation]) {
+  require observations == Month.all.flat_map(month => observed(readings, month))
   claim every factor: Factor {
     tower.homes.count(home => is_among(observations, home, factor))
       == tower.homes.count(home => is_example(readings, home, factor))
@@ -303,6 +304,9 @@ proof fn examples_are_observed(readings: Readings) {
     prove every home: Home {
       is_among(observations, home, factor) == is_example(readings, home, factor)
     } by {
+      prove is_among(observations, home, factor)
+        == any month in Month.all { is_among(observed(readings, month), home, factor) }
+
       prove every month: Month {
         is_among(observed(readings, month), home, factor)
           == (readings.was_heated(home, month) and times_exposed(readings, home, month, factor) > 0)
@@ -310,6 +314,12 @@ proof fn examples_are_observed(readings: Readings) {
         example_is_observed(readings, home, month, factor)
       }
     }
+
+    count_same(
+      tower.homes,
+      home => is_among(observations, home, factor),
+      home => is_example(readings, home, factor),
+    )
   }
 }
 
