@@ -72,7 +72,13 @@ pub view HomesTable() {
       <h2>"Bills {wording.during(dashboard.period, dashboard.months)}"</h2>
       <data_table.Search table={@table} label="Find a home"/>
     </header>
-    <data_table.Table table={@table} label="Homes" empty="No home is selected." class="homes" cards={@is_phone}>
+    <data_table.Table
+      table={@table}
+      label="Homes"
+      empty="No home is selected."
+      class="homes"
+      cards={@is_phone}
+    >
       view cell(row, field) {
         match field {
           "home" => <button class="link" on.click={explain(row.home)}>"{row.home}"</button>
