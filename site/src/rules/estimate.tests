@@ -1,7 +1,7 @@
 import random
 import ./helpers {
-  empty_home, even_readings, heat_tidily, numbered, tidy_added, tidy_winter, with_line_scaled,
-  with_weather,
+  corner_january, empty_home, even_readings, heat_tidily, numbered, tidy_added, tidy_winter,
+  with_line_scaled, with_weather,
 }
 import ./figures { Celsius, Tenths }
 import ./made_up
@@ -219,43 +219,31 @@ test "an exposure that homes had only in the mildest of months still has its rat
   expect Estimate(records).added_by(:cold_below, :october) == 3
 }
 
-// A January with no noise, in which a corner wall adds 200 kWh. Some corner homes have no reading.
-fn january_of_corners(is_read: fn(Home) -> Bool) -> Readings {
-  var records = Readings()
-  for home in tower.homes {
-    is_corner = exposure_of(records, home, :january).count(:corner) > 0
-    if is_corner and not is_read(home) { continue }
-    records.set(home, :january, Reading { kwh: if is_corner { 1200 } else { 1000 } })
-  }
-
-  records
-}
-
 fn corner_kwh(records: Readings) -> Int { Estimate(records).added_by(:corner, :january) }
 
 test "a thrifty end line doesn't make the other one faulty" {
-  expect corner_kwh(with_line_scaled(january_of_corners(_ => true), each(1, 12), 80)) == 200
+  expect corner_kwh(with_line_scaled(corner_january(_ => true), each(1, 12), 80)) == 200
 }
 
 test "if only the end lines have a corner wall, the one that uses more is the faulty one" {
-  records = january_of_corners(home => home.line is 1 | 12)
+  records = corner_january(home => home.line is 1 | 12)
   expect corner_kwh(with_line_scaled(records, each(1, 12), 125)) == 200
 }
 
 test "it takes three other corner homes to show that an end line is faulty" {
   for (top, kwh) in [(19, 500), (20, 200)] {
-    records = january_of_corners(home => home.line == 1 or (home.line == 3 and home.floor <= top))
+    records = corner_january(home => home.line == 1 or (home.line == 3 and home.floor <= top))
     expect corner_kwh(with_line_scaled(records, 1, 125)) == kwh
   }
 }
 
 test "if both end lines are faulty alike, that's put down to the corner wall" {
-  records = with_line_scaled(january_of_corners(_ => true), 1, 125)
+  records = with_line_scaled(corner_january(_ => true), 1, 125)
   expect corner_kwh(with_line_scaled(records, 12, 125)) == 500
 }
 
 test "a faulty line's homes still show what a cold neighbor adds" {
-  var records = with_line_scaled(january_of_corners(_ => true), 1, 125)
+  var records = with_line_scaled(corner_january(_ => true), 1, 125)
   for number in [301, 701, 1101] {
     records.set(numbered(number), :january, empty_home)
     records.set(numbered(number + 100), :january, Reading { kwh: 1650 })

@@ -37,6 +37,26 @@ pub fn level_winter(changes: [(List<Int>, Reading)], months: [Month] = [:january
   level
 }
 
+fn has_corner_wall(home: Home) -> Bool {
+  home.beyond(:left) is :open_air or home.beyond(:right) is :open_air
+}
+
+// What a home uses in a winter with no noise, in which only a corner wall adds anything.
+pub fn corner_use(home: Home, with_corner: Kwh = 1200) -> Kwh {
+  if has_corner_wall(home) { with_corner } else { 1000 }
+}
+
+// That winter's January. A corner home only has a reading if `is_read` picks it.
+pub fn corner_january(is_read: fn(Home) -> Bool) -> Readings {
+  var records = Readings()
+  for home in tower.homes {
+    if has_corner_wall(home) and not is_read(home) { continue }
+    records.set(home, :january, Reading { kwh: corner_use(home) })
+  }
+
+  records
+}
+
 // The same records, without any other month's rows.
 pub fn only_in(months: [Month], records: Readings) -> Readings {
   var part = Readings()

@@ -1,10 +1,10 @@
 import test_tabs { BrowserTab, css, open_tab }
-import ../rules/helpers { accepted_figures, level_winter, only_in, refused_figures }
+import ../rules/helpers { accepted_figures, corner_use, level_winter, only_in, refused_figures }
 import ./tabs {
   add_up_statement, csv_of, enter, open_csv, open_readings, open_text, open_tidy, statement_lines,
   text_of, window,
 }
-import ../rules/tower { Home }
+import ../rules/tower
 
 with test_tabs
 
@@ -217,13 +217,9 @@ test "a bill that comes to a multiple of ₩10 exactly isn't rounded down" {
   expect text_of(tab, "#verdict") == verdict
 }
 
-fn kwh_with_corner(home: Home, kwh: Int) -> Int {
-  if home.beyond(:left) is :open_air or home.beyond(:right) is :open_air { kwh } else { 1000 }
-}
-
 test "the winter adds up months that have different prices with decimals" {
   tab = open_csv(csv_of("kwh,vacant,celsius,days,price", [:december, :january], (home, month) => {
-    "{kwh_with_corner(home, 1200)},no,-2.0,30,{if month == :december { "96.58" } else { "112.5" }}"
+    "{corner_use(home)},no,-2.0,30,{if month == :december { "96.58" } else { "112.5" }}"
   }))
 
   tab.click(window(1101))
@@ -264,7 +260,11 @@ test "a failed meter and a frost guard are billed at the exact price" {
 
 test "a rate is rounded to the nearest won, as its line is" {
   tab = open_csv(
-    csv_of("kwh,vacant,price", [:january], (home, _) => "{kwh_with_corner(home, 1210)},no,96.58")
+    csv_of(
+      "kwh,vacant,price",
+      [:january],
+      (home, _) => "{corner_use(home, with_corner: 1210)},no,96.58",
+    )
   )
   tab.click(window(1101))
   expect tab.texts(css(".rates b"))[0] == "+₩20,282"

@@ -1,6 +1,6 @@
 import test_tabs { BrowserTab, css, open_tab }
 import ../rules/helpers {
-  blank, even_readings, high, level_winter, numbered, only_in, tidy_winter, vacant,
+  blank, corner_use, even_readings, high, level_winter, numbered, only_in, tidy_winter, vacant,
   with_line_scaled, with_weather,
 }
 import ../rules/readings { Reading, Readings }
@@ -138,8 +138,7 @@ fn lines_with_runs(tab: BrowserTab) -> List<Text> {
 fn idle_october(months: [Month], days: Int, spread: Int) -> BrowserTab {
   open_csv(csv_of("kwh,vacant,days", months, (home, month) => {
     if month == :october { return "{20 + home.floor % spread},no,{days}" }
-    is_corner = home.beyond(:left) is :open_air or home.beyond(:right) is :open_air
-    if is_corner { "1200,no," } else { "1000,no," }
+    "{corner_use(home)},no,"
   }))
 }
 

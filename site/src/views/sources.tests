@@ -1,5 +1,5 @@
 import test_tabs { css, open_tab }
-import ../rules/helpers { numbered, tidy_winter }
+import ../rules/helpers { corner_use, numbered, tidy_winter }
 import ../rules/readings { Reading, Readings }
 import ../rules/season { Month }
 import ./tabs {
@@ -88,9 +88,8 @@ test "each month is billed at its file's tariff, and an excess is still a share 
 
 test "exposures go by the file's weather, so a short October has no false excess" {
   tab = open_csv(csv_of("kwh,vacant,celsius,days", [:october, :january], (home, month) => {
-    is_corner = home.beyond(:left) is :open_air or home.beyond(:right) is :open_air
-    kwh = if is_corner { 120 } else { 100 }
-    if month == :october { "{kwh},no,13.0,12" } else { "{kwh * 10},no,-2.0,30" }
+    kwh = corner_use(home)
+    if month == :october { "{kwh / 10},no,13.0,12" } else { "{kwh},no,-2.0,30" }
   }))
 
   expect text_of(tab, ".periods :enabled small") == "13.0° | −2.0° | Oct, Jan"
