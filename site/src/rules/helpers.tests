@@ -1,3 +1,4 @@
+// The winters that the tests share. Helpers for driving the page are in views/tabs.tests.
 import ./exposure { Factor }
 import ./figures { Celsius, Days, Figure, Figures, Weather, usual_weather }
 import ./readings { Kwh, Reading, Readings }
@@ -8,7 +9,7 @@ pub fn numbered(number: Int) -> Home {
   tower.home_numbered(number) else panic("there's no such home")
 }
 
-// Every home is lived in, and uses the same in every month.
+// Every home is lived in, and uses the same in every month, so no exposure adds anything.
 pub fn even_readings(kwh: Kwh) -> Readings {
   var even = Readings()
   for home in tower.homes {
@@ -18,14 +19,13 @@ pub fn even_readings(kwh: Kwh) -> Readings {
   even
 }
 
+// These are a home that's unheated in any usual month, a failed meter, and 30% over 1,000 kWh.
 pub const empty_home = Reading { kwh: 30, is_vacant: true }
-
-// In a level winter every home reads 1,000 kWh, so no exposure adds anything, and these stand out.
-pub const high = Reading { kwh: 1300 }
-pub const vacant = Reading { kwh: 20, is_vacant: true }
 pub const blank = Reading { kwh: none }
+pub const high = Reading { kwh: 1300 }
 
-// Each change gives its reading to some homes, in each of the months.
+// Even readings of 1,000 kWh, from which some homes stand out. Each change gives its reading to the
+// homes that it lists, in each of the months. If none stands out, use `even_readings`.
 pub fn level_winter(changes: [(List<Int>, Reading)], months: [Month] = [:january]) -> Readings {
   var level = even_readings(1000)
   for (numbers, reading) in changes {

@@ -1,5 +1,5 @@
 import test_tabs { css, open_tab }
-import ../rules/helpers { blank, high, level_winter, numbered, only_in, vacant }
+import ../rules/helpers { blank, empty_home, even_readings, high, level_winter, numbered, only_in }
 import ../rules/readings { Readings }
 import ../rules/readings_file
 import ../rules/season { Month }
@@ -56,7 +56,11 @@ test "a winter may have gaps, and the period stays if the file has it" {
   tab = open_tab("/")
   period = each("October", "All winter")
   tab.click(period)
-  open_text(tab, "gaps.csv", readings_file.write(only_in([:october, :january], level_winter([]))))
+  open_text(
+    tab,
+    "gaps.csv",
+    readings_file.write(only_in([:october, :january], even_readings(1000))),
+  )
   expect tab.name_of(css(".periods [aria-pressed=true]")) == period
   tab.click("All winter")
   expect tab.name_of(window(1106)) == "1106: ₩202,800"
@@ -65,8 +69,8 @@ test "a winter may have gaps, and the period stays if the file has it" {
 }
 
 test "a file with no month on record, or one with no heated home, leaves the page as it was" {
-  var lone_vacancy = only_in([:january], level_winter([]))
-  lone_vacancy.set(numbered(1006), :february, vacant)
+  var lone_vacancy = only_in([:january], even_readings(1000))
+  lone_vacancy.set(numbered(1006), :february, empty_home)
   header = "home,month,kwh,vacant\n"
   (text, reason) = each(
     (header, "No month has a reading above zero."),
@@ -81,7 +85,7 @@ test "a file with no month on record, or one with no heated home, leaves the pag
 }
 
 test "part of a winter is named under All winter and with the rates, and a whole one isn't" {
-  tab = open_readings(only_in([:october, :january], level_winter([])))
+  tab = open_readings(only_in([:october, :january], even_readings(1000)))
   expect text_of(tab, ".periods button:last-child small") == "Oct, Jan"
   expect text_of(tab, "#rates-basis").starts_with("Estimated from the readings for Oct, Jan, ")
   tab.click("All winter")
@@ -97,7 +101,7 @@ test "part of a winter is named under All winter and with the rates, and a whole
 }
 
 test "the names of six months fit a phone, a tablet and a laptop" {
-  tab = open_readings(only_in(Month.all[..6], level_winter([])))
+  tab = open_readings(only_in(Month.all[..6], even_readings(1000)))
   tab.resize(each(360, 770, 1280), 800)
   tab.click("All winter")
   expect not tab.overflows_horizontally(css("html"))

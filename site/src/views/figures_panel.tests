@@ -1,5 +1,5 @@
 import test_tabs { BrowserTab, css, open_tab }
-import ../rules/helpers { accepted_figures, corner_use, level_winter, only_in, refused_figures }
+import ../rules/helpers { accepted_figures, corner_use, even_readings, only_in, refused_figures }
 import ./tabs {
   add_up_statement, csv_of, enter, open_csv, open_readings, open_text, open_tidy, statement_lines,
   text_of, window,
@@ -110,7 +110,7 @@ test "who's unheated follows the weather, in a file and on the page" {
 
 test "a value that isn't allowed is refused with the reason, and the old figure stays" {
   set_time_limit(120s)
-  tab = open_readings(only_in([:february], level_winter([])))
+  tab = open_readings(only_in([:february], even_readings(1000)))
   before = text_of(tab, "main")
   for (figure, text) in refused_figures + [(Figure.price, Text(""))] {
     enter(tab, label_of(:february, figure), text)
@@ -131,7 +131,7 @@ test "a value that isn't allowed is refused with the reason, and the old figure 
 }
 
 test "a value at its limit is taken, and the explanation still adds up" {
-  tab = open_readings(only_in([:february], level_winter([])))
+  tab = open_readings(only_in([:february], even_readings(1000)))
   for (figure, text, written) in accepted_figures {
     enter(tab, label_of(:february, figure), text)
     expect tab.value(label_of(:february, figure)) == written

@@ -1,6 +1,6 @@
 import test_tabs { css }
 import ../rules/helpers {
-  blank, high, level_winter, numbered, tidy_winter, troubled_winter, vacant,
+  blank, empty_home, high, level_winter, numbered, tidy_winter, troubled_winter,
 }
 import ../rules/readings { Kwh, Reading }
 import ../rules/readings_file
@@ -180,7 +180,7 @@ const unknown_below = "The cost of an unheated home below is unknown. Whatever t
 test "an explanation names an exposure whose cost is unknown" {
   var records = level_winter([([1106, 1206, 1306], high)])
   for month in each([Month.january][..], Month.all[..]) {
-    records.set(numbered(1006), month, vacant)
+    records.set(numbered(1006), month, empty_home)
   }
 
   tab = open_readings(records)
@@ -200,9 +200,9 @@ test "an explanation names an exposure whose cost is unknown" {
 }
 
 test "an unknown cost is named only for months in which the home had it, and was heated and metered" {
-  var records = level_winter([([1006, 1007], vacant), ([906], blank)])
-  records.set(numbered(1206), :march, vacant)
-  records.set(numbered(1105), :april, vacant)
+  var records = level_winter([([1006, 1007], empty_home), ([906], blank)])
+  records.set(numbered(1206), :march, empty_home)
+  records.set(numbered(1105), :april, empty_home)
   for (number, month) in [(1005, Month.april), (1107, Month.january), (1306, Month.march)] {
     records.set(numbered(number), month, blank)
   }

@@ -1,6 +1,6 @@
 import test_tabs { BrowserTab, css, open_tab }
 import ../rules/helpers {
-  blank, corner_use, even_readings, high, level_winter, numbered, only_in, tidy_winter, vacant,
+  blank, corner_use, empty_home, even_readings, high, level_winter, numbered, only_in, tidy_winter,
   with_line_scaled, with_weather,
 }
 import ../rules/readings { Reading, Readings }
@@ -40,7 +40,7 @@ test "an exposure that no home has is unknown, and not free" {
 test "one household's use isn't blamed on the only empty home, however long that was empty" {
   var records = level_winter([([1106, 1206, 1306], high)])
   for month in each([Month.january][..], Month.all[..]) {
-    records.set(numbered(1006), month, vacant)
+    records.set(numbered(1006), month, empty_home)
   }
 
   tab = open_readings(records)
@@ -56,13 +56,13 @@ test "one household's use isn't blamed on the only empty home, however long that
 }
 
 test "seven readings from one home are one home" {
-  tab = open_readings(level_winter([([1006], vacant)], months: Month.all))
+  tab = open_readings(level_winter([([1006], empty_home)], months: Month.all))
   expect text_of(tab, ".rates .neighbor small")
     == "2 homes, 14 readings | 1 home, 7 readings | 1 home, 7 readings"
 }
 
 test "a thrifty household isn't told that the empty home above saved it money" {
-  tab = open_readings(level_winter([([1006], vacant), ([906], Reading { kwh: 800 })]))
+  tab = open_readings(level_winter([([1006], empty_home), ([906], Reading { kwh: 800 })]))
   tab.click(window(906))
   expect statement_lines(tab)[2..]
     == ["Expected bill ₩101,400", "Unexplained −₩19,400", "Billed ₩82,000"]
@@ -70,7 +70,7 @@ test "a thrifty household isn't told that the empty home above saved it money" {
 
 // Three homes are empty, and the three above them have these readings.
 fn above_three_vacancies(first_two: Reading, third: Reading) -> Readings {
-  level_winter([([1002, 1006, 1010], vacant), ([1102, 1106], first_two), ([1110], third)])
+  level_winter([([1002, 1006, 1010], empty_home), ([1102, 1106], first_two), ([1110], third)])
 }
 
 test "three homes are enough for a rate, and one of ₩0 is still known" {

@@ -1,5 +1,5 @@
 import test_tabs { BrowserTab, css, open_tab, wait }
-import ../rules/helpers { blank, high, level_winter, numbered, tidy_winter, vacant }
+import ../rules/helpers { blank, empty_home, high, level_winter, numbered, tidy_winter }
 import ../rules/readings { Reading, Readings }
 import ../rules/readings_file
 import ../rules/season { Month }
@@ -67,7 +67,7 @@ fn open_brushed(records: Readings) -> BrowserTab {
 fn listed(tab: BrowserTab) -> Text { text_of(tab, ".place, .runs b, .runs small, .passed-over") }
 
 test "a run passes over a failed meter or an empty home, which isn't lit or counted" {
-  (reading, why) = each((blank, "failed meter"), (vacant, "unheated"))
+  (reading, why) = each((blank, "failed meter"), (empty_home, "unheated"))
   tab = open_brushed(level_winter([([503, 603, 803, 903], high), ([703], reading)]))
   expect listed(tab) == "Line 03, floors 5 to 9 | +30% | ₩116,400 extra | Passes over 703 ({why})"
   expect lit_count(tab) == 4 and tab.count(css("#home-703.unlit")) == 1
@@ -124,7 +124,7 @@ test "a winter's run passes over a home only if it has no heated and metered mon
 
 test "a home that's passed over is said to be unheated, unread or both, in the chosen period" {
   var records = level_winter(
-    [([503, 703, 1003], high), ([603, 803], vacant), ([903], blank)],
+    [([503, 703, 1003], high), ([603, 803], empty_home), ([903], blank)],
     months: Month.all,
   )
   records.set(numbered(803), :april, Reading { kwh: 0, is_vacant: true })
