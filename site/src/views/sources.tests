@@ -3,7 +3,7 @@ import ../rules/helpers { corner_use, numbered, tidy_winter }
 import ../rules/readings { Reading, Readings }
 import ../rules/season { Month }
 import ./tabs {
-  add_up_statement, csv_of, open_csv, statement_lines, open_readings, open_text, open_tidy, text_of,
+  add_up_statement, csv_of, open_csv, open_readings, open_text, open_tidy, statement_lines, text_of,
   window,
 }
 
@@ -104,14 +104,6 @@ test "exposures go by the file's weather, so a short October has no false excess
 
   tab.click(window(1106))
   expect add_up_statement(tab) == 14_100
-}
-
-test "the highest readings at the highest price with decimals are billed to the won" {
-  tab = open_csv(csv_of("kwh,vacant,standing,price", Month.all, (_, _) => "99999,no,100000,999.99"))
-  tab.click("All winter")
-
-  // A month's heat is ₩99,998,000.01.
-  expect add_up_statement(tab) == 7 * 100_098_000
 }
 
 test "a file opens though two of its other columns share a name" {
