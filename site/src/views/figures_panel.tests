@@ -150,21 +150,6 @@ test "a change that would leave a month with no heated home is refused" {
   expect tab.name_of(window(1006)) == "1006: ₩33,500"
 }
 
-test "every field is in sight, with room for the longest figure" {
-  tab = open_tab("/")
-  tab.resize(each(360, 800, 1440), 800)
-  enter(tab, "Standing charge in January", "100000")
-  enter(tab, january_price, "999.99")
-  enter(tab, "Mean outside temperature in January", "-29.9")
-  panel = tab.bounding_box(css(".figures"))
-  last = tab.bounding_box(css("[aria-label='{january_price}']"))
-  expect last.x + last.width < panel.x + panel.width
-    and tab.bounding_box(css(".figures table")).width < panel.width
-  for figure in Figure.all {
-    expect not tab.overflows_horizontally(css("[aria-label='{label_of(:january, figure)}']"))
-  }
-}
-
 test "on a phone, the price's keypad has a decimal point" {
   tab = open_tab("/")
   expect Figure.all.map(it => tab.attribute(label_of(:january, it), "inputmode") else "")
@@ -190,38 +175,32 @@ test "a whole price is saved without decimals and any other with two, and both c
   expect tab.name_of(window(1106)) == "1106: ₩101,400"
 }
 
-// Opens the page with the longest figure of each kind in January, and with no field in focus.
-fn open_longest_figures(has_touch_screen: Bool) -> BrowserTab {
-  tab = test_tabs.open_blank_tab()
-  if has_touch_screen { tab.add_touch_screen() }
-  tab.visit("/")
-  tab.type(january_price, "999.99")
-  tab.type("Standing charge in January", "100000")
-  tab.type("Mean outside temperature in January", "-30.0")
-  tab.click(css(".figures h2"))
-  expect figures_of(tab, :january) == "-30.0 31 100000 999.99"
-  tab
-}
-
-test "on a narrow phone, the longest figures show whole" {
+test "at any width from 320 px, no figure or heading is cut off, with a mouse or a finger" {
   set_time_limit(120s)
-  tab = open_longest_figures(true)
-  for width in [360, 320] {
+  tab = test_tabs.open_blank_tab()
+  if each(false, true) { tab.add_touch_screen() }
+  tab.visit("/")
+  enter(tab, january_price, "999.99")
+  enter(tab, "Standing charge in January", "100000")
+  enter(tab, "Mean outside temperature in January", "-30.0")
+  enter(tab, "Mean outside temperature in February", "-29.9")
+  expect figures_of(tab, :january) == "-30.0 31 100000 999.99"
+
+  // The table is narrowest where a layout begins, so these include a width just past each switch.
+  for width in [320, 340, 360, 375, 390, 412, 521, 761, 800, 1201, 1290, 1440] {
     tab.resize(width, 700)
-    expect not tab.overflows_horizontally(css(".figures input"))
-    expect not tab.overflows_horizontally(css("html"))
+    tab.focus("Mean outside temperature in February")
+    expect_whole_figures(tab)
+    tab.click(css(".figures h2"))
+    expect_whole_figures(tab)
   }
 }
 
-test "at any width from 320 px, no figure or heading is cut off, with a mouse or a finger" {
-  set_time_limit(120s)
-  tab = open_longest_figures(each(false, true))
-
-  // The table is narrowest where a layout begins, so this tries just past each switch.
-  for width in [320, 340, 360, 375, 390, 412, 521, 761, 1201, 1290, 1440] {
-    tab.resize(width, 700)
-    expect not tab.overflows_horizontally(css("html, .figures :is(input, th, th *, td)"))
-    (panel, table) = (tab.bounding_box(css(".figures")), tab.bounding_box(css(".figures table")))
-    expect panel.x < table.x and table.x + table.width < panel.x + panel.width
+fn expect_whole_figures(tab: BrowserTab) {
+  expect not tab.overflows_horizontally(css("html, .figures :is(input, th, th *, td)"))
+  panel = tab.bounding_box(css(".figures"))
+  for part in [css(".figures table"), january_price] {
+    box = tab.bounding_box(part)
+    expect panel.x < box.x and box.x + box.width < panel.x + panel.width
   }
 }
