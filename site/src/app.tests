@@ -2,7 +2,7 @@ import test_tabs { BoundingBox, BrowserTab, css, open_tab }
 import ./rules/helpers { even_readings }
 import ./rules/made_up
 import ./rules/season { Month }
-import ./views/tabs { open_readings }
+import ./views/tabs { lit_count, open_csv, open_readings, text_of }
 
 with test_tabs
 
@@ -36,6 +36,27 @@ test "every tooltip is on, or inside, something that shows one when the keyboard
   expect tab.count(css("[data-tip]")) == tab.count(css(reached)) + dots and dots > 0
   tab.click(css("summary", text: "List them"))
   expect tab.count(css(".peers button")) == dots
+}
+
+test "Escape in a field leaves the brush on, and the space bar picks a wing or a month" {
+  tab = open_tab("/")
+  tab.click("Brush +12% and up")
+  expect lit_count(tab) == 25
+  for field in ["Price of a kWh in January", "Find a home"] {
+    tab.press_in(field, "escape")
+    expect lit_count(tab) == 25
+  }
+
+  tab.press_in("East wing", "space")
+  expect lit_count(tab) == 9
+  tab.press_in(css("#weather-chart .month[aria-label^='March']"), "space")
+  expect tab.name_of(css(".periods [aria-pressed=true]")) == "March"
+}
+
+test "the headline gives no range of bills if no home was metered for the whole period" {
+  tab = open_csv("home,month,kwh,vacant\n101,January,1000,no\n102,February,1000,no\n")
+  tab.click("All winter")
+  expect text_of(tab, "#headline") == "A Seoul tower has 228 identical homes."
 }
 
 test "the page fits a phone, a tablet and a laptop" {

@@ -176,6 +176,14 @@ pub fn top_floor_away() -> Readings {
   records
 }
 
+// Only January and February are on record. 503, 603 and 803 use 30% too much in January, when 703
+// has no reading, and have none themselves in February.
+pub fn run_unread_in_february() -> Readings {
+  var records = level_winter([([503, 603, 803], high), ([703], blank)])
+  for number in [503, 603, 803] { records.set(numbered(number), :february, blank) }
+  only_in([:january, :february], records)
+}
+
 // Multiplies a line's readings, to the nearest kWh, wherever its homes aren't listed as vacant.
 pub fn with_line_scaled(
   take records: Readings,

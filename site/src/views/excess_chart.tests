@@ -1,4 +1,4 @@
-import test_tabs { css }
+import test_tabs { css, open_tab }
 import ./tabs { lit_count, open_tidy, point_within, text_of, window }
 
 with test_tabs
@@ -75,4 +75,11 @@ test "the upper handle is named for the excess that the lit homes are below" {
   expect lit_count(tab) == 0
   tab.type("Excess below", "2")
   expect lit_count(tab) == 220
+}
+
+test "with both handles at one value, the range is said to be empty" {
+  tab = open_tab("/")
+  for handle in ["Least excess", "Excess below"] { tab.type(handle, "10") }
+  expect text_of(tab, "#selection") == "0 homes in an empty range of excess"
+  expect tab.has_text(css(".bills"), "No home is selected.")
 }

@@ -1,9 +1,11 @@
 // What the page shows when a mild month or a faulty line could bend the fit. A bent rate also hides
 // runs or makes false ones, so these read both panels.
 import test_tabs { BrowserTab, css }
-import ../rules/helpers { corner_use, only_in, with_line_scaled, with_weather }
+import ../rules/helpers { corner_january, corner_use, only_in, with_line_scaled, with_weather }
 import ../rules/made_up
+import ../rules/readings { Kwh, Reading }
 import ../rules/season { Month }
+import ../rules/tower
 import ./tabs { add_up_statement, csv_of, open_csv, open_readings, read_won, window }
 
 with test_tabs
@@ -73,4 +75,21 @@ test "a fault up the whole of line 12 is listed too" {
   expect 16_000 <= corner_rate(tab) <= 23_000
   tab.click("Brush +12% and up")
   expect homes_in_runs(tab, 12) >= 12
+}
+
+test "a fault up the whole of a middle line is listed, and hardly moves the wings' rates" {
+  tab = open_readings(with_line_scaled(made_up.winter(1).readings, 6, 125))
+  expect tab.texts(css(".rates b"))[3..5] == ["+₩5,432", "+₩7,857"]
+  tab.click("Brush +12% and up")
+  expect tab.texts(css(".place"))[0] == "Line 06, floors 5 to 22"
+}
+
+test "a line is taken as faulty from a tenth above its peers, and not just under that" {
+  (kwh, rate) = each((Kwh(1321), 19_400), (Kwh(1319), 30_943))
+  var records = corner_january(home => home.line is 1 | 12)
+  for home in tower.homes.filter(home => home.line == 1) {
+    records.set(home, :january, Reading { kwh })
+  }
+
+  expect corner_rate(open_readings(records)) == rate
 }

@@ -28,6 +28,11 @@ test "each exposure shows what it adds in the month, and the homes and readings 
   expect not tab.is_visible(truth_switch)
 }
 
+test "the opening January has these eight rates" {
+  expect text_of(open_tab("/"), ".rates b")
+    == "+₩19,303 | +₩20,176 | +₩14,259 | +₩5,820 | +₩8,245 | +₩10,282 | +₩11,737 | +₩12,804"
+}
+
 test "an exposure that no home has is unknown, and not free" {
   tab = open_readings(even_readings(900))
   expect text_of(tab, ".rates .neighbor b") == "Unknown | Unknown | Unknown"

@@ -1,5 +1,7 @@
 import test_tabs { BrowserTab, css, open_tab, wait }
-import ../rules/helpers { blank, empty_home, high, level_winter, numbered, tidy_winter }
+import ../rules/helpers {
+  blank, empty_home, high, level_winter, numbered, run_unread_in_february, tidy_winter,
+}
 import ../rules/readings { Reading, Readings }
 import ../rules/readings_file
 import ../rules/season { Month }
@@ -86,6 +88,13 @@ test "a home that's passed over has no part in the run's other months" {
   // With 703's +90%, February's median would be +25%.
   expect open_brushed(records).attribute(css(".runs button"), "data-tip")
     == "Oct 0%, Nov 0%, Dec 0%, Jan +30%, Feb +10%, Mar 0%, Apr 0%"
+}
+
+test "a run has a dash for a month in which none of its own homes was metered" {
+  tab = open_brushed(run_unread_in_february())
+  expect text_of(tab, ".place, .runs small") == "Line 03, floors 5 to 8 | ₩87,300 extra"
+  expect text_of(tab, ".history span") == "J | –"
+  expect tab.attribute(css(".runs button"), "data-tip") == "Jan +30%, Feb –"
 }
 
 test "a run doesn't pass over a home that used what's expected" {

@@ -1,5 +1,5 @@
 import test_tabs { css }
-import ../rules/helpers { troubled_winter }
+import ../rules/helpers { even_readings, only_in, troubled_winter }
 import ./tabs { open_readings, open_tidy, text_of, window }
 
 with test_tabs
@@ -20,6 +20,13 @@ test "a home is compared with the middle one of those that are exposed like it" 
   tab.click("December")
   expect text_of(tab, "#similar")
     .starts_with("No other heated home was exposed on just these sides in December.")
+}
+
+test "a home that paid what's typical is told that it paid the same" {
+  tab = open_readings(only_in([:january], even_readings(1000)))
+  tab.click(window(1006))
+  expect text_of(tab, "#similar")
+    == "168 other homes are exposed on the same sides, and typically paid ₩101,400. This one paid the same."
 }
 
 test "the similar homes and their bills can be listed, and opened, with the keyboard" {

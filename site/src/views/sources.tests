@@ -1,5 +1,5 @@
 import test_tabs { css, open_tab }
-import ../rules/helpers { corner_use, numbered, tidy_winter }
+import ../rules/helpers { corner_use, numbered, run_unread_in_february, tidy_winter }
 import ../rules/readings { Reading, Readings }
 import ../rules/season { Month }
 import ./tabs {
@@ -23,6 +23,39 @@ test "a bad file is refused with its reason, and changes nothing" {
   expect tab.is_visible("bad.csv wasn't opened. On line 2, this tower has no home 9901.")
   expect text_of(tab, "#source") == "winter.csv"
   expect tab.name_of(window(1106)) == "1106: ₩115,950"
+}
+
+test "a file that isn't UTF-8, or has a reading of six digits, is refused and changes nothing" {
+  tab = open_tab("/")
+  before = text_of(tab, ".masthead, .toolbar, main")
+  tab.add_file("old.csv", "text/csv", concat(["home,month,kwh,vacant\n", [u8(0xba), 0xf1]]))
+  tab.type(css("input[type=file]"), "old.csv")
+  expect tab.is_visible("old.csv wasn't opened. It isn't UTF-8 text.")
+  expect text_of(tab, ".masthead, .toolbar, main") == before
+
+  open_text(tab, "high.csv", "home,month,kwh,vacant\n101,January,100000,no\n")
+  expect tab.is_visible(
+    "high.csv wasn't opened. On line 2, kwh has to be blank, or a whole number from 0 to 99999."
+  )
+  expect text_of(tab, ".masthead, .toolbar, main") == before
+}
+
+test "a file may be separated by tabs" {
+  tab = open_csv("home\tmonth\tkwh\tvacant\n101\tJanuary\t1000\tno\n")
+  expect tab.name_of(window(101)) == "101: ₩101,400"
+}
+
+test "opening a file keeps the brush, the colors and the comparison" {
+  tab = open_tab("/")
+  tab.click("Compare")
+  tab.click(window(603))
+  tab.click("Brush +12% and up")
+  open_text(tab, "run.csv", readings_file.write(run_unread_in_february()))
+  expect text_of(tab, "#selection") == "3 homes with an excess of +12% or more"
+  expect text_of(tab, ".scene header [aria-pressed=true]") == "Unexplained"
+  expect text_of(tab, "#verdict") == "It paid ₩130,500 in January, and 1311 paid ₩101,400."
+  tab.click("Save CSV")
+  expect tab.downloads().map(file => file.name) == ["readings.csv"]
 }
 
 test "another winter has other bills, and the first comes back after a file" {
