@@ -5,7 +5,7 @@ import ./helpers {
 }
 import ./figures { Celsius, Tenths }
 import ./made_up
-import ./readings { Reading }
+import ./readings { Kwh, Reading }
 
 test "it recovers what each factor adds, in spite of faulty homes and failed meters" {
   estimate = Estimate(tidy_winter())
@@ -20,11 +20,11 @@ test "a factor adds less in a milder month" {
   expect Estimate(tidy_winter()).added_by(:roof, :april) == 81
 }
 
-test "only heated and metered homes are examples" {
+test "only the readings of heated and metered homes stand behind a rate" {
   estimate = Estimate(tidy_winter())
-  expect estimate.examples_of(:roof) == 12 * 7
-  expect estimate.examples_of(:cold_above) == 4 and estimate.examples_of(:cold_beside) == 8
-  expect estimate.examples_of(:faces_east) == 70 * 7 - 2
+  expect estimate.readings_with(:roof) == 12 * 7
+  expect estimate.readings_with(:cold_above) == 4 and estimate.readings_with(:cold_beside) == 8
+  expect estimate.readings_with(:faces_east) == 70 * 7 - 2
 }
 
 test "a month in which most meters are stuck at zero doesn't lower the estimate" {
@@ -36,18 +36,18 @@ test "a month in which most meters are stuck at zero doesn't lower the estimate"
   expect Estimate(records).sheltered(:march) == 900
 }
 
-test "a failed meter isn't an example of anything, however it fails" {
+test "a failed meter stands behind no rate, however it fails" {
   failed = Reading { kwh: each(none, some(0)), is_vacant: each(false, true) }
   var records = tidy_winter()
   for month in Month.all { records.set(numbered(1701), month, failed) }
   estimate = Estimate(records)
-  expect estimate.examples_of(:roof) == 11 * 7 and estimate.examples_of(:cold_above) == 4
+  expect estimate.readings_with(:roof) == 11 * 7 and estimate.readings_with(:cold_above) == 4
   expect Factor.all.all(factor => estimate.added_by(factor, :january) == tidy_added(factor))
 }
 
 test "a factor that no home has adds nothing" {
   estimate = Estimate(even_readings(900))
-  expect estimate.examples_of(:cold_below) == 0 and estimate.added_by(:cold_below, :january) == 0
+  expect estimate.readings_with(:cold_below) == 0 and estimate.added_by(:cold_below, :january) == 0
   expect Estimate(Readings()).sheltered(:january) == 0
 }
 

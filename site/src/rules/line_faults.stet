@@ -1,5 +1,5 @@
 // Finds the lines that use too much from top to bottom, so that no rate is raised to explain them.
-import ./estimate { fewest_homes }
+import ./observations { fewest_homes }
 import ./season { Month }
 import ./stats
 import ./tower { Home, Line }

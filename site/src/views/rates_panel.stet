@@ -1,9 +1,9 @@
 // What each exposure is estimated to add, and for a made-up winter, what it really added.
 import ../dashboard
-import ../rules/estimate { fewest_homes }
 import ../rules/exposure { Factor }
 import ../rules/lens { Span }
 import ../rules/made_up
+import ../rules/observations { fewest_homes }
 import ./wording
 
 fn estimated_won(factor: Factor) -> Int {
@@ -54,7 +54,7 @@ view Rates() {
 
 view Rate(factor: Factor, span: Span, shows_truth: Bool) {
   live homes = dashboard.survey.estimate.homes_with(factor)
-  live examples = dashboard.survey.estimate.examples_of(factor)
+  live readings = dashboard.survey.estimate.readings_with(factor)
   live won = estimated_won(factor)
 
   <li class.neighbor={factor.is_neighbor()}>
@@ -76,7 +76,7 @@ view Rate(factor: Factor, span: Span, shows_truth: Bool) {
         "really {wording.signed_won(true_won(factor))}"
       } else {
         <span>"{@homes.with_noun("home", "homes")}, "</span>
-        <span>"{@examples.with_noun("reading", "readings")}"</span>
+        <span>"{@readings.with_noun("reading", "readings")}"</span>
       }
     </small>
   </li>
