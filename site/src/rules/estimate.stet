@@ -1,17 +1,14 @@
-// Estimates what each factor adds to a home's use, from the homes that were heated and metered.
+// Estimates what each factor adds to a home's use, and decides which of those rates are known.
 //
-// A home's use in a month is taken to be that of a sheltered home in the south wing, plus a rate
-// for each of its factors, times the month's degree days. The rates are shared by the whole winter,
-// since one month has too few empty homes to learn from.
+// observations.stet gathers the homes that were heated and metered. fitting.stet fits the rates to
+// them, with little weight on a mild month. line_faults.stet fits again around any faulty line.
 import ./exposure { Factor, exposure_of, times_exposed }
-import ./line_faults { Fitted }
+import ./fitting { Fit }
 import ./observations {
   ByMonth, Observation, count_with, degree_days_of, fewest_homes, is_among, observe, observed,
 }
 import ./readings { Readings }
-import ./regression { Sample }
 import ./season { Month }
-import ./stats
 import ./tower { Home }
 
 part lemmas/estimate
@@ -19,34 +16,22 @@ part lemmas/estimate
 // An estimate may be negative, if the homes with some factor used less than the others.
 pub type EstimatedKwh = Int where -99_999 <= it <= 99_999
 
-const term_count = Month.all.size + Factor.all.size
-
-// A month counts in full if it has this share of the weightiest month's degree days times use.
-const full_share = 1.0 / 3.0
-
-// Even the mildest has to outweigh the regression's pull toward 0, for a rate that only it shows.
-const least_weight = 0.001
-
 // What stands behind a factor's rate: the monthly readings that had it, and the homes they're from.
 data Evidence { readings: Int, homes: Int, is_known: Bool }
 
-// There's an unknown for each month's sheltered home and then one for each factor, all of them in
-// kWh per degree day.
-pub type Estimate { unknowns: List<F64>, evidence: List<Evidence>, degree_days: ByMonth }
-  where unknowns.size == term_count and evidence.size == Factor.all.size
+pub type Estimate { fit: Fit, evidence: List<Evidence>, degree_days: ByMonth }
+  where evidence.size == Factor.all.size
   claim every factor: Factor {
     if @evidence[Int(factor)].is_known {
-      not is_false_saving(factor, @unknowns[term_of(factor)], @degree_days)
+      not is_false_saving(factor, @fit.rates[Int(factor)], @degree_days)
     }
   }
-
-fn term_of(factor: Factor) -> Int { Month.all.size + Int(factor) }
 
 // The fit is given these observations and the degree days, and nothing else of the records.
 pub fn Estimate.new(readings: Readings) -> Estimate {
   claim identical(
     result,
-    fit_to(Month.all.flat_map(month => observed(readings, month)), degree_days_of(readings)),
+    estimate_from(Month.all.flat_map(month => observed(readings, month)), degree_days_of(readings)),
   )
 
   claim every factor: Factor {
@@ -62,7 +47,7 @@ pub fn Estimate.new(readings: Readings) -> Estimate {
 
   observations = Month.all.flat_map(month => observe(readings, month))
   proof exposed_homes_are_observed(readings, observations)
-  fit_to(observations, degree_days_of(readings))
+  estimate_from(observations, degree_days_of(readings))
 }
 
 spec fn was_heated_with(readings: Readings, home: Home, factor: Factor) -> Bool {
@@ -72,7 +57,7 @@ spec fn was_heated_with(readings: Readings, home: Home, factor: Factor) -> Bool 
 }
 
 // A factor with too little behind it is still fitted, so that it doesn't bend the others' rates.
-fn fit_to(observations: [Observation], degree_days: ByMonth) -> Estimate {
+fn estimate_from(observations: [Observation], degree_days: ByMonth) -> Estimate {
   claim every factor: Factor {
     result.homes_with(factor) == tower.homes.count(home => is_among(observations, home, factor))
   }
@@ -81,53 +66,16 @@ fn fit_to(observations: [Observation], degree_days: ByMonth) -> Estimate {
     if result.knows(factor) { result.homes_with(factor) >= 3 }
   }
 
-  weights = weigh_months(observations, degree_days)
-  samples = observations.map(it => sample_of(it, degree_days, weights))
-  (unknowns, is_settled) = fit_around_faults(observations, samples)
+  fit = fitting.fit(observations, degree_days)
   evidence = Factor.all.map(factor => {
-    term = term_of(factor)
     (readings, homes) = count_with(observations, factor)
-    Evidence {
-      readings,
-      homes,
-      is_known: is_settled[term]
-        and homes >= fewest_homes
-        and not is_false_saving(factor, unknowns[term], degree_days),
-    }
+    is_known = fit.is_settled[Int(factor)]
+      and homes >= fewest_homes
+      and not is_false_saving(factor, fit.rates[Int(factor)], degree_days)
+    Evidence { readings, homes, is_known }
   })
 
-  Estimate { unknowns, evidence, degree_days }
-}
-
-// Returns the unknowns, and whether each is settled. There's a sample for each observation.
-//
-// A fault up a whole line is too many homes for the regression to see as wild. So each one that's
-// found gets an unknown of its own in a second fit, which no explanation uses.
-fn fit_around_faults(
-  observations: [Observation],
-  take samples: List<Sample>,
-) -> (List<F64>, List<Bool>) {
-  var unknowns = regression.fit(samples, term_count, baselines: Month.all.size)
-  faults = line_faults.find(List.filled_by(samples.size, at => Fitted {
-    home: observations[at].home,
-    month: observations[at].month,
-    is_corner: observations[at].exposure.count(:corner) > 0,
-    use: samples[at].value,
-    excess: samples[at].residual(unknowns),
-  }))
-
-  for at, it in observations {
-    if faults.find((it.home.line, it.month)) is some(fault) {
-      samples[at].terms.push(term_count + fault)
-    }
-  }
-
-  size = term_count + faults.size
-  if not faults.is_empty() {
-    unknowns = regression.fit(samples, size, baselines: Month.all.size)
-  }
-
-  (unknowns[..term_count], regression.find_settled(samples, size))
+  Estimate { fit, evidence, degree_days }
 }
 
 // An unheated home can't warm its neighbors, so a saving from one shows only their thrift. This
@@ -136,35 +84,13 @@ fn is_false_saving(factor: Factor, rate: F64, degree_days: ByMonth) -> Bool {
   factor.is_neighbor() and degree_days.any(in_month => kwh_over(in_month, rate) < 0)
 }
 
-// A month counts by its degree days times its median use, so it has little say in the rates if it
-// was mild, or if hardly anyone heated. Its use for each degree day then tells little about a wall.
-fn weigh_months(observations: [Observation], degree_days: ByMonth) -> ByMonth {
-  amounts = Month.all.map(month => {
-    uses = observations.filter(it => it.month == month).map(it => F64(it.kwh))
-    degree_days[Int(month)] * (stats.median(uses) else 0.0)
-  })
-
-  most = stats.quantile(amounts, 100) else panic("there are seven months")
-  amounts.map(amount => (amount / (full_share * most)).clamp(least_weight, 1.0))
-}
-
-fn sample_of(observation: Observation, degree_days: ByMonth, weights: ByMonth) -> Sample {
-  Observation { exposure, month, kwh, .. } = observation
-  factors = Factor.all.flat_map(factor => List.filled(exposure.count(factor), term_of(factor)))
-  Sample {
-    terms: [Int(month)] + factors,
-    value: F64(kwh) / degree_days[Int(month)],
-    weight: weights[Int(month)],
-  }
-}
-
 fn kwh_over(degree_days: F64, rate: F64) -> EstimatedKwh {
   (rate * degree_days).round().to_int_clamped(-99_999, 99_999)
 }
 
 // What a home with no factors at all uses.
 pub fn Estimate.sheltered(self, month: Month) -> EstimatedKwh {
-  kwh_over(@degree_days[Int(month)], @unknowns[Int(month)])
+  kwh_over(@degree_days[Int(month)], @fit.sheltered[Int(month)])
 }
 
 // Whether the readings show what the factor adds. That takes enough homes with it, some without it,
@@ -176,11 +102,7 @@ pub fn Estimate.added_by(self, factor: Factor, month: Month) -> EstimatedKwh {
   claim @knows(factor) or result == 0
   claim if factor.is_neighbor() { result >= 0 }
 
-  if @knows(factor) {
-    kwh_over(@degree_days[Int(month)], @unknowns[term_of(factor)])
-  } else {
-    0
-  }
+  if @knows(factor) { kwh_over(@degree_days[Int(month)], @fit.rates[Int(factor)]) } else { 0 }
 }
 
 pub fn Estimate.readings_with(self, factor: Factor) -> Int { @evidence[Int(factor)].readings }

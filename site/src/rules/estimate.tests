@@ -1,10 +1,7 @@
 import random
 import ./helpers {
-  corner_january, empty_home, even_readings, heat_tidily, numbered, tidy_added, tidy_winter,
-  with_line_scaled, with_weather,
+  empty_home, even_readings, heat_tidily, numbered, tidy_added, tidy_winter, with_weather,
 }
-import ./figures { Celsius, Tenths }
-import ./made_up
 import ./readings { Kwh, Reading }
 
 test "it recovers what each factor adds, in spite of faulty homes and failed meters" {
@@ -168,86 +165,4 @@ test "however the homes beside a few vacancies live, a rate takes three of them 
     expect homes_that_had(records, factor) >= 3 or not estimate.knows(factor)
     expect Month.all.all(month => estimate.added_by(factor, month) >= 0)
   }
-}
-
-type Mildness = idle | only_exposed_homes_heat | overheated | underheated
-
-// Adds a month whose use has little to do with its weather, which is from 13.0° up.
-fn add_mild_month(edit records: Readings, month: Month, mildness: Mildness, seed: Int) {
-  var rng = random.new(seed)
-  usual = made_up.winter(seed).readings
-  (coldest, most_days) = if mildness == :overheated { (160, 10) } else { (130, 30) }
-  celsius = Celsius(Tenths.units(rng.between(coldest, 170)))
-  records = with_weather(records, month, celsius, rng.between(1, most_days))
-  spread = rng.between(0, 20)
-  for home in tower.homes {
-    trickle = 5 + rng.between(0, spread)
-    kwh = match mildness {
-      :idle => trickle
-      :only_exposed_homes_heat => trickle + 100 * exposure_of(usual, home, month).count(:corner)
-      :overheated => usual.get(home, :october).kwh else 0
-      :underheated => (usual.get(home, :october).kwh else 0) / 5
-    }
-
-    records.set(home, month, Reading { kwh })
-  }
-}
-
-test "however mild months were heated, January's rates are about what they'd be without them" {
-  (seed, mildness) = (each(1..=10), each(Mildness.all))
-  january = helpers.only_in([:january], made_up.winter(seed).readings)
-  alone = Estimate(january)
-  var records = january
-  for month in [Month.october, :november, :april] {
-    add_mild_month(edit records, month, mildness, seed * 10 + Int(month))
-    estimate = Estimate(records)
-    expect (estimate.sheltered(:january) - alone.sheltered(:january)).abs() <= 15
-    for factor in Factor.all {
-      expect (estimate.added_by(factor, :january) - alone.added_by(factor, :january)).abs() <= 15
-    }
-  }
-}
-
-test "an exposure that homes had only in the mildest of months still has its rate" {
-  var records = with_weather(even_readings(1000), :october, 17.0, 10)
-  for home in tower.homes { records.set(home, :october, Reading { kwh: 15 }) }
-  for number in [1002, 1006, 1010] {
-    records.set(numbered(number), :october, Reading { kwh: 1, is_vacant: true })
-    records.set(numbered(number + 100), :october, Reading { kwh: 18 })
-  }
-
-  expect Estimate(records).added_by(:cold_below, :october) == 3
-}
-
-fn corner_kwh(records: Readings) -> Int { Estimate(records).added_by(:corner, :january) }
-
-test "a thrifty end line doesn't make the other one faulty" {
-  expect corner_kwh(with_line_scaled(corner_january(_ => true), each(1, 12), 80)) == 200
-}
-
-test "if only the end lines have a corner wall, the one that uses more is the faulty one" {
-  records = corner_january(home => home.line is 1 | 12)
-  expect corner_kwh(with_line_scaled(records, each(1, 12), 125)) == 200
-}
-
-test "it takes three other corner homes to show that an end line is faulty" {
-  for (top, kwh) in [(19, 500), (20, 200)] {
-    records = corner_january(home => home.line == 1 or (home.line == 3 and home.floor <= top))
-    expect corner_kwh(with_line_scaled(records, 1, 125)) == kwh
-  }
-}
-
-test "if both end lines are faulty alike, that's put down to the corner wall" {
-  records = with_line_scaled(corner_january(_ => true), 1, 125)
-  expect corner_kwh(with_line_scaled(records, 12, 125)) == 500
-}
-
-test "a faulty line's homes still show what a cold neighbor adds" {
-  var records = with_line_scaled(corner_january(_ => true), 1, 125)
-  for number in [301, 701, 1101] {
-    records.set(numbered(number), :january, empty_home)
-    records.set(numbered(number + 100), :january, Reading { kwh: 1650 })
-  }
-
-  expect corner_kwh(records) == 200 and Estimate(records).added_by(:cold_below, :january) == 150
 }

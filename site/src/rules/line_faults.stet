@@ -1,5 +1,7 @@
-// Finds the lines that use too much from top to bottom, so that no rate is raised to explain them.
-import ./observations { fewest_homes }
+// Keeps a fault up a whole line out of the rates. That's too many homes for the regression to see
+// as wild, so it would raise the rate that they share to explain them.
+import ./observations { Observation, fewest_homes }
+import ./regression { Sample }
 import ./season { Month }
 import ./stats
 import ./tower { Home, Line }
@@ -7,11 +9,43 @@ import ./tower { Home, Line }
 // A line's median home has to be this far above its peers' median, as a share of what they use.
 const least_fault = 0.1
 
-// A heated home's use in a month, and how much of that a first fit left unexplained.
-pub data Fitted { home: Home, month: Month, is_corner: Bool, use: F64, excess: F64 }
+// Fits the samples, and looks for faulty lines in what that leaves unexplained. If there are any,
+// it fits again with an extra unknown for each, which takes up the fault and is then dropped.
+//
+// Returns the caller's unknowns, and whether each is settled.
+pub fn fit_around_faults(
+  take samples: List<Sample<Observation>>,
+  unknowns: Size,
+  baselines: Size,
+) -> (List<F64>, List<Bool>) {
+  var solution = regression.fit(samples, unknowns, baselines: baselines)
+  faults = find_faults(samples.map(sample => fitted(sample, solution)))
+  for edit sample in samples {
+    if faults.find((sample.source.home.line, sample.source.month)) is some(fault) {
+      sample.terms.push(unknowns + fault)
+    }
+  }
+
+  size = unknowns + faults.size
+  if not faults.is_empty() {
+    solution = regression.fit(samples, size, baselines: baselines)
+  }
+
+  (solution[..unknowns], regression.find_settled(samples, size)[..unknowns])
+}
+
+// A heated home's use in a month, and how much of that the first fit left unexplained. Both are in
+// kWh per degree day.
+data Fitted { home: Home, month: Month, is_corner: Bool, use: F64, residual: F64 }
+
+fn fitted(sample: Sample<Observation>, solution: [F64]) -> Fitted {
+  Observation { home, month, exposure, .. } = sample.source
+  is_corner = exposure.count(:corner) > 0
+  Fitted { home, month, is_corner, use: sample.value, residual: sample.residual(solution) }
+}
 
 // Each month is judged by itself, since a fault can begin in any.
-pub fn find(winter: [Fitted]) -> List<(Line, Month)> {
+fn find_faults(winter: [Fitted]) -> List<(Line, Month)> {
   var faults = List<(Line, Month)>()
   for month in Month.all {
     homes = winter.filter(it => it.month == month)
@@ -41,7 +75,7 @@ fn is_faulty(line: Line, homes: [Fitted]) -> Bool {
 }
 
 fn is_above(own: [Fitted], peers: [Fitted]) -> Bool {
-  gap = median_of(own, it => it.excess) - median_of(peers, it => it.excess)
+  gap = median_of(own, it => it.residual) - median_of(peers, it => it.residual)
   gap >= least_fault * median_of(peers, it => it.use)
 }
 
