@@ -6,9 +6,10 @@ import ./statement { Cause }
 
 fn january_items(number: Int, status: Status, price: Price = 97) -> List<(Cause, Int)> {
   tidy = tidy_winter()
-  exposed = exposure_of(tidy, numbered(number), :january)
+  estimate = Estimate(tidy)
+  need = Need { estimate, exposure: exposure_of(tidy, numbered(number), :january), month: :january }
   tariff = Tariff { ..usual_tariff, price }
-  items = explain(status, exposed, :january, Estimate(tidy), 1111, tariff).items()
+  items = explain(status, need, 1111, tariff).items()
   items.map(item => (item.cause, item.won))
 }
 
@@ -105,7 +106,8 @@ test "a sheltered home's heat is raised just when rounding would let a cold neig
     (Exposure { ..corner, above: :cold_above }, 2029),
     (Exposure { ..corner, below: :cold_below }, 1449),
   ] {
-    statement = explain(:heated(1), exposed, :october, estimate, 1, tariff)
+    statement =
+      explain(:heated(1), Need { estimate, exposure: exposed, month: :october }, 1, tariff)
     expect statement.expected() == 4497 and statement.amount(:sheltered) == sheltered
     expect statement.billed == 4490
   }

@@ -2,6 +2,7 @@
 import ./billing
 import ./estimate { Estimate }
 import ./exposure { Exposure, Factor, exposure_of, times_exposed }
+import ./need { Need }
 import ./readings { Kwh, Readings, Status }
 import ./season { Month, Period }
 import ./statement { Statement }
@@ -53,6 +54,10 @@ pub fn Survey.exposure(self, home: Home, month: Month) -> Exposure {
   exposure_of(@readings, home, month)
 }
 
+fn Survey.need(self, home: Home, month: Month) -> Need {
+  Need { estimate: @estimate, exposure: @exposure(home, month), month }
+}
+
 pub fn Survey.billed_kwh(self, home: Home, month: Month) -> Kwh {
   claim if @readings.get(home, month).kwh is some(metered) and metered > 0 { result == metered }
   claim if @readings.meter_failed(home, month) { result == billing.average_use(@readings, month) }
@@ -90,7 +95,7 @@ fn Survey.explain_month(self, home: Home, month: Month) -> Statement {
   claim result.amount(:assumed) == 0 or @readings.meter_failed(home, month)
 
   (average, tariff) = (@averages[Int(month)], @readings.tariff(month))
-  billing.explain(@status(home, month), @exposure(home, month), month, @estimate, average, tariff)
+  billing.explain(@status(home, month), @need(home, month), average, tariff)
 }
 
 pub fn Survey.explain(self, home: Home, months: [Month]) -> Statement {
@@ -133,7 +138,7 @@ spec fn Survey.counted_use(self, home: Home, month: Month) -> Int {
 
 spec fn Survey.counted_need(self, home: Home, month: Month) -> Int {
   if not @readings.was_heated(home, month) { return 0 }
-  billing.expected_kwh(@estimate, exposure_of(@readings, home, month), month)
+  Need { estimate: @estimate, exposure: exposure_of(@readings, home, month), month }.kwh()
 }
 
 // A half is rounded away from zero. This has nothing in it that's counted in won.
@@ -167,10 +172,11 @@ pub fn Survey.excess(self, home: Home, months: [Month]) -> Int? {
     invariant used == months[..at].sum(done => @counted_use(home, done))
     invariant expected == months[..at].sum(done => @counted_need(home, done))
     invariant expected >= 0
+    invariant expected > 0 or every done in months[..at] { not @readings.was_heated(home, done) }
 
     :heated(kwh) = @status(home, month) else continue
     used += kwh
-    expected += billing.expected_kwh(@estimate, @exposure(home, month), month)
+    expected += @need(home, month).kwh()
   }
 
   stats.divide_rounded(100 * (used - expected), expected)
