@@ -1,4 +1,4 @@
-// An axis with round ticks, which covers some values.
+// An axis with round ticks, which covers some values, and the spacing of labels along one.
 import ../rules/lens { Lens, Span }
 import ../rules/survey { Report }
 import ./wording
@@ -36,6 +36,25 @@ pub fn Axis.label(self, lens: Lens, tick: F64) -> Text {
 pub fn axis_for(lens: Lens, reports: [Report]) -> Axis {
   if lens == :unexplained { return Axis(lens.measures(reports) + [-25.0, 25.0], 4) }
   Axis(Lens.billed.measures(reports) + Lens.expected.measures(reports), 4)
+}
+
+// Moves places on an axis, in order, so that each is `gap` after the last and none is past `end`.
+pub fn keep_apart(wanted: [Int], gap: Size, end: Int) -> List<Int> {
+  claim result.size == wanted.size
+  claim every at in 1..result.size { result[at] - result[at - 1] >= gap }
+  claim every place in result { place <= end }
+
+  // If there's room for them all, none is pushed off the start.
+  claim every at in 0..result.size { result[at] >= min(wanted[0], end - (wanted.size - 1) * gap) }
+
+  var places = List<Int>()
+  for at, place in wanted {
+    earliest = places.last().map(last => last + gap) else place
+    latest = end - (wanted.size - 1 - at) * gap
+    places.push(min(max(place, earliest), latest))
+  }
+
+  places
 }
 
 expect Axis([75_500.0, 180_260.0], 4).ticks == [100_000.0, 150_000.0]

@@ -13,3 +13,9 @@ test "at a low price, the charts' ticks still say where they are" with test_tabs
 
   expect text_of(tab, "#color-scale span").starts_with("₩880 | ")
 }
+
+test "places are moved only if they're too close to each other, or to the end" {
+  expect keep_apart([10, 40, 100], 30, 100) == [10, 40, 100]
+  expect keep_apart([10, 10, 100], 30, 100) == [10, 40, 100]
+  expect keep_apart([100, 100, 100], 30, 100) == [40, 70, 100]
+}

@@ -4,9 +4,9 @@ import ../rules/figures
 import ../rules/lens { Span }
 import ../rules/season { Month }
 import ../rules/selection { Selection }
+import ../rules/spread { Spread, coldest_first, spread_of }
 import ../rules/tower { Home }
-import ../rules/weather { Spread }
-import ./axis { Axis }
+import ./axis { Axis, keep_apart }
 import ./wording
 
 const top = 8
@@ -17,7 +17,7 @@ const column_width = 30
 const left = 5816
 const right = 28_496
 
-live months = weather.coldest_first(dashboard.survey)
+live months = coldest_first(dashboard.survey)
 live places = places_of(@months.map(month => dashboard.celsius_in(month).units))
 
 // The axis covers the usual weather, and stretches for any that's colder or warmer. Months are then
@@ -27,7 +27,7 @@ fn places_of(tenths: [Int]) -> List<Int> {
   span = Span.around(covered.map(it => F64(it)))
   wanted =
     tenths.map(it => left + (F64(right - left) * span.fraction(F64(it))).round().to_int_clamped())
-  weather.keep_apart(wanted, 100 * column_width, right)
+  keep_apart(wanted, 100 * column_width, right)
 }
 
 fn across(month: Month) -> F64 {
@@ -38,7 +38,7 @@ fn across(month: Month) -> F64 {
 fn spreads_of(homes: Set<Home>) -> List<Spread> {
   @months.filter_map(month => {
     reports = dashboard.monthly_reports[Int(month)].filter(report => homes.has(report.home))
-    weather.spread_of(dashboard.lens, month, reports)
+    spread_of(dashboard.lens, month, reports)
   })
 }
 

@@ -6,9 +6,3 @@ test "the months are in the order of their own temperatures" {
   expect coldest_first(Survey(with_weather(usual, :april, -0.6, 30)))[..3]
     == [Month.january, Month.december, Month.april]
 }
-
-test "places are moved only if they're too close to each other, or to the end" {
-  expect keep_apart([10, 40, 100], 30, 100) == [10, 40, 100]
-  expect keep_apart([10, 10, 100], 30, 100) == [10, 40, 100]
-  expect keep_apart([100, 100, 100], 30, 100) == [40, 70, 100]
-}
