@@ -127,7 +127,7 @@ fn add_exposures(edit statement: Statement, need: Need, tariff: Tariff) {
 }
 
 pub proof fn an_average_goes_by_its_own_month(a: Readings, b: Readings, month: Month) {
-  require a.has_same_heat(b, month)
+  require a.has_same_heat_in(b, month)
   claim average_use(a, month) == average_use(b, month)
 
   filter_same(tower.homes, home => a.was_heated(home, month), home => b.was_heated(home, month))

@@ -127,10 +127,7 @@ pub proof fn a_failed_meter_moves_no_estimate(a: Readings, b: Readings) {
 
 // Nor can a tariff, or anything about a month that isn't on record.
 pub proof fn only_recorded_heat_moves_an_estimate(a: Readings, b: Readings) {
-  require every month: Month {
-    a.has_same_heat(b, month) or (not a.is_on_record(month) and not b.is_on_record(month))
-  }
-
+  require a.has_same_recorded_heat(b)
   claim if Estimate(a) returns first and Estimate(b) returns second { identical(first, second) }
 
   same_estimate(a, b)

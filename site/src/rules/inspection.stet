@@ -115,7 +115,7 @@ pub proof fn only_recorded_heat_makes_a_run(
   period: Period,
   brush: Selection,
 ) {
-  require a.has_same_heat(b)
+  require a.readings.has_same_recorded_heat(b.readings)
 
   claim if a.reports(period) returns first and b.reports(period) returns second {
     if findings(first, brush) returns these and findings(second, brush) returns those {

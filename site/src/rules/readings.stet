@@ -128,9 +128,16 @@ pub spec fn Readings.is_on_record(self, month: Month) -> Bool {
 }
 
 // Both have the same readings and weather for the month. Their tariffs may differ.
-pub spec fn Readings.has_same_heat(self, other: Readings, month: Month) -> Bool {
+pub spec fn Readings.has_same_heat_in(self, other: Readings, month: Month) -> Bool {
   @weather(month) == other.weather(month)
     and every home: Home { @get(home, month) == other.get(home, month) }
+}
+
+// They differ only in their tariffs, and in months that neither has on record.
+pub spec fn Readings.has_same_recorded_heat(self, other: Readings) -> Bool {
+  every month: Month {
+    @has_same_heat_in(other, month) or (not @is_on_record(month) and not other.is_on_record(month))
+  }
 }
 
 // The months that have a reading above zero, from October on.

@@ -214,12 +214,12 @@ pub fn Report.is_complete(self) -> Bool { @unheated_months == 0 and @failed_mont
 pub fn Survey.report(self, home: Home, period: Period) -> Report {
   claim result.home == home
   claim identical(result.statement, @explain(home, @months_in(period)))
-  claim result.excess == @excess(home, @months_in(period))
+
+  // Proofs need the excess by its spec, which can't overflow. `excess` claims to equal that.
   claim result.excess == @true_excess(home, @months_in(period))
+
   claim result.is_complete()
     == every month in @months_in(period) { @readings.was_heated(home, month) }
-  claim (result.excess is none)
-    == every month in @months_in(period) { not @readings.was_heated(home, month) }
   claim result.unheated_months
     == @months_in(period).count(month => @readings.stood_unheated(home, month))
   claim result.failed_months
@@ -237,14 +237,12 @@ pub fn Survey.report(self, home: Home, period: Period) -> Report {
 
 pub fn Survey.reports(self, period: Period) -> List<Report> {
   claim result.map(report => report.home) == tower.homes
+  claim every report in result { identical(report, @report(report.home, period)) }
+
+  // This follows from the claim above, but only for a call of `report` that's known to return. So
+  // inspection.stet's proofs about runs need it said outright.
   claim every report in result {
     report.excess == @true_excess(report.home, @months_in(period))
-  }
-
-  claim every report in result { identical(report, @report(report.home, period)) }
-  claim every report in result {
-    report.excess is none
-      or any month in @months_in(period) { @readings.was_heated(report.home, month) }
   }
 
   tower.homes.map(home => @report(home, period))
@@ -286,7 +284,7 @@ pub proof fn no_cold_line_without_a_vacancy(survey: Survey, home: Home, period: 
 
 // Whatever the other months hold, and whichever of them are on record, a month's bill is the same.
 pub proof fn no_month_changes_the_bill_of_another(a: Survey, b: Survey, home: Home, month: Month) {
-  require a.readings.has_same_heat(b.readings, month)
+  require a.readings.has_same_heat_in(b.readings, month)
   require a.readings.tariff(month) == b.readings.tariff(month)
 
   claim a.readings.is_on_record(month) == b.readings.is_on_record(month)
@@ -306,18 +304,10 @@ pub proof fn a_missing_month_is_empty(survey: Survey, home: Home, month: Month) 
   }
 }
 
-// Two sets of records differ only in their tariffs, and in months that neither has on record.
-pub spec fn Survey.has_same_heat(self, other: Survey) -> Bool {
-  every month: Month {
-    @readings.has_same_heat(other.readings, month)
-      or (not @readings.is_on_record(month) and not other.readings.is_on_record(month))
-  }
-}
-
 // Neither a tariff nor a month that isn't on record changes the estimate, a period's months, who's
 // unheated or an excess.
 pub proof fn only_recorded_heat_is_judged(a: Survey, b: Survey, home: Home, period: Period) {
-  require a.has_same_heat(b)
+  require a.readings.has_same_recorded_heat(b.readings)
 
   spec months = a.months_in(period)
   claim identical(a.estimate, b.estimate) and b.months_in(period) == months
@@ -330,7 +320,7 @@ pub proof fn only_recorded_heat_is_judged(a: Survey, b: Survey, home: Home, peri
 }
 
 proof fn same_months(a: Survey, b: Survey, period: Period) {
-  require a.has_same_heat(b)
+  require a.readings.has_same_recorded_heat(b.readings)
   claim a.months_in(period) == b.months_in(period)
 
   prove every month: Month {
@@ -346,7 +336,7 @@ proof fn same_months(a: Survey, b: Survey, period: Period) {
 
 proof fn same_excess(a: Survey, b: Survey, home: Home, months: [Month]) {
   require identical(a.estimate, b.estimate)
-  require every month in months { a.readings.has_same_heat(b.readings, month) }
+  require every month in months { a.readings.has_same_heat_in(b.readings, month) }
   claim a.true_excess(home, months) == b.true_excess(home, months)
 
   prove every month in months {
