@@ -73,16 +73,8 @@ pub fn saved_by_neighbors(survey: Survey, home: Home, months: [Month]) -> Int {
     survey.readings.was_heated(home, month) and has_heated_neighbor(survey.readings, home, month)
   }
 
-  var won = 0
-  for month in months.filter(month => is_heated(survey, home, month)) {
-    for side in Side.all {
-      neighbor = home.neighbor(side) else continue
-      if not is_heated(survey, neighbor, month) { continue }
-      won += survey.rate(neighbor_factor(side), month)
-    }
-  }
-
-  won
+  heated = months.filter(month => is_heated(survey, home, month))
+  sum_for_heated_neighbors(survey, home, heated, side => neighbor_factor(side))
 }
 
 // What a home added to its heated neighbors' bills while it was unheated.
@@ -93,12 +85,24 @@ pub fn cost_to_neighbors(survey: Survey, home: Home, months: [Month]) -> Int {
       and has_heated_neighbor(survey.readings, home, month)
   }
 
+  unheated = months.filter(month => survey.status(home, month) is :unheated(_))
+  sum_for_heated_neighbors(survey, home, unheated, side => neighbor_factor(side.opposite()))
+}
+
+// Adds up a rate for each side that had a heated neighbor, in each of the months.
+fn sum_for_heated_neighbors(
+  survey: Survey,
+  home: Home,
+  months: [Month],
+  factor_for: pure fn(Side) -> Factor,
+) -> Int {
+  claim result == 0 or any month in months { has_heated_neighbor(survey.readings, home, month) }
+
   var won = 0
-  for month in months.filter(month => survey.status(home, month) is :unheated(_)) {
+  for month in months {
     for side in Side.all {
       neighbor = home.neighbor(side) else continue
-      if not is_heated(survey, neighbor, month) { continue }
-      won += survey.rate(neighbor_factor(side.opposite()), month)
+      if is_heated(survey, neighbor, month) { won += survey.rate(factor_for(side), month) }
     }
   }
 
