@@ -10,8 +10,8 @@ import ./readings { Kwh, Reading, Readings }
 import ./season { Month }
 import ./tower { Home }
 
-const columns: List<Text> = ["home", "month", "kwh", "vacant"]
-const all_columns = columns + Figure.all.map(figure => Text(figure.name))
+const required_columns: List<Text> = ["home", "month", "kwh", "vacant"]
+const all_columns = required_columns + Figure.all.map(figure => Text(figure.name))
 
 // The reason is a sentence for whoever chose the file.
 pub data Unreadable { reason: Text }
@@ -53,7 +53,11 @@ pub fn read(text: Str) -> Readings {
 // `names` are from the first line, and there's a cell for each.
 data Row { line: Int, names: [Text], cells: [Text] }
 
-fn Row.get(self, column: Str) -> Str? { @cells[try @names.find_where(name => name == column)] }
+// It's trimmed, and is blank if the file doesn't have that column.
+fn Row.cell(self, column: Str) -> Str {
+  at = @names.find_where(name => name == column) else return ""
+  @cells[at].trim()
+}
 
 // `csv.named_reader` would refuse any name that's repeated, even that of a column that's ignored.
 fn read_names(edit rows: csv.Reader) -> List<Text> {
@@ -64,8 +68,10 @@ fn read_names(edit rows: csv.Reader) -> List<Text> {
     }
   }
 
-  if not columns.all(column => names.has(column)) {
-    fail Unreadable { reason: "The first line has to name the columns {columns.join(", ")}." }
+  if not required_columns.all(column => names.has(column)) {
+    fail Unreadable {
+      reason: "The first line has to name the columns {required_columns.join(", ")}.",
+    }
   }
 
   names
@@ -77,7 +83,7 @@ fn read_rows(text: Str) -> Readings {
   var records = Readings(), given = Set<(Month, Figure)>()
   while rows.next() {
     if rows.row.size != names.size { fail improper_row(rows.line) }
-    if rows.row.all(text_in_cell => text_in_cell.is_blank()) { continue }
+    if rows.row.all(cell => cell.is_blank()) { continue }
     row = Row { line: rows.line, names, cells: rows.row }
     (home, month) = (read_home(row), read_month(row))
     if records.has(home, month) {
@@ -94,7 +100,7 @@ fn read_rows(text: Str) -> Readings {
 // `given` has the figures that earlier rows gave.
 fn read_figures(row: Row, month: Month, edit records: Readings, edit given: Set<(Month, Figure)>) {
   for figure in Figure.all {
-    text = row.get(figure.name)?.trim() else continue
+    text = row.cell(figure.name)
     if text.is_empty() { continue }
     earlier = records.figures(month)
     next = earlier.changed(month, figure, text)
@@ -119,23 +125,19 @@ fn on_line(row: Row, problem: Str) -> Unreadable {
   Unreadable { reason: "On line {row.line}, {problem}." }
 }
 
-fn cell(row: Row, column: Str) -> Text {
-  (row.get(column) else panic("the columns were checked")).trim().lower_ascii()
-}
-
 fn read_home(row: Row) -> Home {
   number =
-    cell(row, "home").to_int() else fail on_line(row, "the home has to be a number such as 1203")
+    row.cell("home").to_int() else fail on_line(row, "the home has to be a number such as 1203")
   tower.home_numbered(number) else fail on_line(row, "this tower has no home {number}")
 }
 
 fn read_month(row: Row) -> Month {
-  Month.from_name(cell(row, "month"))
+  Month.from_name(row.cell("month").lower_ascii())
     else fail on_line(row, "the month has to be one of October to April")
 }
 
 fn read_kwh(row: Row) -> Kwh? {
-  text = cell(row, "kwh")
+  text = row.cell("kwh")
   if text.is_empty() { return none }
   problem = on_line(row, "kwh has to be blank, or a whole number from 0 to 99999")
   number = text.to_int() else fail problem
@@ -144,7 +146,7 @@ fn read_kwh(row: Row) -> Kwh? {
 }
 
 fn read_vacant(row: Row) -> Bool {
-  match cell(row, "vacant") {
+  match row.cell("vacant").lower_ascii() {
     "yes" => true
     "no" | "" => false
     else => fail on_line(row, "vacant has to be yes or no")
