@@ -26,10 +26,9 @@ pub fn Axis.place(self, value: F64, from: Int, to: Int) -> F64 {
   (F64(from) + F64(to - from) * @span.fraction(value)).round_to(1)
 }
 
-// At a low price, ticks are under ₩1,000 apart, and would be rounded to the same or a wrong label.
 pub fn Axis.label(self, lens: Lens, tick: F64) -> Text {
-  is_fine = @ticks is [first, second, ..] and second - first < 1000.0
-  if is_fine { wording.exact_measure(lens, tick) } else { wording.short_measure(lens, tick) }
+  gap: F64? = if @ticks is [first, second, ..] { second - first } else { none }
+  wording.abbreviated_measure(lens, tick, gap: gap)
 }
 
 // Billed and expected share an axis, so that only the dots move when one replaces the other.

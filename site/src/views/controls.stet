@@ -50,14 +50,14 @@ pub view LensPicker() {
 pub view Legend() {
   <ul class="legend">
     <li id="color-scale">
-      <span>{wording.short_measure(dashboard.lens, dashboard.color_span.low)}</span>
+      <span>{wording.abbreviated_measure(dashboard.lens, dashboard.color_span.low)}</span>
       <svg class="ramp" viewBox="0 0 25 2.5" aria-hidden="true">
         for step in 0..25 {
           color = colors.color_at(dashboard.lens, F64(step) / 24.0)
           <rect x={step} width="1" height="2.5" fill="rgb({color.red} {color.green} {color.blue})"/>
         }
       </svg>
-      <span>{wording.short_measure(dashboard.lens, dashboard.color_span.high)}</span>
+      <span>{wording.abbreviated_measure(dashboard.lens, dashboard.color_span.high)}</span>
     </li>
     if has_key(:unheated) { <Key label="Unheated"><UnheatedWindow/></Key> }
     if has_key(:failed_meter) { <Key label="Failed meter"><FailedWindow/></Key> }

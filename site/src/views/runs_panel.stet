@@ -52,7 +52,7 @@ view FindingRow(rank: Int, finding: Finding) {
       <span class="place">
         "Line {@run.line.zero_pad(2)}, {wording.floors(@run.bottom, @run.top)}"
       </span>
-      <b>{wording.measure(:unexplained, finding.excess)}</b>
+      <b>{wording.full_measure(:unexplained, finding.excess)}</b>
       <small>"{wording.won(finding.won)} extra"</small>
       <History finding={finding}/>
       if not finding.passed_over.is_empty() {
@@ -79,7 +79,7 @@ fn passed_label(report: Report) -> Text {
 fn history_label(finding: Finding) -> Text {
   months = dashboard.survey.months_on_record.map(month => {
     excess = inspection.excess_in(dashboard.survey, finding, month)
-    "{month.short} {excess.map(it => wording.measure(:unexplained, it)) else "–"}"
+    "{month.short} {excess.map(it => wording.full_measure(:unexplained, it)) else "–"}"
   })
 
   months.join(", ")
@@ -93,7 +93,7 @@ view History(finding: Finding) {
         <span
           class.bright={excess.abs() >= 18.0}
           style.background-color="rgb({color.red} {color.green} {color.blue})"
-          data-tip="{month.label}: {wording.measure(:unexplained, excess)}"
+          data-tip="{month.label}: {wording.full_measure(:unexplained, excess)}"
         >
           {month.short.first_bytes(1)}
         </span>

@@ -82,10 +82,10 @@ view Strip(report: Report, similar: List<Report>) {
       />
     }
     <circle class="chosen-mark" cx={across(@span, F64(report.statement.billed))} cy="16" r="6"/>
-    <text x={strip_left} y="42">{wording.short_measure(:billed, @span.low)}</text>
+    <text x={strip_left} y="42">{wording.abbreviated_measure(:billed, @span.low)}</text>
     <text x="160" y="42" text-anchor="middle">"all heated homes"</text>
     <text x={strip_left + strip_width} y="42" text-anchor="end">
-      {wording.short_measure(:billed, @span.high)}
+      {wording.abbreviated_measure(:billed, @span.high)}
     </text>
   </svg>
 }

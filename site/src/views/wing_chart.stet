@@ -62,7 +62,7 @@ view WingPanel(wing: Wing, axis: Axis) {
     <text class="title" x="7" y="19">"Faces {wing.name}"</text>
     if @median is some(median) {
       <text class="figure" x={wing_width - 7} y="19" text-anchor="end">
-        {wording.measure(dashboard.lens, median)}
+        {wording.full_measure(dashboard.lens, median)}
       </text>
       <path class="median" d="M0 {axis.place(median, bottom, top)}h{wing_width}"/>
     }

@@ -23,22 +23,23 @@ pub fn percent(amount: Int) -> Text { "{sign(amount)}{amount.abs()}%" }
 
 pub fn celsius(degrees: Celsius) -> Text { "{degrees.text().replace("-", "−")}°" }
 
-// A lens's measure in full, and then cut short for an axis.
-pub fn measure(lens: Lens, value: F64) -> Text {
+// A lens's measure, to the nearest won or percent.
+pub fn full_measure(lens: Lens, value: F64) -> Text {
   whole = value.round().to_int_clamped()
   if lens == :unexplained { percent(whole) } else { won(whole) }
 }
 
-pub fn short_measure(lens: Lens, value: F64) -> Text {
-  if lens == :unexplained or value < 1000.0 { return measure(lens, value) }
-  "{won((value / 1000.0).round().to_int_clamped())}k"
-}
+// The same with won in thousands, as in ₩99k. `gap` is how far it is from the next label, if it's
+// one of a row. Labels under ₩1,000 apart would be rounded to the same or a wrong figure, so those
+// are written as ₩5.5k if that's exact, and otherwise in full.
+pub fn abbreviated_measure(lens: Lens, value: F64, gap: F64? = none) -> Text {
+  if lens == :unexplained or value < 1000.0 { return full_measure(lens, value) }
+  if gap is some(apart) and apart < 1000.0 {
+    whole = value.round().to_int_clamped()
+    return if whole % 100 == 0 { "{won(whole / 1000)}.{whole % 1000 / 100}k" } else { won(whole) }
+  }
 
-// It's cut short only if that loses nothing.
-pub fn exact_measure(lens: Lens, value: F64) -> Text {
-  whole = value.round().to_int_clamped()
-  if lens == :unexplained or whole < 1000 or whole % 100 != 0 { return measure(lens, value) }
-  "{won(whole / 1000)}.{whole % 1000 / 100}k"
+  "{won((value / 1000.0).round().to_int_clamped())}k"
 }
 
 pub fn during(period: Period, months: [Month]) -> Text {
@@ -115,7 +116,7 @@ pub fn window_label(lens: Lens, report: Report) -> Text {
   number = report.home.number()
   var parts = List<Text>()
   match lens.window(report) {
-    :figure(value) => parts.push(measure(lens, value))
+    :figure(value) => parts.push(full_measure(lens, value))
     :unheated => return "{number}: unheated"
     :failed_meter => if report.unheated_months == 0 { return "{number}: failed meter" }
   }
@@ -132,4 +133,8 @@ pub fn window_label(lens: Lens, report: Report) -> Text {
 }
 
 expect [won(1200), won(-7), signed_won(1200), signed_won(0)] == ["₩1,200", "−₩7", "+₩1,200", "₩0"]
-expect short_measure(:billed, 98_600.0) == "₩99k" and short_measure(:unexplained, -20.0) == "−20%"
+expect abbreviated_measure(:billed, 98_600.0) == "₩99k"
+expect abbreviated_measure(:unexplained, -20.0) == "−20%"
+
+expect [950.0, 1000.0, 1050.0, 1100.0].map(value => abbreviated_measure(:billed, value, gap: 50.0))
+  == ["₩950", "₩1.0k", "₩1,050", "₩1.1k"]
