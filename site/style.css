@@ -60,15 +60,6 @@
 .details { grid-template-columns: repeat(auto-fit, minmax(min(28rem, 100%), 1fr)); }
 .method { grid-column: 1 / -1; }
 
-/* The figures' headings wrap, so that all four columns fit a phone. */
-.figures table { table-layout: fixed; width: 100%; min-width: 0; }
-.figures :is(th, td) { height: auto; padding: 0.3rem 0.25rem; white-space: normal; }
-.figures th * { white-space: normal; }
-.figures th { vertical-align: bottom; line-height: 1.25; }
-.figures :is(th, td):first-child { width: 3.6rem; padding-inline-start: 0.6rem; }
-.figures th:nth-child(n + 4) { width: 22.5%; }
-.figures :is(th, td):last-child { padding-inline-end: 0.6rem; }
-
 /* The explanation stays in view while the rest scrolls. */
 .home-panel { grid-area: home; position: sticky; top: 0.75rem; align-self: start; max-height: calc(100dvh - 1.5rem); overflow-y: auto; }
 
@@ -124,18 +115,6 @@
   #wing-chart, .jump { grid-column: 1 / -1; }
   .jump { grid-row: 2; margin-block: 0.4rem 0.8rem; }
   #wing-chart { grid-row: 3; }
-}
-
-/* On a narrow phone, each column's share fits its longest figure in a touch screen's larger type. */
-@media (max-width: 520px) {
-  .figures { padding-inline: 0.5rem; }
-  .figures :is(th, td):nth-child(n) { padding-inline: 0.125rem; }
-  .figures th { font-size: 0.75rem; }
-  .figures :is(th, td):first-child { width: 15%; padding-inline-start: 0.25rem; }
-  .figures th:nth-child(2) { width: 19.5%; }
-  .figures th:nth-child(3) { width: 15.5%; }
-  .figures th:nth-child(4) { width: 26%; }
-  .figures th:nth-child(5) { width: 24%; }
 }
 
 @media (prefers-reduced-motion: reduce) {
