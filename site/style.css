@@ -41,6 +41,11 @@
 
 .segmented [aria-pressed="true"] { background: #39456b; }
 
+/* These are here, and not in controls.css, so that the phone layout below can override them. */
+.periods { flex-wrap: wrap; max-width: 100%; }
+.periods button { gap: 0.35rem; white-space: nowrap; }
+.periods small { color: var(--muted-foreground); font-weight: 400; }
+
 .board {
   display: grid;
   grid-template:
@@ -81,10 +86,8 @@
 .elevation { display: grid; grid-template-columns: minmax(0, 612fr) minmax(0, 180fr); }
 .elevation .drawing { font-size: 12px; }
 
-/* The look's narrow-only ends at another width than the phone layout, which has this button's row. */
-@media not (max-width: 760px) {
-  .jump { display: none; }
-}
+/* Only the phone layout shows this button. The look's narrow-only would switch at another width. */
+.jump { display: none; }
 
 /* These are shared by the facade and the charts. */
 .drawing { display: block; width: 100%; height: auto; font-size: 11px; fill: #97a3c2; user-select: none; }
@@ -103,9 +106,15 @@
   #weather-chart { max-width: 26rem; margin-inline: auto; }
 }
 
-/* On a phone the facade takes the whole width, and the chart of floors goes beside its slider. */
+/* This is all of the phone layout's CSS. Its width is in one other place, `phone_layout` in
+   src/views/homes_table.stet, so change both. src/app.tests checks that they switch together.
+
+   The facade takes the whole width, and the chart of floors goes beside its slider. */
 @media (max-width: 760px) {
   .page { padding-inline: 0.6rem; }
+  .periods { display: flex; width: 100%; }
+  .periods button { flex: 1; flex-direction: column; gap: 0; height: auto; padding: 0.3rem 0; white-space: normal; line-height: 1.2; }
+  .periods .partial { flex: 1 0 100%; flex-direction: row; gap: 0.35rem; }
   .board { grid-template: "scene" "home" "charts" "details" "bills" / minmax(0, 1fr); }
   .home-panel { position: static; max-height: none; }
   .scene { padding-inline: 0.5rem; background: linear-gradient(#0b1129, #1f2b55 42%, var(--card) 52%); }
@@ -113,7 +122,7 @@
   .elevation .drawing { font-size: 14px; }
   #facade { grid-area: 1 / 1 / auto / -1; }
   #wing-chart, .jump { grid-column: 1 / -1; }
-  .jump { grid-row: 2; margin-block: 0.4rem 0.8rem; }
+  .jump { display: flex; grid-row: 2; margin-block: 0.4rem 0.8rem; }
   #wing-chart { grid-row: 3; }
 }
 

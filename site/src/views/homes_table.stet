@@ -36,7 +36,8 @@ fn explain(number: Int) {
   dashboard.explain(tower.home_numbered(number) else panic("each row is a home"))
 }
 
-// Left to itself, the table would turn to cards a little before style.css has its phone layout.
+// This has to match the phone layout in site/style.css, which is the only other place that has the
+// width. Left to itself, the table would turn to cards a little before that layout begins.
 const phone_layout = "(max-width: 760px)"
 
 var is_phone = Window.matches_media(phone_layout)
