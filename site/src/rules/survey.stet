@@ -323,10 +323,6 @@ proof fn same_months(a: Survey, b: Survey, period: Period) {
   require a.readings.has_same_recorded_heat(b.readings)
   claim a.months_in(period) == b.months_in(period)
 
-  prove every month: Month {
-    a.readings.is_on_record(month) == b.readings.is_on_record(month)
-  }
-
   filter_same(
     Month.all,
     month => a.readings.is_on_record(month),

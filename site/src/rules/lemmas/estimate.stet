@@ -60,12 +60,6 @@ proof fn exposed_homes_are_observed(readings: Readings, observations: [Observati
         exposed_home_is_observed(readings, home, month, factor)
       }
     }
-
-    count_same(
-      tower.homes,
-      home => is_among(observations, home, factor),
-      home => was_heated_with(readings, home, factor),
-    )
   }
 }
 
