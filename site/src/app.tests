@@ -2,9 +2,51 @@ import test_tabs { BoundingBox, BrowserTab, css, open_tab }
 import ./rules/helpers { even_readings }
 import ./rules/made_up
 import ./rules/season { Month }
-import ./views/tabs { lit_count, open_csv, open_readings, text_of }
+import ./views/tabs {
+  add_up_statement, lit_count, open_csv, open_readings, open_text, statement_lines, text_of, window,
+}
 
 with test_tabs
+
+test "README.md's first visit runs as it's shown" {
+  tab = open_tab("/")
+  expect text_of(tab, "#verdict").ends_with("6% more than its exposure explains.")
+  expect statement_lines(tab) == [
+    "Standing charge +₩4,400",
+    "Heat for a sheltered home +₩95,351",
+    "Faces east +₩8,245",
+    "Unheated home next door +₩10,282",
+    "Expected bill ₩118,278",
+    "Unexplained +₩7,275",
+    "Rounded down to ₩10 −₩3",
+    "Billed ₩125,550",
+  ]
+
+  tab.click("Brush +12% and up")
+  expect lit_count(tab) == 25
+  expect text_of(tab, ".place")
+    == "Line 12, floors 9 to 15 | Line 05, floors 15 to 20 | Line 03, floors 11 to 16"
+  tab.click("Show what this made-up winter really hides")
+  expect tab.count(css(".faults li")) == 3
+
+  mine = """
+    home,month,kwh,vacant
+    1006,January,1000,no
+    1106,January,1200,no
+    1206,January,80,yes
+    1306,January,,no
+    """
+  open_text(tab, "mine.csv", mine)
+  expect tab.texts(css(".rates b")) == List.filled(8, Text("Unknown"))
+  for (number, bill) in [
+    (1006, 101_400), (1106, 120_800), (1206, 12_160), (1306, 111_100), (101, 111_100),
+  ] {
+    tab.click(window(number))
+    expect add_up_statement(tab) == bill
+  }
+
+  expect tab.name_of(window(1206)) == "1206: unheated"
+}
 
 test "each window shows its own home's reading, for the month that's chosen" {
   records = made_up.winter(1).readings
