@@ -110,8 +110,8 @@ pub view WeatherChart() {
 
 view MonthColumn(month: Month) {
   live median = @lit.first_where(spread => spread.month == month)?.median
-  live figure =
-    @median.map(value => "median {wording.full_measure(dashboard.lens, value)}") else "no heated home"
+  live figure = @median.map(value => "median {wording.full_measure(dashboard.lens, value)}")
+    else "no heated home"
   live label = "{month.label}, {wording.celsius(dashboard.celsius_in(month))}C: {@figure}"
 
   <g
